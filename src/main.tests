@@ -41,6 +41,23 @@ fn with_job(scene: fn()) {
   })
 }
 
+fn do_all(connection: Str, lines: [Str]) {
+  for line in lines { expect (line, send(connection, line)) == (line, "OK") }
+}
+
+// As `with_job`, with a plan that takes two hours, and one hour to reverse.
+fn with_plan(scene: fn()) {
+  with_job(() => {
+    do_all("lea", [
+      "add acme backup 30m 0s -- Back up the database",
+      "add acme schema 1h 40m after=backup",
+      "add acme app 20m 15m after=backup",
+      "add acme switch 30m 5m after=schema,app",
+    ])
+    scene()
+  })
+}
+
 // Returns the lines of acme's screen that begin with `prefix`, without their dates.
 fn shown(prefix: Str, connection: Str = "bo") -> List<Text> {
   lines_with(prefix, send(connection, "show acme"))
@@ -84,6 +101,16 @@ test "a mistyped line is refused, and only one that's too long ends the connecti
       ("open other 06:00", "bad_window"),
       ("open other 0s", "bad_window"),
       ("open other 2030-01-30T06:00:00Z", "bad_window"),
+      ("add other a 1m 1m", "no_such_job"),
+      ("add acme a 1m", "bad_arguments"),
+      ("add acme a 1m 1m afer=b", "bad_arguments"),
+      ("add acme a 1m 1m after=", "bad_name"),
+      ("add acme a 10 1m", "bad_duration"),
+      ("add acme a 1m -1m", "bad_duration"),
+      ("add acme a 1.5s 1m", "bad_duration"),
+      ("add acme a 8d 1m", "bad_duration"),
+      ("add acme a 1m 1m --", "bad_note"),
+      ("add acme a 1m 1m -- \u{1b}[2J", "bad_note"),
     ] {
       expect outcome("ann", line) == refusal
     }
@@ -109,5 +136,18 @@ test "a shutdown doesn't wait for an idle client" {
     send_sigterm()
     expect since.exit_codes() == [0]
     expect checkpoint().at - since.at < 1000
+  })
+}
+
+test "everyone sees the steps that anyone adds" {
+  with_plan(() => {
+    do_all("ann", ["add acme check 90s 0s after=switch,app after=app -- Try  the café's till"])
+    expect shown("STEP") == [
+      "STEP backup takes=30m undo=0s -- Back up the database",
+      "STEP schema takes=1h undo=40m after=backup",
+      "STEP app takes=20m undo=15m after=backup",
+      "STEP switch takes=30m undo=5m after=schema,app",
+      "STEP check takes=1m30s undo=0s after=switch,app -- Try the café's till",
+    ]
   })
 }

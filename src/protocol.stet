@@ -1,14 +1,17 @@
 // Parses a line into a request. README.md lists the commands.
 import time
+import ./job { Action }
+import ./plan { Step }
 import ./refusal { Refusal }
-import ./values { Name }
-
-const max_duration = 7 * 24h
+import ./values { Estimate, Name, Note }
 
 // When a window closes.
 pub type Closing = at(moment: Moment, utc_offset: time.Offset) | after(Duration)
 
-pub type Request = open(job: Name, closing: Closing) | show(job: Name)
+pub type Request =
+  | open(job: Name, closing: Closing)
+  | act(job: Name, action: Action)
+  | show(job: Name)
 
 // Returns the token from a connection's first line.
 pub fn parse_hello(line: [u8]) -> Text? {
@@ -18,23 +21,53 @@ pub fn parse_hello(line: [u8]) -> Text? {
 
 pub fn parse(line: [u8]) -> Request {
   text = line.utf8() else fail Refusal.unknown_command
-  match text.words().list() {
+  words = text.words().list()
+  match words {
     ["open", job, closing] => :open(parse_name(job), parse_closing(closing))
     ["show", job] => :show(parse_name(job))
-    ["open" | "show", ..] => fail Refusal.bad_arguments
+    ["add", job, ..] => :act(parse_name(job), parse_add(words[2..]))
+    ["open" | "show" | "add", ..] => fail Refusal.bad_arguments
     else => fail Refusal.unknown_command
   }
 }
 
+// A title has to follow "--", so that a misspelled `after=` isn't taken for one.
+fn parse_add(words: [Str]) -> Action {
+  dashes = words.find("--")
+  fields = words[..(dashes else words.size)]
+  [name, work_time, undo_time, ..] = fields else fail Refusal.bad_arguments
+  var step = Step {
+    name: parse_name(name),
+    work_time: parse_estimate(work_time) else fail Refusal.bad_duration,
+    undo_time: parse_estimate(undo_time) else fail Refusal.bad_duration,
+  }
+
+  if dashes is some(at) { step.title = parse_note(words[at + 1..]) }
+  for link in fields[3..] {
+    match link.cut('=') {
+      ("after", some(names)) => add_names(edit step.needs, names)
+      else => fail Refusal.bad_arguments
+    }
+  }
+
+  :add(step)
+}
+
+fn add_names(edit names: List<Name>, with_commas: Str) {
+  for word in with_commas.split(',') { _ = names.push_unique(parse_name(word)) }
+}
+
+fn parse_note(words: [Str]) -> Note { Note.of(words.join(" ")) else fail Refusal.bad_note }
+
 fn parse_name(word: Str) -> Name { Name.of(word) else fail Refusal.bad_name }
 
 fn parse_closing(word: Str) -> Closing {
-  if parse_duration(word) is some(length) { return :after(length) }
+  if parse_estimate(word) is some(seconds) { return :after(Duration.from_seconds(seconds)) }
   (timestamp, utc_offset) = time.Timestamp.parse_zoned(word) catch _ { fail Refusal.bad_window }
   :at(timestamp.moment().round_down(1s), utc_offset)
 }
 
-fn parse_duration(word: Str) -> Duration? {
+fn parse_estimate(word: Str) -> Estimate? {
   length = try time.parse_duration(word)
-  if 0s <= length <= max_duration and length == length.round_down(1s) { length } else { none }
+  if length == length.round_down(1s) { Estimate.of(length.seconds()) } else { none }
 }

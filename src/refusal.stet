@@ -4,7 +4,7 @@
 pub table Refusal | message: Str {
   unknown_command | "that isn't a command"
   bad_token       | "begin with hello and a valid token"
-  bad_arguments   | "the command has too few or too many words"
+  bad_arguments   | "a word is missing, or doesn't belong"
   bad_name        | "a name is 1 to 32 of a-z, 0-9, '-', '_' and '.'"
   bad_window      | "a window closes at a later time, such as 2030-01-31T06:00:00+01:00, or after one such as 6h"
   too_long        | "the line is too long"
@@ -12,4 +12,9 @@ pub table Refusal | message: Str {
   maybe_saved     | "the change may or may not have been saved, so look before you send it again"
   no_such_job     | "there's no job with that name"
   job_exists      | "a job already has that name"
+  bad_duration    | "a duration is whole seconds up to a week, such as 90s, 15m or 1h30m"
+  bad_note        | "a title or a reason is 1 to 500 bytes, with no control characters"
+  no_such_step    | "the job has no step with that name"
+  step_exists     | "a step already has that name"
+  plan_full       | "a job has at most 500 steps, with 50 prerequisites each"
 }

@@ -1,7 +1,7 @@
 // The stored data, and the rules that every change to it has to follow.
 import server/saved_state
 import server/store
-import ./job { Job }
+import ./job { Action, Job }
 import ./refusal { Refusal }
 import ./values { Name }
 
@@ -20,4 +20,9 @@ pub fn State.job(self, name: Name) -> Job { @jobs.get(name) else fail Refusal.no
 pub fn State.open_job(edit self, name: Name, take job: Job) {
   if @jobs.has(name) { fail Refusal.job_exists }
   @jobs.insert(name, job)
+}
+
+pub fn State.act(edit self, name: Name, action: Action) {
+  edit job = @jobs.get_to_edit(name) else fail Refusal.no_such_job
+  job.apply(action)
 }

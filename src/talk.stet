@@ -62,6 +62,7 @@ fn respond(user: Str, request: Request) -> Text fails Refusal {
 
       state.open_job(name, job)
     })
+    :act(name, action) => change((state, _) => state.act(name, action))
     :show(name) => "{screen.screen(name, database.state().job(name))}OK\n"
   }
 }

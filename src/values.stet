@@ -7,3 +7,13 @@ pub type Name = Text where is_name(it)
 fn is_name(text: Str) -> Bool {
   1 <= text.size <= 32 and text.bytes.all(c => c is 'a'..='z' | '0'..='9' | '-' | '_' | '.')
 }
+
+// A step's title, or someone's reason. It's shown on other people's terminals.
+pub type Note = Text where is_note(it)
+
+fn is_note(text: Str) -> Bool {
+  1 <= text.size <= 500 and not text.char_list().any(c => c.is_unsafe_to_print())
+}
+
+// How long something is expected to take, in seconds. It's a week at most.
+pub type Estimate = Int where 0 <= it <= 7 * 24 * 3_600
