@@ -1,11 +1,16 @@
 // One night's job.
 import time
 import server/store
-import ./plan { Plan, Step }
+import ./plan { Attempt, Plan, Step }
 import ./refusal { Refusal }
+import ./values { Name, Note }
 
 // Something that a person does to a job.
-pub type Action = add(step: Step)
+pub type Action =
+  | add(step: Step)
+  | start(step: Name)
+  | finish(step: Name)
+  | report_failure(step: Name, reason: Note)
 
 pub type Job {
   pub readonly lead: Text,
@@ -21,8 +26,11 @@ pub fn Job.new(lead: Str, closes: Moment, utc_offset: time.Offset, now: Moment) 
   Job { lead, closes, utc_offset }
 }
 
-pub fn Job.apply(edit self, action: Action) {
+pub fn Job.apply(edit self, user: Str, now: Moment, action: Action) {
   match action {
     :add(step) => @plan.add(step)
+    :start(name) => @plan.start(name, Attempt { by: user, since: now })
+    :finish(name) => @plan.stop(name, has_worked: true)
+    :report_failure(name, _) => @plan.stop(name, has_worked: false)
   }
 }

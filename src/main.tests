@@ -1,4 +1,5 @@
 // These tests run the real main on a simulated network, disk and clock.
+import tasks
 import time
 import server/scenarios { checkpoint, move_clock, power_loss, send_sigterm, start, write_bytes }
 
@@ -143,11 +144,39 @@ test "everyone sees the steps that anyone adds" {
   with_plan(() => {
     do_all("ann", ["add acme check 90s 0s after=switch,app after=app -- Try  the café's till"])
     expect shown("STEP") == [
-      "STEP backup takes=30m undo=0s -- Back up the database",
-      "STEP schema takes=1h undo=40m after=backup",
-      "STEP app takes=20m undo=15m after=backup",
-      "STEP switch takes=30m undo=5m after=schema,app",
-      "STEP check takes=1m30s undo=0s after=switch,app -- Try the café's till",
+      "STEP backup ready takes=30m undo=0s -- Back up the database",
+      "STEP schema waiting takes=1h undo=40m after=backup",
+      "STEP app waiting takes=20m undo=15m after=backup",
+      "STEP switch waiting takes=30m undo=5m after=schema,app",
+      "STEP check waiting takes=1m30s undo=0s after=switch,app -- Try the café's till",
     ]
+  })
+}
+
+test "steps are started, finished, failed and tried again" {
+  with_plan(() => {
+    expect outcome("ann", "start acme schema") == "not_ready"
+    do_all("ann", ["start acme backup", "finish acme backup", "start acme app"])
+    expect outcome("ann", "fail acme app") == "bad_arguments"
+    do_all("ann", ["fail acme app the disk is full"])
+    set_clock("00:10:00")
+    do_all("bo", ["start acme schema"])
+    expect shown("STEP") == [
+      "STEP backup finished takes=30m undo=0s -- Back up the database",
+      "STEP schema running by=bo since=00:10:00Z takes=1h undo=40m after=backup",
+      "STEP app failed takes=20m undo=15m after=backup",
+      "STEP switch waiting takes=30m undo=5m after=schema,app",
+    ]
+    do_all("bo", ["finish acme schema", "start acme app", "finish acme app", "start acme switch"])
+  })
+}
+
+test "when three people start a step at once, one of them gets it" {
+  with_plan(() => {
+    outcomes = simulate(only: [], () => {
+      tasks.map(["lea", "ann", "bo"], user => outcome(user, "start acme backup"))
+    })
+
+    expect outcomes.sorted() == ["OK", "already_started", "already_started"]
   })
 }

@@ -8,13 +8,22 @@ import ./values { Estimate, Name, Note }
 const max_steps = 500
 const max_needs = 50
 
+// Who is working on a step, and since when.
+pub data Attempt { by: Text, since: Moment }
+
+pub type Status = waiting | running(Attempt) | finished | failed
+
 pub data Step {
   name: Name,
   title: Note? = none,
   needs: List<Name> = [],  // Its prerequisites.
   work_time: Estimate,
   undo_time: Estimate,
+  status: Status = :waiting,
 }
+
+// A step that has failed may be tried again.
+pub fn Step.is_to_do(self) -> Bool { @status is :waiting | :failed }
 
 pub type Plan { pub readonly steps: List<Step> = [] } where steps.size <= max_steps
   // Names are unique, and no step needs itself or a later one. So there are no cycles.
@@ -29,6 +38,15 @@ pub type Plan { pub readonly steps: List<Step> = [] } where steps.size <= max_st
       any other in @steps { other.name == need }
     }
   }
+  // **Prerequisites.** If a step is running or has finished, all of its prerequisites have
+  // finished.
+  claim every step in @steps {
+    every other in @steps {
+      if step.status is :running(_) | :finished and step.needs.has(other.name) {
+        other.status is :finished
+      }
+    }
+  }
 
 pub Plan is Bytes
 
@@ -36,9 +54,42 @@ pub fn Plan.new() -> Plan { Plan {} }
 
 fn Plan.has(self, name: Name) -> Bool { @steps.any(step => step.name == name) }
 
+fn Plan.position(self, name: Name) -> Size {
+  @steps.find_where(step => step.name == name) else fail Refusal.no_such_step
+}
+
+// ## Changing the plan
+
 pub fn Plan.add(edit self, take step: Step) {
+  require step.status is :waiting
+
   if @has(step.name) { fail Refusal.step_exists }
   if not step.needs.all(need => @has(need)) { fail Refusal.no_such_step }
   if @steps.size >= max_steps or step.needs.size > max_needs { fail Refusal.plan_full }
   @steps.push(step)
+}
+
+// ## Doing the work
+
+pub fn Plan.prerequisites_finished(self, step: Step) -> Bool {
+  @steps.all(other => other.status is :finished or not step.needs.has(other.name))
+}
+
+// Returns the step's position, or fails if the plan doesn't let it start.
+pub fn Plan.check_can_start(self, name: Name) -> Size {
+  at = @position(name)
+  if not @steps[at].is_to_do() { fail Refusal.already_started }
+  if not @prerequisites_finished(@steps[at]) { fail Refusal.not_ready }
+  at
+}
+
+pub fn Plan.start(edit self, name: Name, take attempt: Attempt) {
+  at = @check_can_start(name)
+  @steps[at].status = :running(attempt)
+}
+
+pub fn Plan.stop(edit self, name: Name, has_worked: Bool) {
+  at = @position(name)
+  if @steps[at].status is not :running(_) { fail Refusal.not_running }
+  @steps[at].status = if has_worked { :finished } else { :failed }
 }

@@ -18,3 +18,39 @@ test "a plan holds 500 steps, with 50 prerequisites each" {
   plan.add(step("last", plan.steps[..50].map(it => it.name)))
   expect plan.add(step("extra")) fails :plan_full
 }
+
+const attempt: Attempt = Attempt { by: "ann", since: Moment.epoch() }
+
+fn plan_of(steps: [Step]) -> Plan {
+  var plan = Plan()
+  for each_step in steps { plan.add(each_step) }
+  plan
+}
+
+fn Plan.complete(edit self, name: Name) {
+  @start(name, attempt)
+  @stop(name, has_worked: true)
+}
+
+test "a step starts only when every prerequisite has finished" {
+  var plan = plan_of([step("a"), step("b"), step("c", ["a", "b"])])
+  plan.complete("a")
+  expect plan.start("c", attempt) fails :not_ready
+  plan.start("b", attempt)
+  expect plan.start("c", attempt) fails :not_ready
+  plan.stop("b", has_worked: false)
+  expect plan.start("c", attempt) fails :not_ready
+  plan.complete("b")
+  plan.start("c", attempt)
+}
+
+test "only a running step can stop, and only a failed one can start again" {
+  var plan = plan_of([step("a")])
+  expect plan.start("b", attempt) fails :no_such_step
+  expect plan.stop("a", has_worked: true) fails :not_running
+  plan.start("a", attempt)
+  expect plan.start("a", attempt) fails :already_started
+  plan.stop("a", has_worked: true)
+  expect plan.start("a", attempt) fails :already_started
+  expect plan.stop("a", has_worked: false) fails :not_running
+}

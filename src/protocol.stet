@@ -26,7 +26,11 @@ pub fn parse(line: [u8]) -> Request {
     ["open", job, closing] => :open(parse_name(job), parse_closing(closing))
     ["show", job] => :show(parse_name(job))
     ["add", job, ..] => :act(parse_name(job), parse_add(words[2..]))
-    ["open" | "show" | "add", ..] => fail Refusal.bad_arguments
+    ["start", job, step] => :act(parse_name(job), :start(parse_name(step)))
+    ["finish", job, step] => :act(parse_name(job), :finish(parse_name(step)))
+    ["fail", job, step, _, ..] =>
+      :act(parse_name(job), :report_failure(parse_name(step), parse_note(words[3..])))
+    ["open" | "show" | "add" | "start" | "finish" | "fail", ..] => fail Refusal.bad_arguments
     else => fail Refusal.unknown_command
   }
 }

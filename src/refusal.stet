@@ -17,4 +17,7 @@ pub table Refusal | message: Str {
   no_such_step    | "the job has no step with that name"
   step_exists     | "a step already has that name"
   plan_full       | "a job has at most 500 steps, with 50 prerequisites each"
+  not_ready       | "the step has a prerequisite that hasn't finished"
+  already_started | "the step is running or has finished"
+  not_running     | "the step isn't running"
 }

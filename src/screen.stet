@@ -7,8 +7,20 @@ import ./values { Name, Note }
 // Everything about a job, from a JOB line to an END line.
 pub fn screen(name: Name, job: Job) -> Text {
   var text = "JOB {name} lead={job.lead} closes={local(job, job.closes)}\n"
-  for step in job.plan.steps { text.add("STEP {step.name} {definition(step)}\n") }
+  for step in job.plan.steps {
+    text.add("STEP {step.name} {progress(job, step)} {definition(step)}\n")
+  }
+
   text + "END\n"
+}
+
+fn progress(job: Job, step: Step) -> Text {
+  match step.status {
+    :waiting => if job.plan.prerequisites_finished(step) { "ready" } else { "waiting" }
+    :running(attempt) => "running by={attempt.by} since={local(job, attempt.since)}"
+    :finished => "finished"
+    :failed => "failed"
+  }
 }
 
 fn definition(step: Step) -> Text {

@@ -22,7 +22,7 @@ pub fn State.open_job(edit self, name: Name, take job: Job) {
   @jobs.insert(name, job)
 }
 
-pub fn State.act(edit self, name: Name, action: Action) {
+pub fn State.act(edit self, name: Name, user: Str, now: Moment, action: Action) {
   edit job = @jobs.get_to_edit(name) else fail Refusal.no_such_job
-  job.apply(action)
+  job.apply(user, now, action)
 }
