@@ -3,7 +3,7 @@ import time
 import server/store
 import ./plan { Attempt, Plan, Step }
 import ./refusal { Refusal }
-import ./values { Name, Note }
+import ./values { Deadline, Name, Note }
 
 // Something that a person does to a job.
 pub type Action =
@@ -14,7 +14,7 @@ pub type Action =
 
 pub type Job {
   pub readonly lead: Text,
-  pub readonly closes: Moment,           // The end of the maintenance window.
+  pub readonly closes: Deadline,         // The end of the maintenance window.
   pub readonly utc_offset: time.Offset,  // Times are shown as a clock with this offset has them.
   pub readonly plan: Plan = Plan(),
 }
@@ -23,7 +23,7 @@ pub Job is store.Row
 
 pub fn Job.new(lead: Str, closes: Moment, utc_offset: time.Offset, now: Moment) -> Job {
   if closes <= now { fail Refusal.bad_window }
-  Job { lead, closes, utc_offset }
+  Job { lead, closes: Deadline.of(closes) else fail Refusal.bad_window, utc_offset }
 }
 
 pub fn Job.apply(edit self, user: Str, now: Moment, action: Action) {

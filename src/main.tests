@@ -180,3 +180,43 @@ test "when three people start a step at once, one of them gets it" {
     expect outcomes.sorted() == ["OK", "already_started", "already_started"]
   })
 }
+
+fn status() -> Text { shown("STATUS").join("\n").trim_prefix("STATUS acme ") }
+
+test "the projected finish follows the longest chain of what's left" {
+  with_plan(() => {
+    expect status().starts_with("working now=00:00:00Z finish=02:00:00Z spare=4h ")
+    do_all("ann", ["start acme backup"])
+    set_clock("00:20:00")
+    expect status().contains(" finish=02:00:00Z ")
+
+    // The backup overruns by 15 minutes.
+    set_clock("00:45:00")
+    expect status().contains(" finish=02:15:00Z ")
+
+    do_all("ann", ["finish acme backup", "start acme schema"])
+    set_clock("01:30:00")
+    do_all("ann", ["fail acme schema a lock timed out"])
+    expect status().contains(" finish=03:00:00Z ")
+
+    do_all("bo", ["add acme reindex 4h 0s after=schema"])
+    expect status().contains(" finish=06:30:00Z late=30m ")
+  })
+}
+
+test "the time to turn back moves earlier with each step that's started, but not with a retry" {
+  with_plan(() => {
+    expect status().ends_with(" turn_back_by=06:00:00Z back_out=safe")
+    do_all("ann", ["start acme backup", "finish acme backup", "start acme schema"])
+    expect status().ends_with(" turn_back_by=05:20:00Z back_out=safe")
+    do_all("ann", ["fail acme schema a lock timed out"])
+    expect status().ends_with(" turn_back_by=05:20:00Z back_out=safe")
+    do_all("ann", ["start acme schema", "start acme app", "finish acme schema", "finish acme app"])
+    do_all("ann", ["start acme switch", "finish acme switch"])
+
+    set_clock("05:00:00")
+    expect status() == "finished now=05:00:00Z turn_back_by=05:00:00Z back_out=safe"
+    set_clock("05:00:01")
+    expect status() == "finished now=05:00:01Z turn_back_by=05:00:00Z back_out=too_late"
+  })
+}

@@ -22,6 +22,8 @@ pub data Step {
   status: Status = :waiting,
 }
 
+pub fn Step.has_started(self) -> Bool { @status is not :waiting }
+
 // A step that has failed may be tried again.
 pub fn Step.is_to_do(self) -> Bool { @status is :waiting | :failed }
 

@@ -1,17 +1,37 @@
 // Writes what clients are shown.
 import time
+import ./forecast
 import ./job { Job }
 import ./plan { Step }
 import ./values { Name, Note }
 
 // Everything about a job, from a JOB line to an END line.
-pub fn screen(name: Name, job: Job) -> Text {
+pub fn screen(name: Name, job: Job, now: Moment) -> Text {
   var text = "JOB {name} lead={job.lead} closes={local(job, job.closes)}\n"
   for step in job.plan.steps {
     text.add("STEP {step.name} {progress(job, step)} {definition(step)}\n")
   }
 
-  text + "END\n"
+  text + status(name, job, now) + "END\n"
+}
+
+// The one line of a screen that changes as time passes.
+pub fn status(name: Name, job: Job, now: Moment) -> Text {
+  steps = job.plan.steps
+  head = if not steps.is_empty() and steps.all(step => step.status is :finished) {
+    "finished now={local(job, now)}"
+  } else {
+    "working now={local(job, now)} {finish(job, forecast.projected_finish(job.plan, now))}"
+  }
+
+  turn_back_by = forecast.turn_back_by(job.plan, job.closes)
+  back_out = if now <= turn_back_by { "safe" } else { "too_late" }
+  "STATUS {name} {head} turn_back_by={local(job, turn_back_by)} back_out={back_out}\n"
+}
+
+fn finish(job: Job, end: Moment) -> Text {
+  margin = if end <= job.closes { "spare" } else { "late" }
+  "finish={local(job, end)} {margin}={length((job.closes - end).abs().seconds())}"
 }
 
 fn progress(job: Job, step: Step) -> Text {

@@ -1,0 +1,48 @@
+// Works out when the job will finish, and how long the team can wait before it turns back.
+import ./plan { Plan, Step }
+import ./values { Deadline, Name }
+
+// When the last step will end, if each starts as soon as its prerequisites allow and takes its
+// estimate. A step that has overrun is taken to end now, and one that failed to be tried again.
+pub fn projected_finish(plan: Plan, now: Moment) -> Moment {
+  var ends = Map<Name, Moment>(), finish = now
+  for step in plan.steps {
+    end = match step.status {
+      :waiting | :failed => earliest_start(step, ends, now) + Duration.from_seconds(step.work_time)
+      :running(attempt) => max(now, attempt.since + Duration.from_seconds(step.work_time))
+      :finished => now
+    }
+
+    ends[step.name] = end
+    finish = max(finish, end)
+  }
+
+  finish
+}
+
+fn earliest_start(step: Step, ends: Map<Name, Moment>, now: Moment) -> Moment {
+  var start = now
+  for need in step.needs {
+    start = max(start, ends.get(need) else panic("a plan lists a step after its prerequisites"))
+  }
+
+  start
+}
+
+// The seconds that it takes to reverse every started step, one at a time. A step that's running or
+// has failed counts in full, since nobody knows how far it got.
+pub fn time_to_reverse(plan: Plan) -> Int {
+  plan.steps.sum(step => if step.has_started() { step.undo_time } else { 0 })
+}
+
+// The last moment at which the team can abandon the job, and still be done as the window closes.
+pub fn turn_back_by(plan: Plan, closes: Deadline) -> Moment {
+  claim (closes - result).micros() == 1_000_000 * undo_seconds(plan.steps)
+
+  closes - Duration.from_seconds(time_to_reverse(plan))
+}
+
+// For claims: the undo times of all the steps that anyone has ever started.
+pub spec fn undo_seconds(steps: [Step]) -> Int {
+  steps.sum(step => if step.status is :waiting { 0 } else { step.undo_time })
+}
