@@ -1,5 +1,5 @@
 // Works out when the job will finish, and how long the team can wait before it turns back.
-import ./plan { Plan, Step }
+import ./plan { Attempt, Plan, Step }
 import ./values { Deadline, Name }
 
 // When the last step will end, if each starts as soon as its prerequisites allow and takes its
@@ -9,7 +9,7 @@ pub fn projected_finish(plan: Plan, now: Moment) -> Moment {
   for step in plan.steps {
     end = match step.status {
       :waiting | :failed => earliest_start(step, ends, now) + Duration.from_seconds(step.work_time)
-      :running(attempt) => max(now, attempt.since + Duration.from_seconds(step.work_time))
+      :running(attempt) => max(now, planned_end(step, attempt))
       :finished => now
     }
 
@@ -18,6 +18,10 @@ pub fn projected_finish(plan: Plan, now: Moment) -> Moment {
   }
 
   finish
+}
+
+fn planned_end(step: Step, attempt: Attempt) -> Moment {
+  attempt.since + Duration.from_seconds(step.work_time)
 }
 
 fn earliest_start(step: Step, ends: Map<Name, Moment>, now: Moment) -> Moment {
@@ -40,6 +44,18 @@ pub fn turn_back_by(plan: Plan, closes: Deadline) -> Moment {
   claim (closes - result).micros() == 1_000_000 * undo_seconds(plan.steps)
 
   closes - Duration.from_seconds(time_to_reverse(plan))
+}
+
+// The last moment at which a step can start and leave time to back out after it ends. Starting it
+// brings the time to turn back forward, so there's none if that would cut a running step short.
+pub fn start_by(plan: Plan, closes: Deadline, step: Step) -> Moment? {
+  added_undo_time = if step.has_started() { 0 } else { step.undo_time }
+  limit = turn_back_by(plan, closes) - Duration.from_seconds(added_undo_time)
+  cuts_another_short = plan.steps.any(other => {
+    other.status is :running(attempt) and planned_end(other, attempt) > limit
+  })
+
+  if cuts_another_short { none } else { limit - Duration.from_seconds(step.work_time) }
 }
 
 // For claims: the undo times of all the steps that anyone has ever started.

@@ -1,9 +1,16 @@
 // One night's job.
 import time
 import server/store
+import ./forecast
 import ./plan { Attempt, Plan, Step }
 import ./refusal { Refusal }
 import ./values { Deadline, Name, Note }
+
+// An override is given for how things stand, so it lapses if it isn't used soon.
+pub const override_lasts = 15m
+
+// The lead's leave to start one step, once, although it leaves too little time to back out.
+pub data Override { by: Text, at: Moment, reason: Note }
 
 // Something that a person does to a job.
 pub type Action =
@@ -11,13 +18,16 @@ pub type Action =
   | start(step: Name)
   | finish(step: Name)
   | report_failure(step: Name, reason: Note)
+  | override(step: Name, reason: Note)
 
 pub type Job {
   pub readonly lead: Text,
   pub readonly closes: Deadline,         // The end of the maintenance window.
   pub readonly utc_offset: time.Offset,  // Times are shown as a clock with this offset has them.
   pub readonly plan: Plan = Plan(),
+  pub readonly overrides: Map<Name, Override> = Map(),  // Those not used yet, by step.
 }
+  claim every _, given in @overrides { given.by == @lead }
 
 pub Job is store.Row
 
@@ -27,10 +37,54 @@ pub fn Job.new(lead: Str, closes: Moment, utc_offset: time.Offset, now: Moment) 
 }
 
 pub fn Job.apply(edit self, user: Str, now: Moment, action: Action) {
+  // **Backing out.** Without an override from the last 15 minutes, a step starts only if all the
+  // running work can reach its planned end, with time left to reverse everything that has started.
+  claim if succeeds and action is :start(name) {
+    leaves_time_to_back_out(@plan.steps, @closes, now)
+      or ((old @overrides).get(name) is some(given) and given.at <= now <= given.at + 15m)
+  }
+
+  // Only the lead's own action makes an override, and a start uses it up.
+  claim every name, given in @overrides {
+    (old @overrides).get(name) == given
+      or (user == @lead and given.at == now and action == :override(name, given.reason))
+  }
+
+  claim if succeeds and action is :start(name) { not @overrides.has(name) }
+
   match action {
     :add(step) => @plan.add(step)
-    :start(name) => @plan.start(name, Attempt { by: user, since: now })
+    :start(name) => @start(user, now, name)
     :finish(name) => @plan.stop(name, has_worked: true)
     :report_failure(name, _) => @plan.stop(name, has_worked: false)
+    :override(name, reason) => @override(user, now, name, reason)
   }
+}
+
+spec fn leaves_time_to_back_out(steps: [Step], closes: Moment, now: Moment) -> Bool {
+  last_chance = closes.micros() - 1_000_000 * forecast.undo_seconds(steps)
+  now.micros() <= last_chance and every step in steps {
+    if step.status is :running(attempt) {
+      attempt.since.micros() + 1_000_000 * step.work_time <= last_chance
+    }
+  }
+}
+
+fn Job.start(edit self, user: Str, now: Moment, name: Name) {
+  step = @plan.steps[@plan.check_can_start(name)]
+  is_in_time = forecast.start_by(@plan, @closes, step) is some(latest) and now <= latest
+  if not is_in_time and not @has_override(name, now) { fail Refusal.needs_override }
+  @plan.start(name, Attempt { by: user, since: now })
+  _ = @overrides.swap_remove(name)
+}
+
+// One that's dated later than now was given before the clock was set back, so its age is unknown.
+fn Job.has_override(self, name: Name, now: Moment) -> Bool {
+  @overrides.get(name) is some(given) and given.at <= now <= given.at + override_lasts
+}
+
+fn Job.override(edit self, user: Str, now: Moment, name: Name, reason: Note) {
+  if user != @lead { fail Refusal.not_lead }
+  _ = @plan.check_can_start(name)
+  @overrides[name] = Override { by: user, at: now, reason }
 }

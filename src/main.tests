@@ -144,7 +144,7 @@ test "everyone sees the steps that anyone adds" {
   with_plan(() => {
     do_all("ann", ["add acme check 90s 0s after=switch,app after=app -- Try  the café's till"])
     expect shown("STEP") == [
-      "STEP backup ready takes=30m undo=0s -- Back up the database",
+      "STEP backup ready start_by=05:30:00Z takes=30m undo=0s -- Back up the database",
       "STEP schema waiting takes=1h undo=40m after=backup",
       "STEP app waiting takes=20m undo=15m after=backup",
       "STEP switch waiting takes=30m undo=5m after=schema,app",
@@ -164,7 +164,7 @@ test "steps are started, finished, failed and tried again" {
     expect shown("STEP") == [
       "STEP backup finished takes=30m undo=0s -- Back up the database",
       "STEP schema running by=bo since=00:10:00Z takes=1h undo=40m after=backup",
-      "STEP app failed takes=20m undo=15m after=backup",
+      "STEP app failed start_by=04:45:00Z takes=20m undo=15m after=backup",
       "STEP switch waiting takes=30m undo=5m after=schema,app",
     ]
     do_all("bo", ["finish acme schema", "start acme app", "finish acme app", "start acme switch"])
@@ -218,5 +218,23 @@ test "the time to turn back moves earlier with each step that's started, but not
     expect status() == "finished now=05:00:00Z turn_back_by=05:00:00Z back_out=safe"
     set_clock("05:00:01")
     expect status() == "finished now=05:00:01Z turn_back_by=05:00:00Z back_out=too_late"
+  })
+}
+
+test "a step that would leave too little time to back out waits for the lead's override" {
+  with_plan(() => {
+    do_all("ann", ["start acme backup", "finish acme backup"])
+    set_clock("04:20:01")
+    expect outcome("ann", "start acme schema") == "needs_override"
+    expect outcome("lea", "start acme schema") == "needs_override"
+    expect outcome("ann", "override acme schema I'm sure") == "not_lead"
+    expect outcome("lea", "override acme schema") == "bad_arguments"
+
+    do_all("lea", ["override acme schema the customer accepts the risk"])
+    expect shown("OVERRIDE")
+      == ["OVERRIDE schema by=lea until=04:35:01Z -- the customer accepts the risk"]
+    do_all("ann", ["start acme schema"])
+    expect shown("OVERRIDE").is_empty()
+    expect shown("STEP app") == ["STEP app ready start_by=override takes=20m undo=15m after=backup"]
   })
 }

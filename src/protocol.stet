@@ -30,7 +30,10 @@ pub fn parse(line: [u8]) -> Request {
     ["finish", job, step] => :act(parse_name(job), :finish(parse_name(step)))
     ["fail", job, step, _, ..] =>
       :act(parse_name(job), :report_failure(parse_name(step), parse_note(words[3..])))
-    ["open" | "show" | "add" | "start" | "finish" | "fail", ..] => fail Refusal.bad_arguments
+    ["override", job, step, _, ..] =>
+      :act(parse_name(job), :override(parse_name(step), parse_note(words[3..])))
+    ["open" | "show" | "add" | "start" | "finish" | "fail" | "override", ..] =>
+      fail Refusal.bad_arguments
     else => fail Refusal.unknown_command
   }
 }

@@ -20,4 +20,6 @@ pub table Refusal | message: Str {
   not_ready       | "the step has a prerequisite that hasn't finished"
   already_started | "the step is running or has finished"
   not_running     | "the step isn't running"
+  needs_override  | "the step would leave too little time to back out, so the lead has to override"
+  not_lead        | "only the job's lead may do that"
 }

@@ -1,7 +1,7 @@
 // Writes what clients are shown.
 import time
 import ./forecast
-import ./job { Job }
+import ./job { Job, override_lasts }
 import ./plan { Step }
 import ./values { Name, Note }
 
@@ -10,6 +10,11 @@ pub fn screen(name: Name, job: Job, now: Moment) -> Text {
   var text = "JOB {name} lead={job.lead} closes={local(job, job.closes)}\n"
   for step in job.plan.steps {
     text.add("STEP {step.name} {progress(job, step)} {definition(step)}\n")
+  }
+
+  for step, given in job.overrides {
+    until = local(job, given.at + override_lasts)
+    text.add("OVERRIDE {step} by={given.by} until={until}{remark(given.reason)}\n")
   }
 
   text + status(name, job, now) + "END\n"
@@ -35,12 +40,18 @@ fn finish(job: Job, end: Moment) -> Text {
 }
 
 fn progress(job: Job, step: Step) -> Text {
+  can_start = step.is_to_do() and job.plan.prerequisites_finished(step)
   match step.status {
-    :waiting => if job.plan.prerequisites_finished(step) { "ready" } else { "waiting" }
+    :waiting => if can_start { "ready {start_by(job, step)}" } else { "waiting" }
     :running(attempt) => "running by={attempt.by} since={local(job, attempt.since)}"
     :finished => "finished"
-    :failed => "failed"
+    :failed => if can_start { "failed {start_by(job, step)}" } else { "failed" }
   }
+}
+
+fn start_by(job: Job, step: Step) -> Text {
+  latest = forecast.start_by(job.plan, job.closes, step) else return "start_by=override"
+  "start_by={local(job, latest)}"
 }
 
 fn definition(step: Step) -> Text {
