@@ -9,8 +9,8 @@ import ./values { Deadline, Name, Note }
 // An override is given for how things stand, so it lapses if it isn't used soon.
 pub const override_lasts = 15m
 
-// The lead's leave to start one step, once, although it leaves too little time to back out.
-pub data Override { by: Text, at: Moment, reason: Note }
+// Who overrode the rule on backing out, or abandoned the job, and why.
+pub data Decision { by: Text, at: Moment, reason: Note }
 
 // Something that a person does to a job.
 pub type Action =
@@ -19,13 +19,15 @@ pub type Action =
   | finish(step: Name)
   | report_failure(step: Name, reason: Note)
   | override(step: Name, reason: Note)
+  | abandon(reason: Note)
 
 pub type Job {
   pub readonly lead: Text,
   pub readonly closes: Deadline,         // The end of the maintenance window.
   pub readonly utc_offset: time.Offset,  // Times are shown as a clock with this offset has them.
   pub readonly plan: Plan = Plan(),
-  pub readonly overrides: Map<Name, Override> = Map(),  // Those not used yet, by step.
+  pub readonly overrides: Map<Name, Decision> = Map(),  // Those not used yet, by step.
+  pub readonly abandoned: Decision? = none,
 }
   claim every _, given in @overrides { given.by == @lead }
 
@@ -52,12 +54,32 @@ pub fn Job.apply(edit self, user: Str, now: Moment, action: Action) {
 
   claim if succeeds and action is :start(name) { not @overrides.has(name) }
 
+  // **Abandoning.** It's final, and no step starts after it.
+  claim if old @abandoned is some(decision) {
+    @abandoned == decision and (fails or action is not :start(_))
+  }
+
+  @check_phase(action)
   match action {
     :add(step) => @plan.add(step)
     :start(name) => @start(user, now, name)
     :finish(name) => @plan.stop(name, has_worked: true)
     :report_failure(name, _) => @plan.stop(name, has_worked: false)
     :override(name, reason) => @override(user, now, name, reason)
+    :abandon(reason) => {
+      @abandoned = Decision { by: user, at: now, reason }
+      @overrides.clear()
+    }
+  }
+}
+
+fn Job.check_phase(self, action: Action) {
+  match action {
+    :add(_) | :start(_) | :override(_, _) | :abandon(_) => if @abandoned is not none {
+      fail Refusal.abandoned
+    }
+    // A step that was running when the job was abandoned still has to be reported.
+    :finish(_) | :report_failure(_, _) => {}
   }
 }
 
@@ -86,5 +108,5 @@ fn Job.has_override(self, name: Name, now: Moment) -> Bool {
 fn Job.override(edit self, user: Str, now: Moment, name: Name, reason: Note) {
   if user != @lead { fail Refusal.not_lead }
   _ = @plan.check_can_start(name)
-  @overrides[name] = Override { by: user, at: now, reason }
+  @overrides[name] = Decision { by: user, at: now, reason }
 }

@@ -54,3 +54,13 @@ test "the lead can't override a prerequisite" {
   var job = job_after([add("a", 1, 1), add("b", 1, 1, ["a"])])
   expect job.apply("lea", minute(1), :override("b", "hurry")) fails :not_ready
 }
+
+test "an abandoned job takes no new work, even with an override, but running steps can end" {
+  var job = job_after([add("a", 1, 1), add("b", 1, 1), :start("a"), :override("b", "agreed")])
+  job.apply("ann", minute(1), :abandon("it's going badly"))
+  for action in [add("c", 1, 1), :start("b"), :override("b", "agreed"), :abandon("again")] {
+    expect job.apply("lea", minute(2), action) fails :abandoned
+  }
+
+  job.apply("ann", minute(2), each(Action.finish("a"), Action.report_failure("a", "stopped")))
+}

@@ -238,3 +238,34 @@ test "a step that would leave too little time to back out waits for the lead's o
     expect shown("STEP app") == ["STEP app ready start_by=override takes=20m undo=15m after=backup"]
   })
 }
+
+test "an abandoned job shows the reversal plan in place of the steps" {
+  with_plan(() => {
+    do_all("ann", ["start acme backup", "finish acme backup", "start acme schema"])
+    set_clock("05:30:00")
+    do_all("ann", ["fail acme schema a lock timed out", "abandon acme no time to retry"])
+    expect shown("") == [
+      "JOB acme lead=lea closes=06:00:00Z",
+      "ABANDONED by=ann at=05:30:00Z -- no time to retry",
+      "UNDO schema takes=40m",
+      "UNDO backup takes=0s -- Back up the database",
+      "STATUS acme reversing now=05:30:00Z finish=06:10:00Z late=10m",
+      "END",
+      "OK",
+    ]
+  })
+}
+
+test "a step that starts as the job is abandoned is either refused or in the reversal plan" {
+  with_plan(() => {
+    (started, abandoned) = simulate(
+      only: [],
+      () => tasks.all(
+        () => outcome("ann", "start acme backup"),
+        () => outcome("lea", "abandon acme the customer called"),
+      ),
+    )
+    expect abandoned == "OK"
+    expect (started, shown("UNDO backup").size) is ("OK", 1) | ("abandoned", 0)
+  })
+}

@@ -95,3 +95,21 @@ pub fn Plan.stop(edit self, name: Name, has_worked: Bool) {
   if @steps[at].status is not :running(_) { fail Refusal.not_running }
   @steps[at].status = if has_worked { :finished } else { :failed }
 }
+
+// ## Backing out
+
+// The steps to reverse, in order.
+pub fn Plan.reversal(self) -> List<Step> {
+  // **Reversal.** It lists every started step, and nothing else, once.
+  claim every step in @steps { result.has(step) == (step.status is not :waiting) }
+  claim every step in result { @steps.has(step) }
+
+  // No step comes before one that depends on it.
+  claim every j in 0..result.size {
+    every i in 0..j {
+      result[i].name != result[j].name and not result[j].needs.has(result[i].name)
+    }
+  }
+
+  @steps.filter(step => step.has_started()).reversed()
+}

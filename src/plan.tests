@@ -54,3 +54,19 @@ test "only a running step can stop, and only a failed one can start again" {
   expect plan.start("a", attempt) fails :already_started
   expect plan.stop("a", has_worked: false) fails :not_running
 }
+
+fn names(steps: [Step]) -> Text { steps.map(it => it.name).join(" ") }
+
+test "the reversal has the finished, running and failed steps, each after its dependents" {
+  var plan =
+    plan_of([step("a"), step("b", ["a"]), step("c", ["a"]), step("d", ["b", "c"]), step("e")])
+  expect plan.reversal().is_empty()
+  plan.complete("a")
+  plan.start("b", attempt)
+  for _ in 0..2 {
+    plan.start("c", attempt)
+    plan.stop("c", has_worked: false)
+  }
+
+  expect names(plan.reversal()) == "c b a"
+}

@@ -32,10 +32,14 @@ pub fn parse(line: [u8]) -> Request {
       :act(parse_name(job), :report_failure(parse_name(step), parse_note(words[3..])))
     ["override", job, step, _, ..] =>
       :act(parse_name(job), :override(parse_name(step), parse_note(words[3..])))
-    ["open" | "show" | "add" | "start" | "finish" | "fail" | "override", ..] =>
-      fail Refusal.bad_arguments
+    ["abandon", job, _, ..] => :act(parse_name(job), :abandon(parse_note(words[2..])))
+    [word, ..] if is_command(word) => fail Refusal.bad_arguments
     else => fail Refusal.unknown_command
   }
+}
+
+fn is_command(word: Str) -> Bool {
+  word is "open" | "show" | "add" | "start" | "finish" | "fail" | "override" | "abandon"
 }
 
 // A title has to follow "--", so that a misspelled `after=` isn't taken for one.

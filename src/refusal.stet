@@ -22,4 +22,5 @@ pub table Refusal | message: Str {
   not_running     | "the step isn't running"
   needs_override  | "the step would leave too little time to back out, so the lead has to override"
   not_lead        | "only the job's lead may do that"
+  abandoned       | "the job has been abandoned"
 }

@@ -1,13 +1,19 @@
 // Writes what clients are shown.
 import time
 import ./forecast
-import ./job { Job, override_lasts }
+import ./job { Decision, Job, override_lasts }
 import ./plan { Step }
 import ./values { Name, Note }
 
 // Everything about a job, from a JOB line to an END line.
 pub fn screen(name: Name, job: Job, now: Moment) -> Text {
-  var text = "JOB {name} lead={job.lead} closes={local(job, job.closes)}\n"
+  heading = "JOB {name} lead={job.lead} closes={local(job, job.closes)}\n"
+  body = if job.abandoned is some(decision) { reversal_plan(job, decision) } else { work_plan(job) }
+  "{heading}{body}{status(name, job, now)}END\n"
+}
+
+fn work_plan(job: Job) -> Text {
+  var text = ""
   for step in job.plan.steps {
     text.add("STEP {step.name} {progress(job, step)} {definition(step)}\n")
   }
@@ -17,11 +23,25 @@ pub fn screen(name: Name, job: Job, now: Moment) -> Text {
     text.add("OVERRIDE {step} by={given.by} until={until}{remark(given.reason)}\n")
   }
 
-  text + status(name, job, now) + "END\n"
+  text
+}
+
+fn reversal_plan(job: Job, decision: Decision) -> Text {
+  var text = "ABANDONED by={decision.by} at={local(job, decision.at)}{remark(decision.reason)}\n"
+  for step in job.plan.reversal() {
+    text.add("UNDO {step.name} takes={length(step.undo_time)}{remark(step.title)}\n")
+  }
+
+  text
 }
 
 // The one line of a screen that changes as time passes.
 pub fn status(name: Name, job: Job, now: Moment) -> Text {
+  outlook = if job.abandoned is none { work_outlook(job, now) } else { reversal_outlook(job, now) }
+  "STATUS {name} {outlook}\n"
+}
+
+fn work_outlook(job: Job, now: Moment) -> Text {
   steps = job.plan.steps
   head = if not steps.is_empty() and steps.all(step => step.status is :finished) {
     "finished now={local(job, now)}"
@@ -31,7 +51,12 @@ pub fn status(name: Name, job: Job, now: Moment) -> Text {
 
   turn_back_by = forecast.turn_back_by(job.plan, job.closes)
   back_out = if now <= turn_back_by { "safe" } else { "too_late" }
-  "STATUS {name} {head} turn_back_by={local(job, turn_back_by)} back_out={back_out}\n"
+  "{head} turn_back_by={local(job, turn_back_by)} back_out={back_out}"
+}
+
+fn reversal_outlook(job: Job, now: Moment) -> Text {
+  end = now + Duration.from_seconds(forecast.time_to_reverse(job.plan))
+  "reversing now={local(job, now)} {finish(job, end)}"
 }
 
 fn finish(job: Job, end: Moment) -> Text {
