@@ -10,7 +10,7 @@ pub fn projected_finish(plan: Plan, now: Moment) -> Moment {
     end = match step.status {
       :waiting | :failed => earliest_start(step, ends, now) + Duration.from_seconds(step.work_time)
       :running(attempt) => max(now, planned_end(step, attempt))
-      :finished => now
+      :finished | :undoing(_) | :undone => now
     }
 
     ends[step.name] = end
@@ -35,7 +35,7 @@ fn earliest_start(step: Step, ends: Map<Name, Moment>, now: Moment) -> Moment {
 
 // The seconds that it takes to reverse every started step, one at a time. A step that's running or
 // has failed counts in full, since nobody knows how far it got.
-pub fn time_to_reverse(plan: Plan) -> Int {
+fn time_to_reverse(plan: Plan) -> Int {
   plan.steps.sum(step => if step.has_started() { step.undo_time } else { 0 })
 }
 
@@ -56,6 +56,21 @@ pub fn start_by(plan: Plan, closes: Deadline, step: Step) -> Moment? {
   })
 
   if cuts_another_short { none } else { limit - Duration.from_seconds(step.work_time) }
+}
+
+// When the reversal will end, if what's left of it is done one step at a time.
+pub fn reversal_finish(plan: Plan, now: Moment) -> Moment {
+  var finish = now
+  for step in plan.steps {
+    undo_time = Duration.from_seconds(step.undo_time)
+    finish += match step.status {
+      :running(_) | :finished | :failed => undo_time
+      :undoing(attempt) => max(attempt.since + undo_time - now, 0s)
+      :waiting | :undone => 0s
+    }
+  }
+
+  finish
 }
 
 // For claims: the undo times of all the steps that anyone has ever started.

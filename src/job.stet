@@ -20,6 +20,8 @@ pub type Action =
   | report_failure(step: Name, reason: Note)
   | override(step: Name, reason: Note)
   | abandon(reason: Note)
+  | begin_undo(step: Name)
+  | finish_undo(step: Name)
 
 pub type Job {
   pub readonly lead: Text,
@@ -70,6 +72,8 @@ pub fn Job.apply(edit self, user: Str, now: Moment, action: Action) {
       @abandoned = Decision { by: user, at: now, reason }
       @overrides.clear()
     }
+    :begin_undo(name) => @plan.begin_undo(name, Attempt { by: user, since: now })
+    :finish_undo(name) => @plan.finish_undo(name)
   }
 }
 
@@ -78,6 +82,7 @@ fn Job.check_phase(self, action: Action) {
     :add(_) | :start(_) | :override(_, _) | :abandon(_) => if @abandoned is not none {
       fail Refusal.abandoned
     }
+    :begin_undo(_) | :finish_undo(_) => if @abandoned is none { fail Refusal.not_abandoned }
     // A step that was running when the job was abandoned still has to be reported.
     :finish(_) | :report_failure(_, _) => {}
   }

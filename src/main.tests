@@ -247,8 +247,8 @@ test "an abandoned job shows the reversal plan in place of the steps" {
     expect shown("") == [
       "JOB acme lead=lea closes=06:00:00Z",
       "ABANDONED by=ann at=05:30:00Z -- no time to retry",
-      "UNDO schema takes=40m",
-      "UNDO backup takes=0s -- Back up the database",
+      "UNDO schema ready takes=40m",
+      "UNDO backup waiting takes=0s -- Back up the database",
       "STATUS acme reversing now=05:30:00Z finish=06:10:00Z late=10m",
       "END",
       "OK",
@@ -267,5 +267,30 @@ test "a step that starts as the job is abandoned is either refused or in the rev
     )
     expect abandoned == "OK"
     expect (started, shown("UNDO backup").size) is ("OK", 1) | ("abandoned", 0)
+  })
+}
+
+test "the reversal is ticked off, and its projected finish follows" {
+  with_plan(() => {
+    do_all("ann", ["start acme backup", "finish acme backup", "start acme schema"])
+    do_all("bo", ["start acme app", "finish acme app"])
+    expect outcome("bo", "undo acme app") == "not_abandoned"
+    set_clock("01:00:00")
+    do_all("bo", ["abandon acme the app won't boot", "undo acme app"])
+
+    set_clock("01:10:00")
+    expect shown("UNDO") == [
+      "UNDO app undoing by=bo since=01:00:00Z takes=15m",
+      "UNDO schema running by=ann since=00:00:00Z takes=40m",
+      "UNDO backup waiting takes=0s -- Back up the database",
+    ]
+    expect status() == "reversing now=01:10:00Z finish=01:55:00Z spare=4h5m"
+    set_clock("01:30:00")
+    expect status() == "reversing now=01:30:00Z finish=02:10:00Z spare=3h50m"
+
+    do_all("ann", ["fail acme schema stopped", "undo acme schema", "undone acme schema"])
+    do_all("bo", ["undone acme app", "undo acme backup", "undone acme backup"])
+    expect status().starts_with("reversed ")
+    expect shown("UNDO").map(line => line.contains(" undone ")) == [true, true, true]
   })
 }

@@ -11,7 +11,7 @@ const max_needs = 50
 // Who is working on a step, and since when.
 pub data Attempt { by: Text, since: Moment }
 
-pub type Status = waiting | running(Attempt) | finished | failed
+pub type Status = waiting | running(Attempt) | finished | failed | undoing(Attempt) | undone
 
 pub data Step {
   name: Name,
@@ -23,6 +23,9 @@ pub data Step {
 }
 
 pub fn Step.has_started(self) -> Bool { @status is not :waiting }
+
+// Whether any of the step's work may be on the customer's systems.
+pub fn Step.is_in_place(self) -> Bool { @status is not :waiting | :undone }
 
 // A step that has failed may be tried again.
 pub fn Step.is_to_do(self) -> Bool { @status is :waiting | :failed }
@@ -112,4 +115,33 @@ pub fn Plan.reversal(self) -> List<Step> {
   }
 
   @steps.filter(step => step.has_started()).reversed()
+}
+
+pub fn Plan.is_still_needed(self, name: Name) -> Bool {
+  @steps.any(other => other.is_in_place() and other.needs.has(name))
+}
+
+pub fn Plan.begin_undo(edit self, name: Name, take attempt: Attempt) {
+  // Nothing is taken from under a started step that hasn't been undone.
+  claim if succeeds {
+    every other in @steps {
+      if other.needs.has(name) { other.status is :waiting | :undone }
+    }
+  }
+
+  at = @position(name)
+  match @steps[at].status {
+    :finished | :failed => {}
+    :running(_) => fail Refusal.still_running
+    :waiting | :undoing(_) | :undone => fail Refusal.nothing_to_undo
+  }
+
+  if @is_still_needed(name) { fail Refusal.still_needed }
+  @steps[at].status = :undoing(attempt)
+}
+
+pub fn Plan.finish_undo(edit self, name: Name) {
+  at = @position(name)
+  if @steps[at].status is not :undoing(_) { fail Refusal.not_undoing }
+  @steps[at].status = :undone
 }

@@ -70,3 +70,21 @@ test "the reversal has the finished, running and failed steps, each after its de
 
   expect names(plan.reversal()) == "c b a"
 }
+
+test "a step is undone once, after it has stopped and its dependents are undone" {
+  var plan = plan_of([step("a"), step("b", ["a"]), step("c", ["a"])])
+  plan.complete("a")
+  plan.start("b", attempt)
+  expect plan.begin_undo("c", attempt) fails :nothing_to_undo
+  expect plan.begin_undo("b", attempt) fails :still_running
+  plan.stop("b", has_worked: false)
+  expect plan.begin_undo("a", attempt) fails :still_needed
+  expect plan.finish_undo("b") fails :not_undoing
+
+  plan.begin_undo("b", attempt)
+  expect plan.begin_undo("b", attempt) fails :nothing_to_undo
+  expect plan.begin_undo("a", attempt) fails :still_needed
+  plan.finish_undo("b")
+  plan.begin_undo("a", attempt)
+  expect names(plan.reversal()) == "b a"
+}

@@ -33,13 +33,16 @@ pub fn parse(line: [u8]) -> Request {
     ["override", job, step, _, ..] =>
       :act(parse_name(job), :override(parse_name(step), parse_note(words[3..])))
     ["abandon", job, _, ..] => :act(parse_name(job), :abandon(parse_note(words[2..])))
+    ["undo", job, step] => :act(parse_name(job), :begin_undo(parse_name(step)))
+    ["undone", job, step] => :act(parse_name(job), :finish_undo(parse_name(step)))
     [word, ..] if is_command(word) => fail Refusal.bad_arguments
     else => fail Refusal.unknown_command
   }
 }
 
 fn is_command(word: Str) -> Bool {
-  word is "open" | "show" | "add" | "start" | "finish" | "fail" | "override" | "abandon"
+  word is "open" | "show" | "add" | "start" | "finish" | "fail" | "override" | "abandon" | "undo"
+    | "undone"
 }
 
 // A title has to follow "--", so that a misspelled `after=` isn't taken for one.

@@ -23,4 +23,9 @@ pub table Refusal | message: Str {
   needs_override  | "the step would leave too little time to back out, so the lead has to override"
   not_lead        | "only the job's lead may do that"
   abandoned       | "the job has been abandoned"
+  not_abandoned   | "steps are undone only after the job is abandoned"
+  still_running   | "the step is running, so finish or fail it first"
+  nothing_to_undo | "the step never started, or someone has begun to undo it"
+  still_needed    | "a step that depends on this one has to be undone first"
+  not_undoing     | "nobody is undoing the step"
 }

@@ -2,7 +2,7 @@
 import time
 import ./forecast
 import ./job { Decision, Job, override_lasts }
-import ./plan { Step }
+import ./plan { Attempt, Step }
 import ./values { Name, Note }
 
 // Everything about a job, from a JOB line to an END line.
@@ -29,7 +29,8 @@ fn work_plan(job: Job) -> Text {
 fn reversal_plan(job: Job, decision: Decision) -> Text {
   var text = "ABANDONED by={decision.by} at={local(job, decision.at)}{remark(decision.reason)}\n"
   for step in job.plan.reversal() {
-    text.add("UNDO {step.name} takes={length(step.undo_time)}{remark(step.title)}\n")
+    details = "takes={length(step.undo_time)}{remark(step.title)}"
+    text.add("UNDO {step.name} {undo_progress(job, step)} {details}\n")
   }
 
   text
@@ -55,8 +56,8 @@ fn work_outlook(job: Job, now: Moment) -> Text {
 }
 
 fn reversal_outlook(job: Job, now: Moment) -> Text {
-  end = now + Duration.from_seconds(forecast.time_to_reverse(job.plan))
-  "reversing now={local(job, now)} {finish(job, end)}"
+  if not job.plan.steps.any(step => step.is_in_place()) { return "reversed now={local(job, now)}" }
+  "reversing now={local(job, now)} {finish(job, forecast.reversal_finish(job.plan, now))}"
 }
 
 fn finish(job: Job, end: Moment) -> Text {
@@ -68,10 +69,21 @@ fn progress(job: Job, step: Step) -> Text {
   can_start = step.is_to_do() and job.plan.prerequisites_finished(step)
   match step.status {
     :waiting => if can_start { "ready {start_by(job, step)}" } else { "waiting" }
-    :running(attempt) => "running by={attempt.by} since={local(job, attempt.since)}"
+    :running(attempt) => "running {worker(job, attempt)}"
     :finished => "finished"
     :failed => if can_start { "failed {start_by(job, step)}" } else { "failed" }
+    :undoing(attempt) => "undoing {worker(job, attempt)}"
+    :undone => "undone"
   }
+}
+
+fn undo_progress(job: Job, step: Step) -> Text {
+  if step.status is not :finished | :failed { return progress(job, step) }
+  if job.plan.is_still_needed(step.name) { "waiting" } else { "ready" }
+}
+
+fn worker(job: Job, attempt: Attempt) -> Text {
+  "by={attempt.by} since={local(job, attempt.since)}"
 }
 
 fn start_by(job: Job, step: Step) -> Text {
