@@ -102,6 +102,8 @@ test "a mistyped line is refused, and only one that's too long ends the connecti
       ("open other 06:00", "bad_window"),
       ("open other 0s", "bad_window"),
       ("open other 2030-01-30T06:00:00Z", "bad_window"),
+      ("log other", "no_such_job"),
+      ("log acme -1", "bad_number"),
       ("add other a 1m 1m", "no_such_job"),
       ("add acme a 1m", "bad_arguments"),
       ("add acme a 1m 1m afer=b", "bad_arguments"),
@@ -249,6 +251,7 @@ test "an abandoned job shows the reversal plan in place of the steps" {
       "ABANDONED by=ann at=05:30:00Z -- no time to retry",
       "UNDO schema ready takes=40m",
       "UNDO backup waiting takes=0s -- Back up the database",
+      "LAST 05:30:00Z ann abandon -- no time to retry",
       "STATUS acme reversing now=05:30:00Z finish=06:10:00Z late=10m",
       "END",
       "OK",
@@ -292,5 +295,26 @@ test "the reversal is ticked off, and its projected finish follows" {
     do_all("bo", ["undone acme app", "undo acme backup", "undone acme backup"])
     expect status().starts_with("reversed ")
     expect shown("UNDO").map(line => line.contains(" undone ")) == [true, true, true]
+  })
+}
+
+test "the log records who did what, and leaves out what was refused and other jobs" {
+  with_job(() => {
+    do_all("bo", ["open acme2 1h", "add acme2 x 1m 1m", "add acme a 7h 1m -- Migrate"])
+    expect outcome("ann", "start acme a") == "needs_override"
+    set_clock("00:05:00")
+    do_all("lea", ["override acme a it's usually quicker"])
+    set_clock("00:06:00")
+    do_all("ann", ["start acme a", "fail acme a out of disk"])
+    expect lines_with("", send("bo", "log acme")) == [
+      "LOG 1 00:00:00Z bo add a takes=7h undo=1m -- Migrate",
+      "LOG 2 00:05:00Z lea override a -- it's usually quicker",
+      "LOG 3 00:06:00Z ann start a",
+      "LOG 4 00:06:00Z ann fail a -- out of disk",
+      "OK",
+    ]
+    expect lines_with("LOG", send("bo", "log acme 3"))
+      == ["LOG 4 00:06:00Z ann fail a -- out of disk"]
+    expect send("bo", "log acme 4") == "OK"
   })
 }

@@ -12,6 +12,7 @@ pub type Request =
   | open(job: Name, closing: Closing)
   | act(job: Name, action: Action)
   | show(job: Name)
+  | log(job: Name, after: Int)
 
 // Returns the token from a connection's first line.
 pub fn parse_hello(line: [u8]) -> Text? {
@@ -25,6 +26,9 @@ pub fn parse(line: [u8]) -> Request {
   match words {
     ["open", job, closing] => :open(parse_name(job), parse_closing(closing))
     ["show", job] => :show(parse_name(job))
+    ["log", job] => :log(parse_name(job), 0)
+    ["log", job, after] =>
+      :log(parse_name(job), after.parse_digits(10) else fail Refusal.bad_number)
     ["add", job, ..] => :act(parse_name(job), parse_add(words[2..]))
     ["start", job, step] => :act(parse_name(job), :start(parse_name(step)))
     ["finish", job, step] => :act(parse_name(job), :finish(parse_name(step)))
@@ -42,7 +46,7 @@ pub fn parse(line: [u8]) -> Request {
 
 fn is_command(word: Str) -> Bool {
   word is "open" | "show" | "add" | "start" | "finish" | "fail" | "override" | "abandon" | "undo"
-    | "undone"
+    | "undone" | "log"
 }
 
 // A title has to follow "--", so that a misspelled `after=` isn't taken for one.

@@ -28,4 +28,5 @@ pub table Refusal | message: Str {
   nothing_to_undo | "the step never started, or someone has begun to undo it"
   still_needed    | "a step that depends on this one has to be undone first"
   not_undoing     | "nobody is undoing the step"
+  bad_number      | "that isn't the number of a log entry"
 }

@@ -3,13 +3,16 @@ import time
 import ./forecast
 import ./job { Decision, Job, override_lasts }
 import ./plan { Attempt, Step }
+import ./state { Entry, State }
 import ./values { Name, Note }
 
 // Everything about a job, from a JOB line to an END line.
-pub fn screen(name: Name, job: Job, now: Moment) -> Text {
+pub fn screen(state: State, name: Name, now: Moment) -> Text {
+  job = state.job(name)
   heading = "JOB {name} lead={job.lead} closes={local(job, job.closes)}\n"
   body = if job.abandoned is some(decision) { reversal_plan(job, decision) } else { work_plan(job) }
-  "{heading}{body}{status(name, job, now)}END\n"
+  last = if state.latest_entry(name) is some(entry) { "LAST {record(job, entry)}\n" } else { "" }
+  "{heading}{body}{last}{status(name, job, now)}END\n"
 }
 
 fn work_plan(job: Job) -> Text {
@@ -89,6 +92,29 @@ fn worker(job: Job, attempt: Attempt) -> Text {
 fn start_by(job: Job, step: Step) -> Text {
   latest = forecast.start_by(job.plan, job.closes, step) else return "start_by=override"
   "start_by={local(job, latest)}"
+}
+
+// A page of the record of who did what.
+pub fn log(state: State, name: Name, after: Int) -> Text {
+  job = state.job(name)
+  state.log_page(name, after)
+    .map(((number, entry)) => "LOG {number} {record(job, entry)}\n")
+    .join("")
+}
+
+fn record(job: Job, entry: Entry) -> Text {
+  what = match entry.action {
+    :add(step) => "add {step.name} {definition(step)}"
+    :start(step) => "start {step}"
+    :finish(step) => "finish {step}"
+    :report_failure(step, reason) => "fail {step}{remark(reason)}"
+    :override(step, reason) => "override {step}{remark(reason)}"
+    :abandon(reason) => "abandon{remark(reason)}"
+    :begin_undo(step) => "undo {step}"
+    :finish_undo(step) => "undone {step}"
+  }
+
+  "{local(job, entry.at)} {entry.by} {what}"
 }
 
 fn definition(step: Step) -> Text {

@@ -5,17 +5,49 @@ import ./job { Action, Job }
 import ./refusal { Refusal }
 import ./values { Name }
 
-pub type State { jobs: store.Table<Name, Job> = store.Table() }
+const log_page_size = 200
+
+// One line of a job's record of who did what.
+pub data Entry { at: Moment, by: Text, action: Action }
+
+pub type State {
+  jobs: store.Table<Name, Job> = store.Table(),
+  log: store.Table<(Name, Int), Entry> = store.Table(),  // Each job's entries count from 1.
+}
 
 pub State is store.Tables
 
 pub const database = saved_state.Database<State>.new()
 
 pub State is saved_state.Stored {
-  fn rules(_before: State, _after: State, edit _tx: saved_state.Tx) {}
+  // This runs after every change, and nothing is saved if a rule is broken.
+  fn rules(before: State, after: State, edit tx: saved_state.Tx) {
+    tx.guard_rule("the log is never rewritten", after.log.all_old_rows(before.log, _ => false))
+
+    is_recorded = after.jobs.all_changes(before.jobs, (name, old_job, _) => {
+      old_job is none or after.log_size(name) > before.log_size(name)
+    })
+
+    tx.guard_rule("every change to a job is in its log", is_recorded)
+  }
 }
 
 pub fn State.job(self, name: Name) -> Job { @jobs.get(name) else fail Refusal.no_such_job }
+
+pub fn State.log_size(self, name: Name) -> Int { @log.count_under(name) }
+
+// Returns a page of the entries that follow the one numbered `after`.
+pub fn State.log_page(self, name: Name, after: Int) -> List<(Int, Entry)> {
+  if not @jobs.has(name) { fail Refusal.no_such_job }
+  @log.all()
+    .under(name)
+    .after((name, after))
+    .limit(log_page_size)
+    .to_list()
+    .map(((key, entry)) => (key.1, entry))
+}
+
+pub fn State.latest_entry(self, name: Name) -> Entry? { @log.get((name, @log_size(name))) }
 
 pub fn State.open_job(edit self, name: Name, take job: Job) {
   if @jobs.has(name) { fail Refusal.job_exists }
@@ -25,4 +57,5 @@ pub fn State.open_job(edit self, name: Name, take job: Job) {
 pub fn State.act(edit self, name: Name, user: Str, now: Moment, action: Action) {
   edit job = @jobs.get_to_edit(name) else fail Refusal.no_such_job
   job.apply(user, now, action)
+  @log.insert((name, @log_size(name) + 1), Entry { at: now, by: user, action })
 }

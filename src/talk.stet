@@ -63,8 +63,8 @@ fn respond(user: Str, request: Request) -> Text fails Refusal {
       state.open_job(name, job)
     })
     :act(name, action) => change((state, now) => state.act(name, user, now, action))
-    :show(name) =>
-      "{screen.screen(name, database.state().job(name), whole_seconds(Clock.now()))}OK\n"
+    :show(name) => "{screen.screen(database.state(), name, whole_seconds(Clock.now()))}OK\n"
+    :log(name, after) => "{screen.log(database.state(), name, after)}OK\n"
   }
 }
 

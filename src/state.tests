@@ -1,0 +1,43 @@
+import ./plan { Step }
+
+fn State.add_step(edit self, name: Name) {
+  @act("acme", "lea", Moment.epoch(), :add(Step { name, work_time: 60, undo_time: 60 }))
+}
+
+fn state_with_a_step() -> State {
+  var state = State {}
+  state.open_job("acme", Job("lea", Moment.epoch() + 1h, 0, Moment.epoch()))
+  state.add_step("a")
+  state
+}
+
+// Returns whether the store's rules allow this edit.
+fn is_allowed(make_edit: fn(edit State) fails Refusal) -> Bool {
+  before = state_with_a_step()
+  var after = copy before, tx = saved_state.fake_tx("", Moment.epoch())
+  make_edit(edit after)
+  saved_state.run_rules(before, after, edit tx)
+  tx.broken_rule is none
+}
+
+test "a job can't change without an entry in its log" {
+  expect is_allowed(state => state.add_step("b"))
+  expect not is_allowed(state => {
+    _ = state.jobs.update("acme", job => job.apply("ann", Moment.epoch(), :start("a")))
+  })
+}
+
+test "an entry in the log can't be changed or removed" {
+  expect not is_allowed(state => {
+    _ = state.log.update(("acme", 1), entry => { entry.by = "bo" })
+  })
+
+  expect not is_allowed(state => state.log.remove(("acme", 1)))
+}
+
+test "the log is read 200 entries at a time" {
+  var state = state_with_a_step()
+  for n in 0..200 { state.add_step("s{n}") }
+  expect state.log_page("acme", 0).map(row => row.0) == List.filled_by(200, i => i + 1)
+  expect state.log_page("acme", 200).map(row => row.0) == [201]
+}
