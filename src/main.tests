@@ -1,7 +1,9 @@
 // These tests run the real main on a simulated network, disk and clock.
 import tasks
 import time
-import server/scenarios { checkpoint, move_clock, power_loss, send_sigterm, start, write_bytes }
+import server/scenarios {
+  checkpoint, move_clock, power_loss, send_sigterm, start, wait, write_bytes,
+}
 
 with scenarios
 
@@ -102,6 +104,7 @@ test "a mistyped line is refused, and only one that's too long ends the connecti
       ("open other 06:00", "bad_window"),
       ("open other 0s", "bad_window"),
       ("open other 2030-01-30T06:00:00Z", "bad_window"),
+      ("watch other", "no_such_job"),
       ("log other", "no_such_job"),
       ("log acme -1", "bad_number"),
       ("add other a 1m 1m", "no_such_job"),
@@ -133,8 +136,9 @@ test "a job survives a power failure" {
   })
 }
 
-test "a shutdown doesn't wait for an idle client" {
+test "a shutdown doesn't wait for idle clients or watchers" {
   with_job(() => {
+    watch("screen")
     since = checkpoint()
     send_sigterm()
     expect since.exit_codes() == [0]
@@ -316,5 +320,86 @@ test "the log records who did what, and leaves out what was refused and other jo
     expect lines_with("LOG", send("bo", "log acme 3"))
       == ["LOG 4 00:06:00Z ann fail a -- out of disk"]
     expect send("bo", "log acme 4") == "OK"
+  })
+}
+
+// Opens a connection that watches acme, and reads its first screen.
+fn watch(connection: Str) {
+  sign_in(connection, "bo")
+  expect send(connection, "watch acme").starts_with("OK\nJOB acme ")
+}
+
+// Returns what has been pushed to a connection, or is within a second.
+fn pushed(connection: Str) -> Text { write_bytes(connection, "", 1s).bytes().utf8_lossy() }
+
+test "each change is pushed to every watcher, and abandoning switches all of their screens" {
+  with_plan(() => {
+    screens = ["wall", "laptop"]
+    for screen in screens { watch(screen) }
+    do_all("ann", ["start acme backup"])
+    for screen in screens {
+      expect pushed(screen).contains("\nSTEP backup running by=ann ")
+    }
+
+    // Neither another job nor a refused request is news.
+    do_all("ann", ["open other 1h", "add other a 1m 1m"])
+    expect outcome("ann", "start acme app") == "not_ready"
+    expect pushed("wall") == ""
+
+    do_all("lea", ["abandon acme the customer called"])
+    for screen in screens {
+      news = pushed(screen)
+      expect news.contains("\nUNDO backup running ") and not news.contains("\nSTEP ")
+    }
+  })
+}
+
+test "a watcher can send commands, and half of one doesn't hold up its screen" {
+  with_plan(() => {
+    watch("wall")
+    expect write_bytes("wall", "finish ac", 1s).bytes() == ""
+    do_all("ann", ["start acme backup"])
+    expect pushed("wall").contains("\nSTEP backup running ")
+    reply = send("wall", "me backup")
+    expect reply.starts_with("OK\nJOB acme ") and reply.contains("\nSTEP backup finished ")
+  })
+}
+
+test "a quiet watcher gets a status each minute, and the second that it's too late to back out" {
+  with_job(() => {
+    do_all("ann", ["add acme a 1m 1h", "start acme a"])
+    sign_in("wall", "bo")
+    set_clock("04:58:30")
+    _ = send("wall", "watch acme")
+    wait(160s)
+    late = "turn_back_by=05:00:00Z back_out=too_late"
+    expect lines_with("", pushed("wall")) == [
+      "STATUS acme working now=04:59:30Z finish=04:59:30Z spare=1h30s turn_back_by=05:00:00Z back_out=safe",
+      "STATUS acme working now=05:00:01Z finish=05:00:01Z spare=59m59s {late}",
+      "STATUS acme working now=05:01:01Z finish=05:01:01Z spare=58m59s {late}",
+    ]
+  })
+}
+
+test "a watcher that stops reading holds nobody up, and then skips to the latest screen" {
+  with_job(() => {
+    watch("stuck")
+    for n in 0..40 { do_all("ann", ["add acme s{n} 1m 1m -- {"x".repeat(500)}"]) }
+    do_all("ann", ["abandon acme enough"])
+    news = pushed("stuck")
+    expect news.count("JOB acme ") < 40
+    expect news.contains("\nABANDONED by=ann ") and news.ends_with("\nEND\n")
+  })
+}
+
+test "when several people act at once, a watcher ends up with all of their changes" {
+  with_job(() => {
+    watch("wall")
+    simulate(only: [], () => {
+      _ = tasks.map(["lea", "ann", "bo"], user => do_all(user, ["add acme {user} 1m 1m"]))
+    })
+
+    last_screen = pushed("wall").split_text("JOB acme ").last() else ""
+    expect lines_with("STEP", last_screen).size == 3
   })
 }

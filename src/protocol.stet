@@ -12,6 +12,7 @@ pub type Request =
   | open(job: Name, closing: Closing)
   | act(job: Name, action: Action)
   | show(job: Name)
+  | watch(job: Name)
   | log(job: Name, after: Int)
 
 // Returns the token from a connection's first line.
@@ -26,6 +27,7 @@ pub fn parse(line: [u8]) -> Request {
   match words {
     ["open", job, closing] => :open(parse_name(job), parse_closing(closing))
     ["show", job] => :show(parse_name(job))
+    ["watch", job] => :watch(parse_name(job))
     ["log", job] => :log(parse_name(job), 0)
     ["log", job, after] =>
       :log(parse_name(job), after.parse_digits(10) else fail Refusal.bad_number)
@@ -46,7 +48,7 @@ pub fn parse(line: [u8]) -> Request {
 
 fn is_command(word: Str) -> Bool {
   word is "open" | "show" | "add" | "start" | "finish" | "fail" | "override" | "abandon" | "undo"
-    | "undone" | "log"
+    | "undone" | "log" | "watch"
 }
 
 // A title has to follow "--", so that a misspelled `after=` isn't taken for one.

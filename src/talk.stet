@@ -11,6 +11,7 @@ import ./protocol { Request }
 import ./refusal { Refusal }
 import ./screen
 import ./state { database, State }
+import ./watching { Watcher }
 
 const max_line_size = 4_096
 
@@ -18,17 +19,33 @@ pub const options: listener.Options = listener.Options {
   shutdown_timeout: 4s,
   read_timeout: 5m,
   files_per_connection: 0,
+  memory_per_connection: 4 << 20,  // The largest screen is over 1 MB, and is copied to be sent.
 }
 
 pub fn handle_connection(edit connection: listener.Connection, tokens: config.Tokens) {
   user = sign_in(edit connection, tokens) else return
   connection.idle_timeout = forever  // A step can take hours. TCP keepalive drops a dead client.
+  var watcher: Watcher? = none
   loop {
-    connection.mark_idle()
-    line = connection.read_line(max_line_size)
+    line = next_line(edit connection, edit watcher)
     if line.trim().is_empty() { continue }
-    reply = respond(user, protocol.parse(line)) catch refusal { error_line(refusal) }
+    reply = respond(user, protocol.parse(line), edit watcher) catch refusal { error_line(refusal) }
     connection.send(reply)
+  }
+}
+
+// Reads the client's next line, and meanwhile pushes the news of the job that it watches.
+fn next_line(edit connection: listener.Connection, edit watcher: Watcher?) -> List<u8> {
+  edit watching = watcher else {
+    connection.mark_idle()
+    return connection.read_line(max_line_size)
+  }
+
+  loop {
+    news = watching.take_news(database.state()) catch _ { panic("a job is never removed") }
+    connection.send(news)
+    connection.mark_idle()
+    return watching.read_line_or_news(edit connection, max_line_size) else continue
   }
 }
 
@@ -52,7 +69,7 @@ fn sign_in(edit connection: listener.Connection, tokens: config.Tokens) -> Text?
   none
 }
 
-fn respond(user: Str, request: Request) -> Text fails Refusal {
+fn respond(user: Str, request: Request, edit watcher: Watcher?) -> Text fails Refusal {
   match request {
     :open(name, closing) => change((state, now) => {
       job = match closing {
@@ -64,6 +81,10 @@ fn respond(user: Str, request: Request) -> Text fails Refusal {
     })
     :act(name, action) => change((state, now) => state.act(name, user, now, action))
     :show(name) => "{screen.screen(database.state(), name, whole_seconds(Clock.now()))}OK\n"
+    :watch(name) => {
+      watcher = Watcher(database.state(), name)
+      "OK\n"
+    }
     :log(name, after) => "{screen.log(database.state(), name, after)}OK\n"
   }
 }

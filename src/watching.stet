@@ -1,0 +1,78 @@
+// Decides what to push to a client that watches a job, and when. There's no queue: a client that
+// falls behind skips to the latest screen, so it can't hold anyone else up.
+import tasks
+import server/listener
+import ./forecast
+import ./job { Job }
+import ./screen
+import ./state { database, State }
+import ./values { Name }
+
+const status_interval = 1m
+
+pub type Watcher {
+  job: Name,
+  shown_log_size: Int? = none,  // Every change adds to the job's log, so this dates the screen.
+  status_due: MonotonicTime,
+}
+
+pub fn Watcher.new(state: State, job: Name) -> Watcher {
+  _ = state.job(job)
+  Watcher { job, status_due: Clock.monotonic() }
+}
+
+fn Watcher.is_behind(self, state: State) -> Bool { @shown_log_size != state.log_size(@job) }
+
+fn Watcher.is_status_due(self) -> Bool { Clock.monotonic() >= @status_due }
+
+// Returns a whole screen if the job has changed, a STATUS line if one is due, or else nothing.
+pub fn Watcher.take_news(edit self, state: State) -> Text {
+  if not @is_behind(state) and not @is_status_due() { return "" }
+  exact_now = Clock.now()
+  now = exact_now.round_down(1s)
+  job = state.job(@job)
+  news = if @is_behind(state) {
+    screen.screen(state, @job, now)
+  } else {
+    screen.status(@job, job, now)
+  }
+
+  @shown_log_size = state.log_size(@job)
+  @status_due = Clock.monotonic() + time_until_status(job, exact_now)
+  news
+}
+
+// A screen mustn't go on saying that it's safe to back out, so that moment gets a line of its own.
+fn time_until_status(job: Job, now: Moment) -> Duration {
+  too_late = forecast.turn_back_by(job.plan, job.closes) + 1s
+  if job.abandoned is none and now < too_late {
+    min(too_late - now, status_interval)
+  } else {
+    status_interval
+  }
+}
+
+// Reads the client's next line, or returns none as soon as there's news for it.
+pub fn Watcher.read_line_or_news(
+  self,
+  edit connection: listener.Connection,
+  max_line_size: Int,
+) -> List<u8>? {
+  change = database.watch(state => @is_behind(state)) catch e {
+    Log.line("can't watch a job: {e}")
+    fail listener.EndReason.aborted
+  }
+
+  tasks.cancel_when(
+    () => connection.read_line_or(
+      max_line_size,
+      change.key,
+      () => change.is_due() or @is_status_due(),
+    ),
+    () => {
+      _ = tasks.sleep(@status_due - Clock.monotonic())
+      change.key.wake_all()
+      _ = tasks.sleep(forever)  // Returning would cancel the read.
+    },
+  )
+}
