@@ -14,7 +14,7 @@ pub data Decision { by: Text, at: Moment, reason: Note }
 
 // Something that a person does to a job.
 pub type Action =
-  | add(step: Step)
+  | add(step: Step, before: List<Name>)
   | start(step: Name)
   | finish(step: Name)
   | report_failure(step: Name, reason: Note)
@@ -63,7 +63,7 @@ pub fn Job.apply(edit self, user: Str, now: Moment, action: Action) {
 
   @check_phase(action)
   match action {
-    :add(step) => @plan.add(step)
+    :add(step, before) => @plan.add(step, before)
     :start(name) => @start(user, now, name)
     :finish(name) => @plan.stop(name, has_worked: true)
     :report_failure(name, _) => @plan.stop(name, has_worked: false)
@@ -79,7 +79,7 @@ pub fn Job.apply(edit self, user: Str, now: Moment, action: Action) {
 
 fn Job.check_phase(self, action: Action) {
   match action {
-    :add(_) | :start(_) | :override(_, _) | :abandon(_) => if @abandoned is not none {
+    :add(_, _) | :start(_) | :override(_, _) | :abandon(_) => if @abandoned is not none {
       fail Refusal.abandoned
     }
     :begin_undo(_) | :finish_undo(_) => if @abandoned is none { fail Refusal.not_abandoned }

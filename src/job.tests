@@ -1,7 +1,7 @@
 fn minute(n: Int) -> Moment { Moment.from_seconds(60 * n) }
 
 fn add(name: Name, work_minutes: Int, undo_minutes: Int, needs: List<Name> = []) -> Action {
-  :add(Step { name, needs, work_time: 60 * work_minutes, undo_time: 60 * undo_minutes })
+  :add(Step { name, needs, work_time: 60 * work_minutes, undo_time: 60 * undo_minutes }, [])
 }
 
 // Lea's job, whose window closes at minute 100, after she has done these at minute 0.

@@ -403,3 +403,19 @@ test "when several people act at once, a watcher ends up with all of their chang
     expect lines_with("STEP", last_screen).size == 3
   })
 }
+
+test "a fix that's put before a failed step holds up its retry, and is reversed after it" {
+  with_plan(() => {
+    do_all("ann", ["start acme backup", "finish acme backup", "start acme schema"])
+    do_all("ann", ["fail acme schema out of disk", "add acme grow 10m 1m before=schema"])
+    expect shown("LAST")[0].ends_with(" ann add grow takes=10m undo=1m before=schema")
+    expect outcome("ann", "start acme schema") == "not_ready"
+
+    do_all("bo", ["start acme grow", "finish acme grow", "abandon acme still no room"])
+    expect shown("UNDO") == [
+      "UNDO schema ready takes=40m",
+      "UNDO grow waiting takes=1m",
+      "UNDO backup waiting takes=0s -- Back up the database",
+    ]
+  })
+}

@@ -65,13 +65,58 @@ fn Plan.position(self, name: Name) -> Size {
 
 // ## Changing the plan
 
-pub fn Plan.add(edit self, take step: Step) {
+// Adds a step, and makes it a prerequisite of the steps named in `before`. Those, and all that
+// follows from them, move to after it.
+pub fn Plan.add(edit self, take step: Step, before: [Name] = []) {
   require step.status is :waiting
 
   if @has(step.name) { fail Refusal.step_exists }
-  if not step.needs.all(need => @has(need)) { fail Refusal.no_such_step }
-  if @steps.size >= max_steps or step.needs.size > max_needs { fail Refusal.plan_full }
-  @steps.push(step)
+  if not step.needs.all(need => @has(need)) or not before.all(name => @has(name)) {
+    fail Refusal.no_such_step
+  }
+
+  if @steps.any(other => before.has(other.name) and not other.is_to_do()) {
+    fail Refusal.already_started
+  }
+
+  following = @with_dependents(before)
+  if step.needs.any(need => following.has(need)) { fail Refusal.cycle }
+  earlier = @steps.filter(other => not following.has(other.name))
+  later = @steps.filter(other => following.has(other.name)).map(other => {
+    if before.has(other.name) { Step { ..other, needs: other.needs + [step.name] } } else { other }
+  })
+
+  steps = earlier + [step] + later
+  prove every was in @steps {
+    any kept in steps { kept.name == was.name }
+  }
+
+  check_size(steps)
+  @steps = steps
+}
+
+fn check_size(steps: [Step]) {
+  if steps.size > max_steps or steps.any(step => step.needs.size > max_needs) {
+    fail Refusal.plan_full
+  }
+}
+
+// The steps with these names, and those that depend on them, however indirectly.
+fn Plan.with_dependents(self, names: [Name]) -> Set<Name> {
+  claim every step in @steps {
+    if names.has(step.name) or step.needs.any(need => result.has(need)) { result.has(step.name) }
+  }
+
+  var found = Set<Name>()
+  for at, step in @steps {
+    invariant every done in @steps[..at] {
+      if names.has(done.name) or done.needs.any(need => found.has(need)) { found.has(done.name) }
+    }
+
+    if names.has(step.name) or step.needs.any(need => found.has(need)) { found.add(step.name) }
+  }
+
+  found
 }
 
 // ## Doing the work

@@ -88,3 +88,28 @@ test "a step is undone once, after it has stopped and its dependents are undone"
   plan.begin_undo("a", attempt)
   expect names(plan.reversal()) == "b a"
 }
+
+test "a new step can go before others, which move with their dependents" {
+  var plan = plan_of([step("a"), step("b", ["a"]), step("c", ["b"]), step("d")])
+  plan.add(step("fix", ["d"]), before: ["b"])
+  expect names(plan.steps) == "a d fix b c"
+  expect plan.steps[3].needs == ["a", "fix"]
+}
+
+test "a new step can't make a cycle, or go before a step that's running or finished" {
+  var plan = plan_of([step("a"), step("b", ["a"]), step("c", ["b"])])
+  expect plan.add(step("x", ["a"]), before: ["a"]) fails :cycle
+  expect plan.add(step("x", ["c"]), before: ["a"]) fails :cycle
+  expect plan.add(step("x"), before: ["x"]) fails :no_such_step
+  plan.start("a", attempt)
+  expect plan.add(step("x"), before: ["a"]) fails :already_started
+  plan.stop("a", has_worked: true)
+  expect plan.add(step("x"), before: ["a"]) fails :already_started
+  expect names(plan.steps) == "a b c"
+}
+
+test "a step can't be given a 51st prerequisite" {
+  var plan = plan_of([step("last")])
+  for n in 0..50 { plan.add(step("s{n}"), before: ["last"]) }
+  expect plan.add(step("extra"), before: ["last"]) fails :plan_full
+}

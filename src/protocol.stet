@@ -63,14 +63,16 @@ fn parse_add(words: [Str]) -> Action {
   }
 
   if dashes is some(at) { step.title = parse_note(words[at + 1..]) }
+  var before = List<Name>()
   for link in fields[3..] {
     match link.cut('=') {
       ("after", some(names)) => add_names(edit step.needs, names)
+      ("before", some(names)) => add_names(edit before, names)
       else => fail Refusal.bad_arguments
     }
   }
 
-  :add(step)
+  :add(step, before)
 }
 
 fn add_names(edit names: List<Name>, with_commas: Str) {

@@ -29,4 +29,5 @@ pub table Refusal | message: Str {
   still_needed    | "a step that depends on this one has to be undone first"
   not_undoing     | "nobody is undoing the step"
   bad_number      | "that isn't the number of a log entry"
+  cycle           | "the step would have to come both before and after another"
 }

@@ -104,7 +104,7 @@ pub fn log(state: State, name: Name, after: Int) -> Text {
 
 fn record(job: Job, entry: Entry) -> Text {
   what = match entry.action {
-    :add(step) => "add {step.name} {definition(step)}"
+    :add(step, before) => "add {step.name} {definition(step, before)}"
     :start(step) => "start {step}"
     :finish(step) => "finish {step}"
     :report_failure(step, reason) => "fail {step}{remark(reason)}"
@@ -117,9 +117,9 @@ fn record(job: Job, entry: Entry) -> Text {
   "{local(job, entry.at)} {entry.by} {what}"
 }
 
-fn definition(step: Step) -> Text {
+fn definition(step: Step, before: [Name] = []) -> Text {
   times = "takes={length(step.work_time)} undo={length(step.undo_time)}"
-  "{times}{name_list("after", step.needs)}{remark(step.title)}"
+  "{times}{name_list("after", step.needs)}{name_list("before", before)}{remark(step.title)}"
 }
 
 fn name_list(label: Str, names: [Name]) -> Text {

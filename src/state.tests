@@ -1,7 +1,7 @@
 import ./plan { Step }
 
 fn State.add_step(edit self, name: Name) {
-  @act("acme", "lea", Moment.epoch(), :add(Step { name, work_time: 60, undo_time: 60 }))
+  @act("acme", "lea", Moment.epoch(), :add(Step { name, work_time: 60, undo_time: 60 }, []))
 }
 
 fn state_with_a_step() -> State {
