@@ -4,7 +4,7 @@ import server/store
 import ./forecast
 import ./plan { Attempt, Plan, Step }
 import ./refusal { Refusal }
-import ./values { Deadline, Name, Note }
+import ./values { Deadline, Estimate, Name, Note }
 
 // An override is given for how things stand, so it lapses if it isn't used soon.
 pub const override_lasts = 15m
@@ -15,6 +15,7 @@ pub data Decision { by: Text, at: Moment, reason: Note }
 // Something that a person does to a job.
 pub type Action =
   | add(step: Step, before: List<Name>)
+  | estimate(step: Name, work_time: Estimate, undo_time: Estimate)
   | start(step: Name)
   | finish(step: Name)
   | report_failure(step: Name, reason: Note)
@@ -64,6 +65,10 @@ pub fn Job.apply(edit self, user: Str, now: Moment, action: Action) {
   @check_phase(action)
   match action {
     :add(step, before) => @plan.add(step, before)
+    :estimate(name, work_time, undo_time) => {
+      @check_lead(user)  // Anyone else could get around the override by lowering an estimate.
+      @plan.estimate(name, work_time, undo_time)
+    }
     :start(name) => @start(user, now, name)
     :finish(name) => @plan.stop(name, has_worked: true)
     :report_failure(name, _) => @plan.stop(name, has_worked: false)
@@ -77,6 +82,10 @@ pub fn Job.apply(edit self, user: Str, now: Moment, action: Action) {
   }
 }
 
+fn Job.check_lead(self, user: Str) {
+  if user != @lead { fail Refusal.not_lead }
+}
+
 fn Job.check_phase(self, action: Action) {
   match action {
     :add(_, _) | :start(_) | :override(_, _) | :abandon(_) => if @abandoned is not none {
@@ -84,7 +93,7 @@ fn Job.check_phase(self, action: Action) {
     }
     :begin_undo(_) | :finish_undo(_) => if @abandoned is none { fail Refusal.not_abandoned }
     // A step that was running when the job was abandoned still has to be reported.
-    :finish(_) | :report_failure(_, _) => {}
+    :finish(_) | :report_failure(_, _) | :estimate(_, _, _) => {}
   }
 }
 
@@ -111,7 +120,7 @@ fn Job.has_override(self, name: Name, now: Moment) -> Bool {
 }
 
 fn Job.override(edit self, user: Str, now: Moment, name: Name, reason: Note) {
-  if user != @lead { fail Refusal.not_lead }
+  @check_lead(user)
   _ = @plan.check_can_start(name)
   @overrides[name] = Decision { by: user, at: now, reason }
 }

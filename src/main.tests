@@ -419,3 +419,14 @@ test "a fix that's put before a failed step holds up its retry, and is reversed 
     ]
   })
 }
+
+test "only the lead can correct an estimate, and both times are worked out again" {
+  with_plan(() => {
+    do_all("ann", ["start acme backup"])
+    expect outcome("ann", "estimate acme backup 1h 10m") == "not_lead"
+    expect outcome("lea", "estimate acme other 1h 10m") == "no_such_step"
+    do_all("lea", ["estimate acme backup 1h 10m"])
+    expect status().contains(" finish=02:30:00Z spare=3h30m turn_back_by=05:50:00Z ")
+    expect shown("LAST")[0].ends_with(" lea estimate backup takes=1h undo=10m")
+  })
+}

@@ -119,6 +119,12 @@ fn Plan.with_dependents(self, names: [Name]) -> Set<Name> {
   found
 }
 
+pub fn Plan.estimate(edit self, name: Name, work_time: Estimate, undo_time: Estimate) {
+  at = @position(name)
+  @steps[at].work_time = work_time
+  @steps[at].undo_time = undo_time
+}
+
 // ## Doing the work
 
 pub fn Plan.prerequisites_finished(self, step: Step) -> Bool {

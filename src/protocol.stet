@@ -32,6 +32,10 @@ pub fn parse(line: [u8]) -> Request {
     ["log", job, after] =>
       :log(parse_name(job), after.parse_digits(10) else fail Refusal.bad_number)
     ["add", job, ..] => :act(parse_name(job), parse_add(words[2..]))
+    ["estimate", job, step, work_time, undo_time] => :act(
+      parse_name(job),
+      :estimate(parse_name(step), parse_estimate(work_time), parse_estimate(undo_time)),
+    )
     ["start", job, step] => :act(parse_name(job), :start(parse_name(step)))
     ["finish", job, step] => :act(parse_name(job), :finish(parse_name(step)))
     ["fail", job, step, _, ..] =>
@@ -48,7 +52,7 @@ pub fn parse(line: [u8]) -> Request {
 
 fn is_command(word: Str) -> Bool {
   word is "open" | "show" | "add" | "start" | "finish" | "fail" | "override" | "abandon" | "undo"
-    | "undone" | "log" | "watch"
+    | "undone" | "log" | "watch" | "estimate"
 }
 
 // A title has to follow "--", so that a misspelled `after=` isn't taken for one.
@@ -58,8 +62,8 @@ fn parse_add(words: [Str]) -> Action {
   [name, work_time, undo_time, ..] = fields else fail Refusal.bad_arguments
   var step = Step {
     name: parse_name(name),
-    work_time: parse_estimate(work_time) else fail Refusal.bad_duration,
-    undo_time: parse_estimate(undo_time) else fail Refusal.bad_duration,
+    work_time: parse_estimate(work_time),
+    undo_time: parse_estimate(undo_time),
   }
 
   if dashes is some(at) { step.title = parse_note(words[at + 1..]) }
@@ -84,12 +88,14 @@ fn parse_note(words: [Str]) -> Note { Note.of(words.join(" ")) else fail Refusal
 fn parse_name(word: Str) -> Name { Name.of(word) else fail Refusal.bad_name }
 
 fn parse_closing(word: Str) -> Closing {
-  if parse_estimate(word) is some(seconds) { return :after(Duration.from_seconds(seconds)) }
+  if parse_seconds(word) is some(seconds) { return :after(Duration.from_seconds(seconds)) }
   (timestamp, utc_offset) = time.Timestamp.parse_zoned(word) catch _ { fail Refusal.bad_window }
   :at(timestamp.moment().round_down(1s), utc_offset)
 }
 
-fn parse_estimate(word: Str) -> Estimate? {
+fn parse_estimate(word: Str) -> Estimate { parse_seconds(word) else fail Refusal.bad_duration }
+
+fn parse_seconds(word: Str) -> Estimate? {
   length = try time.parse_duration(word)
   if length == length.round_down(1s) { Estimate.of(length.seconds()) } else { none }
 }

@@ -105,6 +105,8 @@ pub fn log(state: State, name: Name, after: Int) -> Text {
 fn record(job: Job, entry: Entry) -> Text {
   what = match entry.action {
     :add(step, before) => "add {step.name} {definition(step, before)}"
+    :estimate(step, work_time, undo_time) =>
+      "estimate {step} takes={length(work_time)} undo={length(undo_time)}"
     :start(step) => "start {step}"
     :finish(step) => "finish {step}"
     :report_failure(step, reason) => "fail {step}{remark(reason)}"
