@@ -49,6 +49,30 @@ pub fn Job.apply(edit self, user: Str, now: Moment, action: Action) {
       or ((old @overrides).get(name) is some(given) and given.at <= now <= given.at + 15m)
   }
 
+  // A start that the rules allow is never refused, and it marks the step as running.
+  claim every at, step in old @plan.steps {
+    spec started =
+      (old @plan.steps)[..at] + [running(step, user, now)] + (old @plan.steps)[at + 1..]
+    if action == :start(step.name) {
+      if succeeds {
+        @plan.steps == started
+      } else {
+        old @abandoned is not none
+          or not is_ready(old @plan.steps, step)
+          or not leaves_time_to_back_out(started, @closes, now)
+      }
+    }
+  }
+
+  // No other action sets a step running.
+  claim if action is not :start(_) {
+    every step in @plan.steps {
+      if step.status is :running(_) {
+        any was in old @plan.steps { was.name == step.name and was.status == step.status }
+      }
+    }
+  }
+
   // Only the lead's own action makes an override, and a start uses it up.
   claim every name, given in @overrides {
     (old @overrides).get(name) == given
@@ -94,6 +118,16 @@ fn Job.check_phase(self, action: Action) {
     :begin_undo(_) | :finish_undo(_) => if @abandoned is none { fail Refusal.not_abandoned }
     // A step that was running when the job was abandoned still has to be reported.
     :finish(_) | :report_failure(_, _) | :estimate(_, _, _) => {}
+  }
+}
+
+spec fn running(step: Step, user: Text, now: Moment) -> Step {
+  Step { ..step, status: :running(Attempt { by: user, since: now }) }
+}
+
+spec fn is_ready(steps: [Step], step: Step) -> Bool {
+  step.status is :waiting | :failed and every other in steps {
+    if step.needs.has(other.name) { other.status is :finished }
   }
 }
 

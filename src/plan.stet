@@ -52,6 +52,18 @@ pub type Plan { pub readonly steps: List<Step> = [] } where steps.size <= max_st
       }
     }
   }
+  // No step leaves the plan or loses a prerequisite, and one that has started is never forgotten.
+  claim every method {
+    every was in old @steps {
+      any kept in @steps { carries_on(was, kept) }
+    }
+  }
+
+spec fn carries_on(was: Step, kept: Step) -> Bool {
+  kept.name == was.name
+    and (was.status is :waiting or kept.status is not :waiting)
+    and every need in was.needs { kept.needs.has(need) }
+}
 
 pub Plan is Bytes
 
@@ -88,7 +100,7 @@ pub fn Plan.add(edit self, take step: Step, before: [Name] = []) {
 
   steps = earlier + [step] + later
   prove every was in @steps {
-    any kept in steps { kept.name == was.name }
+    any kept in steps { carries_on(was, kept) }
   }
 
   check_size(steps)
