@@ -2,7 +2,7 @@
 import tasks
 import time
 import server/scenarios {
-  checkpoint, move_clock, power_loss, send_sigterm, start, wait, write_bytes,
+  checkpoint, move_clock, power_loss, send_sigterm, set_disk_fault, start, wait, write_bytes,
 }
 
 with scenarios
@@ -428,5 +428,40 @@ test "only the lead can correct an estimate, and both times are worked out again
     do_all("lea", ["estimate acme backup 1h 10m"])
     expect status().contains(" finish=02:30:00Z spare=3h30m turn_back_by=05:50:00Z ")
     expect shown("LAST")[0].ends_with(" lea estimate backup takes=1h undo=10m")
+  })
+}
+
+test "a change that can't be saved is refused, and no screen shows it" {
+  with_plan(() => {
+    watch("wall")
+    set_disk_fault(:full)
+    expect outcome("ann", "start acme backup") == "try_later"
+    expect pushed("wall") == ""
+    set_disk_fault(:ok)
+    do_all("ann", ["start acme backup"])
+  })
+}
+
+// This runs many times, with a crash, a power loss or a bad disk at each write and sync in turn.
+test "whatever fails, a confirmed start is in the reversal plan, and its override is in the log" {
+  with_job(() => {
+    do_all("ann", ["add acme a 7h 1m"])
+    (overridden, started) = simulate(() => {
+      (outcome("lea", "override acme a agreed"), outcome("ann", "start acme a"))
+    })
+
+    sign_in("later", "bo")
+    do_all("later", ["abandon acme the server restarted"])
+    power_loss()
+    start([])
+
+    sign_in("last", "bo")
+    log = send("last", "log acme")
+    has_override = log.contains(" lea override a -- agreed\n")
+    has_start = log.contains(" ann start a\n")
+    expect has_start == (shown("UNDO a ", "last").size == 1)
+    if overridden == "OK" or has_start { expect has_override }
+    if started == "OK" { expect has_start }
+    if started == "try_later" { expect not has_start }
   })
 }

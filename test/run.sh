@@ -1,5 +1,5 @@
 #!/bin/bash
-# Runs the built server on real sockets and a real disk, and kills it partway through a job.
+# Runs the built server on real sockets and a real disk, and kills it partway through the largest job.
 # The test runner sets PROGRAM and PORT.
 set -e
 trap 'kill "$pid" 2> /dev/null || true' EXIT
@@ -38,12 +38,31 @@ start_server() {
 }
 
 start_server
-send 'open acme 1h'
+send 'open acme 12h'
+
+# The largest plan: 500 steps with the longest names and titles, and up to 50 prerequisites each.
+title=$(printf '%0500d' 0)
+steps=($(seq -f '%032g' 500))
+for n in "${!steps[@]}"; do
+  first=$((n > 50 ? n - 50 : 0))
+  needs=$(IFS=,; echo "${steps[*]:first:n-first}")
+  send "add acme ${steps[n]} 1m 10s ${needs:+after=$needs} -- $title"
+done
+send 'add acme extra 1m 1m' 'ERR plan_full *'
+
+for step in "${steps[@]:0:20}"; do
+  send "start acme $step"
+  send "finish acme $step"
+done
 
 kill -9 "$pid"
 wait "$pid" 2> /dev/null || true
 start_server
-send 'show acme' 'JOB acme lead=lea *'
+send 'watch acme'
+expect_line 'STATUS acme working * back_out=safe'
+send 'abandon acme the server was killed'
+for n in $(seq 19 -1 0); do expect_line "UNDO ${steps[n]} *"; done
+expect_line 'STATUS acme reversing *'
 
 kill "$pid"
 wait "$pid" || { echo "the server didn't exit cleanly on SIGTERM"; exit 1; }
