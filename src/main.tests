@@ -384,10 +384,10 @@ test "a quiet watcher gets a status each minute, and the second that it's too la
 test "a watcher that stops reading holds nobody up, and then skips to the latest screen" {
   with_job(() => {
     watch("stuck")
-    for n in 0..40 { do_all("ann", ["add acme s{n} 1m 1m -- {"x".repeat(500)}"]) }
+    for n in 0..60 { do_all("ann", ["add acme s{n} 1m 1m -- {"x".repeat(200)}"]) }
     do_all("ann", ["abandon acme enough"])
     news = pushed("stuck")
-    expect news.count("JOB acme ") < 40
+    expect news.count("JOB acme ") < 60
     expect news.contains("\nABANDONED by=ann ") and news.ends_with("\nEND\n")
   })
 }

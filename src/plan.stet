@@ -140,7 +140,7 @@ pub fn Plan.estimate(edit self, name: Name, work_time: Estimate, undo_time: Esti
 // ## Doing the work
 
 pub fn Plan.prerequisites_finished(self, step: Step) -> Bool {
-  @steps.all(other => other.status is :finished or not step.needs.has(other.name))
+  step.needs.all(need => @steps.any(other => other.status is :finished and other.name == need))
 }
 
 // Returns the step's position, or fails if the plan doesn't let it start.

@@ -13,7 +13,7 @@ pub table Refusal | message: Str {
   no_such_job     | "there's no job with that name"
   job_exists      | "a job already has that name"
   bad_duration    | "a duration is whole seconds up to a week, such as 90s, 15m or 1h30m"
-  bad_note        | "a title or a reason is 1 to 500 bytes, with no control characters"
+  bad_note        | "a title or a reason is 1 to 200 bytes, with no control characters"
   no_such_step    | "the job has no step with that name"
   step_exists     | "a step already has that name"
   plan_full       | "a job has at most 500 steps, with 50 prerequisites each"

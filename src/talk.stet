@@ -19,7 +19,7 @@ pub const options: listener.Options = listener.Options {
   shutdown_timeout: 4s,
   read_timeout: 5m,
   files_per_connection: 0,
-  memory_per_connection: 4 << 20,  // The largest screen is over 1 MB, and is copied to be sent.
+  memory_per_connection: 4 << 20,  // The largest screen is about 1 MB, and is copied to be sent.
 }
 
 pub fn handle_connection(edit connection: listener.Connection, tokens: config.Tokens) {

@@ -12,7 +12,7 @@ fn is_name(text: Str) -> Bool {
 pub type Note = Text where is_note(it)
 
 fn is_note(text: Str) -> Bool {
-  1 <= text.size <= 500 and not text.char_list().any(c => c.is_unsafe_to_print())
+  1 <= text.size <= 200 and not text.char_list().any(c => c.is_unsafe_to_print())
 }
 
 // How long something is expected to take, in seconds. It's a week at most.

@@ -41,7 +41,7 @@ start_server
 send 'open acme 12h'
 
 # The largest plan: 500 steps with the longest names and titles, and up to 50 prerequisites each.
-title=$(printf '%0500d' 0)
+title=$(printf '%0200d' 0)
 steps=($(seq -f '%032g' 500))
 for n in "${!steps[@]}"; do
   first=$((n > 50 ? n - 50 : 0))
