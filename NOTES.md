@@ -7,6 +7,8 @@
 - **What is "too little time to back out"?** A start needs the override unless this step, and every
   step that's running, can reach its planned end with time left to reverse all the started work.
   Ending exactly as the window closes is in time.
+- **Can a running step be stopped at once?** The time to turn back assumes so, and counts its whole
+  undo time. If a step can't be interrupted, the team has to allow for that in its undo time.
 - **Who may abandon the job?** Anyone who is signed in, since turning back mustn't wait for the
   lead. It can't be taken back.
 
@@ -19,3 +21,19 @@
    the window closes.
 5. Once the job is abandoned, no step starts, and every screen shows the reversal plan.
 6. What the server has confirmed is never lost, and the record of who did what is never rewritten.
+
+## Other rules
+- Everyone with a token can see and work on every job, and can report a step that someone else
+  started. A job's lead and window never change, and neither a job nor a step can be removed.
+- The time to turn back covers the work started so far, so it moves earlier as steps start.
+- The projected finish assumes that there are enough people to run all ready steps at once, that an
+  overrunning step ends now, and that a failed one is tried again in full.
+- A failed step has to be reversed like any other started step, and once, however often it was tried.
+- A job whose steps have all finished can still get new steps, or be abandoned.
+- An override also lapses if the clock is set back to before it was given.
+- Times are whole seconds by the server's clock, when it gets the command.
+- A connection watches one job, the last that it asked for. A slow one skips to the latest screen.
+- A refused command changes nothing. After `ERR maybe_saved` or no reply, look at the job's log.
+- A bad `hello`, or a line over 4,096 bytes, ends the connection. Other mistakes don't.
+- A job has at most 500 steps, with 50 prerequisites each. A name is at most 32 bytes, a title or a
+  reason 200, and a duration a week.

@@ -1,4 +1,4 @@
-// Why a request was refused. A refused request changes nothing.
+// Why a request was refused. Nothing has changed, except perhaps after `maybe_saved`.
 
 // The client gets "ERR", the case's name and the message.
 pub table Refusal | message: Str {
