@@ -68,7 +68,8 @@ These hold for the plan and the job, whatever is done to them:
 - Without an override from the last 15 minutes, a step starts only if all running work can reach
   its planned end with time left to reverse everything started. A ready step that leaves that time
   is never refused, unless the job is abandoned.
-- Only the lead's own command makes an override, and a start uses it up.
+- Only the lead's own command makes an override, and a start uses it up. The lead and the window
+  never change.
 - The time to turn back is the window's end, less the undo time of every step that has started.
 - The reversal plan lists every started step once and no others, each after the started steps that
   have it as a prerequisite. Undoing a step can't begin until those are undone.

@@ -86,6 +86,9 @@ pub fn Job.apply(edit self, user: Str, now: Moment, action: Action) {
     @abandoned == decision and (fails or action is not :start(_))
   }
 
+  // Nobody gets around those rules by moving the window or taking over as lead.
+  claim @closes == old @closes and @lead == old @lead
+
   @check_phase(action)
   match action {
     :add(step, before) => @plan.add(step, before)
