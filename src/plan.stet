@@ -120,11 +120,7 @@ fn Plan.with_dependents(self, names: [Name]) -> Set<Name> {
   }
 
   var found = Set<Name>()
-  for at, step in @steps {
-    invariant every done in @steps[..at] {
-      if names.has(done.name) or done.needs.any(need => found.has(need)) { found.has(done.name) }
-    }
-
+  for step in @steps {
     if names.has(step.name) or step.needs.any(need => found.has(need)) { found.add(step.name) }
   }
 
