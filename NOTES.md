@@ -29,6 +29,8 @@
 - The projected finish assumes that there are enough people to run all ready steps at once, that an
   overrunning step ends now, and that a failed one is tried again in full.
 - A failed step has to be reversed like any other started step, and once, however often it was tried.
+- A step can't be undone until every started step that depends on it has been, even if that's only
+  through a step that never started.
 - A job whose steps have all finished can still get new steps, or be abandoned.
 - An override also lapses if the clock is set back to before it was given.
 - Times are whole seconds by the server's clock, when it gets the command.

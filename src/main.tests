@@ -420,6 +420,20 @@ test "a fix that's put before a failed step holds up its retry, and is reversed 
   })
 }
 
+test "a fix that never started still makes its prerequisite wait for the failed step's undo" {
+  with_job(() => {
+    do_all("ann", ["add acme a 1m 1m", "add acme f 1m 1m", "start acme a", "finish acme a"])
+    do_all("ann", ["start acme f", "fail acme f oops", "add acme x 1m 1m after=a before=f"])
+    do_all("ann", ["abandon acme enough"])
+    expect shown("UNDO") == ["UNDO f ready takes=1m", "UNDO a waiting takes=1m"]
+    expect outcome("bo", "undo acme a") == "still_needed"
+
+    do_all("bo", ["undo acme f", "undone acme f"])
+    expect shown("UNDO") == ["UNDO f undone takes=1m", "UNDO a ready takes=1m"]
+    do_all("bo", ["undo acme a"])
+  })
+}
+
 test "only the lead can correct an estimate, and both times are worked out again" {
   with_plan(() => {
     do_all("ann", ["start acme backup"])

@@ -176,8 +176,15 @@ pub fn Plan.reversal(self) -> List<Step> {
   @steps.filter(step => step.has_started()).reversed()
 }
 
-pub fn Plan.is_still_needed(self, name: Name) -> Bool {
-  @steps.any(other => other.is_in_place() and other.needs.has(name))
+// The steps that a step in place depends on, however indirectly. The link may be a step that never
+// started, since a new one can be put before one that has failed.
+pub fn Plan.still_needed(self) -> Set<Name> {
+  var needed = Set<Name>()
+  for step in reverse @steps {
+    if step.is_in_place() or needed.has(step.name) { needed.extend(step.needs) }
+  }
+
+  needed
 }
 
 pub fn Plan.begin_undo(edit self, name: Name, take attempt: Attempt) {
@@ -195,7 +202,7 @@ pub fn Plan.begin_undo(edit self, name: Name, take attempt: Attempt) {
     :waiting | :undoing(_) | :undone => fail Refusal.nothing_to_undo
   }
 
-  if @is_still_needed(name) { fail Refusal.still_needed }
+  if @still_needed().has(name) { fail Refusal.still_needed }
   @steps[at].status = :undoing(attempt)
 }
 

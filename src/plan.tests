@@ -89,6 +89,21 @@ test "a step is undone once, after it has stopped and its dependents are undone"
   expect names(plan.reversal()) == "b a"
 }
 
+test "a step waits to be undone for one that depends on it through steps that never started" {
+  var plan = plan_of([step("a"), step("f")])
+  plan.complete("a")
+  plan.start("f", attempt)
+  plan.stop("f", has_worked: false)
+  plan.add(step("x", ["a"]))
+  plan.add(step("y", ["x"]), before: ["f"])
+  expect names(plan.reversal()) == "f a"
+  expect plan.begin_undo("a", attempt) fails :still_needed
+  plan.begin_undo("f", attempt)
+  expect plan.begin_undo("a", attempt) fails :still_needed
+  plan.finish_undo("f")
+  plan.begin_undo("a", attempt)
+}
+
 test "a new step can go before others, which move with their dependents" {
   var plan = plan_of([step("a"), step("b", ["a"]), step("c", ["b"]), step("d")])
   plan.add(step("fix", ["d"]), before: ["b"])

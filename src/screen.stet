@@ -31,9 +31,10 @@ fn work_plan(job: Job) -> Text {
 
 fn reversal_plan(job: Job, decision: Decision) -> Text {
   var text = "ABANDONED by={decision.by} at={local(job, decision.at)}{remark(decision.reason)}\n"
+  still_needed = job.plan.still_needed()
   for step in job.plan.reversal() {
     details = "takes={length(step.undo_time)}{remark(step.title)}"
-    text.add("UNDO {step.name} {undo_progress(job, step)} {details}\n")
+    text.add("UNDO {step.name} {undo_progress(job, step, still_needed)} {details}\n")
   }
 
   text
@@ -80,9 +81,9 @@ fn progress(job: Job, step: Step) -> Text {
   }
 }
 
-fn undo_progress(job: Job, step: Step) -> Text {
+fn undo_progress(job: Job, step: Step, still_needed: Set<Name>) -> Text {
   if step.status is not :finished | :failed { return progress(job, step) }
-  if job.plan.is_still_needed(step.name) { "waiting" } else { "ready" }
+  if still_needed.has(step.name) { "waiting" } else { "ready" }
 }
 
 fn worker(job: Job, attempt: Attempt) -> Text {
