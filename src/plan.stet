@@ -1,5 +1,7 @@
 // A job's steps, and the order that their prerequisites put them in. Nothing here knows about the
 // window or about who may do what.
+part proofs/plan
+
 import bytes { Bytes }
 import ./refusal { Refusal }
 import ./values { Estimate, Name, Note }
@@ -160,38 +162,69 @@ pub fn Plan.stop(edit self, name: Name, has_worked: Bool) {
 
 // ## Backing out
 
+// For claims: whether a chain of prerequisites leads from `step` to the one with this name, through
+// any steps at all. A plan has no cycles, so no chain has more links than the plan has steps.
+pub spec fn depends_on(steps: [Step], step: Step, name: Name) -> Bool {
+  is_linked(steps, step, name, steps.size)
+}
+
+spec fn is_linked(steps: [Step], step: Step, name: Name, max_links: Int) -> Bool {
+  decreases max_links
+
+  if max_links <= 0 { return false }
+  step.needs.has(name) or any link in steps {
+    link.needs.has(name) and is_linked(steps, step, link.name, max_links - 1)
+  }
+}
+
 // The steps to reverse, in order.
 pub fn Plan.reversal(self) -> List<Step> {
   // **Reversal.** It lists every started step, and nothing else, once.
   claim every step in @steps { result.has(step) == (step.status is not :waiting) }
   claim every step in result { @steps.has(step) }
 
-  // No step comes before one that depends on it.
+  // No step comes before one that depends on it, directly or not.
   claim every j in 0..result.size {
     every i in 0..j {
-      result[i].name != result[j].name and not result[j].needs.has(result[i].name)
+      result[i].name != result[j].name and not depends_on(@steps, result[j], result[i].name)
     }
   }
 
+  proof dependents_come_later(self, @steps.size)
   @steps.filter(step => step.has_started()).reversed()
 }
 
 // The steps that a step in place depends on, however indirectly. The link may be a step that never
 // started, since a new one can be put before one that has failed.
 pub fn Plan.still_needed(self) -> Set<Name> {
+  claim every name: Name {
+    result.has(name) == any step in @steps {
+      step.status is not :waiting | :undone and depends_on(@steps, step, name)
+    }
+  }
+
   var needed = Set<Name>()
-  for step in reverse @steps {
+  for at, step in reverse @steps {
+    invariant every i in at..@steps.size { passes_on_needs(@steps[i], needed) }
+    invariant every name in needed {
+      any other in @steps {
+        other.is_in_place() and is_linked(@steps, other, name, @steps.size - at)
+      }
+    }
+
+    proof more_links_do_no_harm(@steps, @steps.size - at - 1)
     if step.is_in_place() or needed.has(step.name) { needed.extend(step.needs) }
   }
 
+  proof covers_every_chain(@steps, needed, @steps.size)
   needed
 }
 
 pub fn Plan.begin_undo(edit self, name: Name, take attempt: Attempt) {
-  // Nothing is taken from under a started step that hasn't been undone.
+  // Nothing is taken from under a started step that hasn't been undone, however far above it is.
   claim if succeeds {
-    every other in @steps {
-      if other.needs.has(name) { other.status is :waiting | :undone }
+    every other in old @steps {
+      if depends_on(old @steps, other, name) { other.status is :waiting | :undone }
     }
   }
 
