@@ -2,7 +2,7 @@
 import time
 import server/store
 import ./forecast
-import ./plan { Attempt, Plan, Step }
+import ./plan { Attempt, carries_on, Plan, Status, Step }
 import ./refusal { Refusal }
 import ./values { Deadline, Estimate, Name, Note }
 
@@ -45,8 +45,7 @@ pub fn Job.apply(edit self, user: Str, now: Moment, action: Action) {
   // **Backing out.** Without an override from the last 15 minutes, a step starts only if all the
   // running work can reach its planned end, with time left to reverse everything that has started.
   claim if succeeds and action is :start(name) {
-    leaves_time_to_back_out(@plan.steps, @closes, now)
-      or ((old @overrides).get(name) is some(given) and given.at <= now <= given.at + 15m)
+    leaves_time_to_back_out(@plan.steps, @closes, now) or is_overridden(old @overrides, name, now)
   }
 
   // A start that the rules allow is never refused, and it marks the step as running.
@@ -80,6 +79,38 @@ pub fn Job.apply(edit self, user: Str, now: Moment, action: Action) {
   }
 
   claim if succeeds and action is :start(name) { not @overrides.has(name) }
+
+  // **No way around the override.** Every step stays in the plan, with its prerequisites. Its times
+  // change only to those that the lead gives, and its status only by a report that fits.
+  claim every was in old @plan.steps {
+    any step in @plan.steps { carries_on(was, step) }
+  }
+
+  claim every was in old @plan.steps {
+    every step in @plan.steps {
+      if step.name == was.name and not has_times(step, was.work_time, was.undo_time) {
+        user == @lead and action == :estimate(step.name, step.work_time, step.undo_time)
+      }
+    }
+  }
+
+  claim every was in old @plan.steps {
+    every step in @plan.steps {
+      if step.name == was.name and step.status != was.status { may_move(was, action, step.status) }
+    }
+  }
+
+  // Only `add` makes a new step, and that one hasn't started.
+  claim every step in @plan.steps {
+    (old @plan.steps).any(was => was.name == step.name)
+      or (action is :add(added, _) and step == added and step.status is :waiting)
+  }
+
+  // An action that's accepted does what it says, and one that's refused does nothing.
+  claim if succeeds { reflects(self, user, now, action) } else { identical(self, old self) }
+
+  // A job that refused everything would keep all of those rules.
+  claim if must_accept(old self, user, now, action) { succeeds }
 
   // **Abandoning.** It's final, and no step starts after it.
   claim if old @abandoned is some(decision) {
@@ -124,25 +155,6 @@ fn Job.check_phase(self, action: Action) {
   }
 }
 
-spec fn running(step: Step, user: Text, now: Moment) -> Step {
-  Step { ..step, status: :running(Attempt { by: user, since: now }) }
-}
-
-spec fn is_ready(steps: [Step], step: Step) -> Bool {
-  step.status is :waiting | :failed and every other in steps {
-    if step.needs.has(other.name) { other.status is :finished }
-  }
-}
-
-spec fn leaves_time_to_back_out(steps: [Step], closes: Moment, now: Moment) -> Bool {
-  last_chance = closes.micros() - 1_000_000 * forecast.undo_seconds(steps)
-  now.micros() <= last_chance and every step in steps {
-    if step.status is :running(attempt) {
-      attempt.since.micros() + 1_000_000 * step.work_time <= last_chance
-    }
-  }
-}
-
 fn Job.start(edit self, user: Str, now: Moment, name: Name) {
   step = @plan.steps[@plan.check_can_start(name)]
   is_in_time = forecast.start_by(@plan, @closes, step) is some(latest) and now <= latest
@@ -160,4 +172,86 @@ fn Job.override(edit self, user: Str, now: Moment, name: Name, reason: Note) {
   @check_lead(user)
   _ = @plan.check_can_start(name)
   @overrides[name] = Decision { by: user, at: now, reason }
+}
+
+// ## Terms for the claims
+
+spec fn running(step: Step, user: Text, now: Moment) -> Step {
+  Step { ..step, status: :running(Attempt { by: user, since: now }) }
+}
+
+spec fn has_times(step: Step, work_time: Int, undo_time: Int) -> Bool {
+  step.work_time == work_time and step.undo_time == undo_time
+}
+
+// Whether this action may take a step from the status that it had to this one.
+spec fn may_move(was: Step, action: Action, status: Status) -> Bool {
+  match status {
+    :waiting => false
+    :running(_) => was.status is :waiting | :failed and action == :start(was.name)
+    :finished => was.status is :running(_) and action == :finish(was.name)
+    :failed => was.status is :running(_) and action is :report_failure(name, _) and name == was.name
+    :undoing(_) => was.status is :finished | :failed and action == :begin_undo(was.name)
+    :undone => was.status is :undoing(_) and action == :finish_undo(was.name)
+  }
+}
+
+// Whether the job is as this action asks.
+spec fn reflects(job: Job, user: Text, now: Moment, action: Action) -> Bool {
+  steps = job.plan.steps
+  match action {
+    :add(added, before) => steps.has(added) and every step in steps {
+      if before.has(step.name) { step.needs.has(added.name) }
+    }
+    :estimate(name, work_time, undo_time) =>
+      steps.any(step => step.name == name and has_times(step, work_time, undo_time))
+    :start(name) => has_status(steps, name, :running(Attempt { by: user, since: now }))
+    :finish(name) => has_status(steps, name, :finished)
+    :report_failure(name, _) => has_status(steps, name, :failed)
+    :override(name, reason) => job.overrides.get(name) == Decision { by: user, at: now, reason }
+    :abandon(reason) => job.abandoned == Decision { by: user, at: now, reason }
+    :begin_undo(name) => has_status(steps, name, :undoing(Attempt { by: user, since: now }))
+    :finish_undo(name) => has_status(steps, name, :undone)
+  }
+}
+
+spec fn has_status(steps: [Step], name: Name, status: Status) -> Bool {
+  steps.any(step => step.name == name and step.status == status)
+}
+
+// Actions that are never refused, however little of the window is left.
+spec fn must_accept(job: Job, user: Text, now: Moment, action: Action) -> Bool {
+  steps = job.plan.steps
+  match action {
+    :estimate(name, _, _) => user == job.lead and steps.any(step => step.name == name)
+    :finish(name) | :report_failure(name, _) =>
+      steps.any(step => step.name == name and step.status is :running(_))
+    :override(name, _) => user == job.lead and can_start(job, name)
+    :start(name) => is_overridden(job.overrides, name, now) and can_start(job, name)
+    :add(_, _) | :abandon(_) | :begin_undo(_) | :finish_undo(_) => false
+  }
+}
+
+spec fn can_start(job: Job, name: Name) -> Bool {
+  job.abandoned is none
+    and job.plan.steps.any(step => step.name == name and is_ready(job.plan.steps, step))
+}
+
+spec fn is_overridden(overrides: Map<Name, Decision>, name: Name, now: Moment) -> Bool {
+  overrides.get(name) is some(given) and given.at <= now <= given.at + 15m
+}
+
+spec fn is_ready(steps: [Step], step: Step) -> Bool {
+  step.status is :waiting | :failed and every other in steps {
+    if step.needs.has(other.name) { other.status is :finished }
+  }
+}
+
+spec fn leaves_time_to_back_out(steps: [Step], closes: Moment, now: Moment) -> Bool {
+  last_chance = closes.micros() - 1_000_000 * forecast.undo_seconds(steps)
+  now.micros() <= last_chance and every step in steps {
+    if step.status is :running(attempt) {
+      attempt.since.micros() + 1_000_000 * step.work_time <= last_chance
+    }
+  }
 }

@@ -61,7 +61,7 @@ pub type Plan { pub readonly steps: List<Step> = [] } where steps.size <= max_st
     }
   }
 
-spec fn carries_on(was: Step, kept: Step) -> Bool {
+pub spec fn carries_on(was: Step, kept: Step) -> Bool {
   kept.name == was.name
     and (was.status is :waiting or kept.status is not :waiting)
     and every need in was.needs { kept.needs.has(need) }
