@@ -2,7 +2,7 @@
 import time
 import server/store
 import ./forecast
-import ./plan { Attempt, carries_on, Plan, Status, Step }
+import ./plan { Attempt, carries_on, depends_on, Plan, Status, Step }
 import ./refusal { Refusal }
 import ./values { Deadline, Estimate, Name, Note }
 
@@ -33,6 +33,10 @@ pub type Job {
   pub readonly abandoned: Decision? = none,
 }
   claim every _, given in @overrides { given.by == @lead }
+  // Steps are undone only after the job is abandoned.
+  claim if @abandoned is none {
+    every step in @plan.steps { step.status is not :undoing(_) | :undone }
+  }
 
 pub Job is store.Row
 
@@ -112,10 +116,15 @@ pub fn Job.apply(edit self, user: Str, now: Moment, action: Action) {
   // A job that refused everything would keep all of those rules.
   claim if must_accept(old self, user, now, action) { succeeds }
 
-  // **Abandoning.** It's final, and no step starts after it.
+  // **Abandoning.** It's final, no step starts after it, and no other action does it.
   claim if old @abandoned is some(decision) {
     @abandoned == decision and (fails or action is not :start(_))
   }
+
+  claim if action is not :abandon(_) { @abandoned == old @abandoned }
+
+  // Nothing is taken from under a started step that hasn't been undone.
+  claim if succeeds and action is :begin_undo(name) { is_free_to_undo(old @plan.steps, name) }
 
   // Nobody gets around those rules by moving the window or taking over as lead.
   claim @closes == old @closes and @lead == old @lead
@@ -228,13 +237,24 @@ spec fn must_accept(job: Job, user: Text, now: Moment, action: Action) -> Bool {
       steps.any(step => step.name == name and step.status is :running(_))
     :override(name, _) => user == job.lead and can_start(job, name)
     :start(name) => is_overridden(job.overrides, name, now) and can_start(job, name)
-    :add(_, _) | :abandon(_) | :begin_undo(_) | :finish_undo(_) => false
+    :abandon(_) => job.abandoned is none
+    :begin_undo(name) => job.abandoned is not none
+      and steps.any(step => step.name == name and step.status is :finished | :failed)
+      and is_free_to_undo(steps, name)
+    :finish_undo(name) => steps.any(step => step.name == name and step.status is :undoing(_))
+    :add(_, _) => false
   }
 }
 
 spec fn can_start(job: Job, name: Name) -> Bool {
   job.abandoned is none
     and job.plan.steps.any(step => step.name == name and is_ready(job.plan.steps, step))
+}
+
+spec fn is_free_to_undo(steps: [Step], name: Name) -> Bool {
+  every other in steps {
+    if depends_on(steps, other, name) { other.status is :waiting | :undone }
+  }
 }
 
 spec fn is_overridden(overrides: Map<Name, Decision>, name: Name, now: Moment) -> Bool {
