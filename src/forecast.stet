@@ -60,8 +60,13 @@ pub fn start_by(plan: Plan, closes: Deadline, step: Step) -> Moment? {
 
 // When the reversal will end, if what's left of it is done one step at a time.
 pub fn reversal_finish(plan: Plan, now: Moment) -> Moment {
+  claim result.micros() == min(now.micros() + undo_micros_left(plan.steps, now), last_moment)
+
   var finish = now
-  for step in plan.steps {
+  for at, step in plan.steps {
+    invariant finish.micros()
+      == min(now.micros() + undo_micros_left(plan.steps[..at], now), last_moment)
+
     undo_time = Duration.from_seconds(step.undo_time)
     finish += match step.status {
       :running(_) | :finished | :failed => undo_time
@@ -73,7 +78,21 @@ pub fn reversal_finish(plan: Plan, now: Moment) -> Moment {
   finish
 }
 
-// For claims: the undo times of all the steps that anyone has ever started.
+// ## Terms for the claims
+
+// Arithmetic on moments stops at this many microseconds, near the year 20,000.
+const last_moment = 1 << 59
+
+// What's left of the reversal. An undo that has overrun is taken to end now.
+pub spec fn undo_micros_left(steps: [Step], now: Moment) -> Int {
+  steps.sum(step => match step.status {
+    :waiting | :undone => 0
+    :running(_) | :finished | :failed => 1_000_000 * step.undo_time
+    :undoing(attempt) => max(attempt.since.micros() + 1_000_000 * step.undo_time - now.micros(), 0)
+  })
+}
+
+// The undo times of all the steps that anyone has ever started.
 pub spec fn undo_seconds(steps: [Step]) -> Int {
   steps.sum(step => if step.status is :waiting { 0 } else { step.undo_time })
 }
