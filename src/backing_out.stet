@@ -1,6 +1,8 @@
 // Proves that a team which turns back in time is done in time. The server runs none of this.
-import ./forecast { reversal_finish, turn_back_by }
-import ./job { Job }
+import ./forecast { reversal_finish, turn_back_by, undo_micros_left }
+import ./job { is_free_to_undo, Job }
+import ./plan { Plan, Step }
+import ./values { Note }
 
 // The time to turn back is the last at which the reversal is projected to end within the window.
 pub proof fn turning_back_in_time(job: Job, now: Moment) {
@@ -8,4 +10,99 @@ pub proof fn turning_back_in_time(job: Job, now: Moment) {
 
   claim (now <= turn_back_by(job.plan, job.closes))
     == (reversal_finish(job.plan, now) <= job.closes)
+}
+
+// Plays a team that abandons the job at `start`, unless it's abandoned already, and then always
+// works on the top step of the reversal plan that isn't undone. Returns when they're done.
+pub fn back_out(edit job: Job, user: Str, reason: Note, start: Moment) -> Moment {
+  // From any state at all, none of their commands is refused, and everything gets undone.
+  claim terminates
+  claim never panics
+  claim succeeds
+  claim every step in job.plan.steps { step.status is :waiting | :undone }
+
+  // If the estimates hold, they're done by the projected finish. So if they turned back by the time
+  // on the screen, the window is still open.
+  claim succeeds and result <= reversal_finish(old job.plan, start)
+  claim if old job.abandoned is none and start <= turn_back_by(old job.plan, old job.closes) {
+    succeeds and result <= old job.closes
+  }
+
+  spec promised = reversal_finish(job.plan, start)
+  if job.abandoned is none {
+    proof turning_back_in_time(job, start)
+    job.apply(user, start, :abandon(reason))
+  }
+
+  var now = start
+  while top_step(job.plan) is some(step) {
+    invariant job.abandoned is not none
+    invariant reversal_finish(job.plan, now) <= promised
+    decreases job.plan.steps.sum(moves_left)
+
+    if step.status is :undoing(attempt) {
+      done = max(now, attempt.since + Duration.from_seconds(step.undo_time))
+      proof waiting_loses_no_time(job.plan, step, now, done)
+      now = done
+    }
+
+    report(edit job, step, user, reason, now)
+  }
+
+  now
+}
+
+fn top_step(plan: Plan) -> Step? {
+  claim match result {
+    some(top) => is_next(plan, top)
+    none => every step in plan.steps { step.status is :waiting | :undone }
+  }
+
+  plan.reversal().first_where(step => step.status is not :undone)
+}
+
+// Sends the next command about a step.
+fn report(edit job: Job, step: Step, user: Str, reason: Note, now: Moment) {
+  proved require job.abandoned is not none and is_next(job.plan, step)
+  claim succeeds and job.abandoned is not none
+  claim job.plan.steps.sum(moves_left) < (old job.plan.steps).sum(moves_left)
+  claim undo_micros_left(job.plan.steps, now) <= undo_micros_left(old job.plan.steps, now)
+
+  spec before = job.plan.steps
+  spec at = before.find_where(other => other.name == step.name) else 0
+  prove before[at] == step
+  job.apply(user, now, match step.status {
+    :running(_) => :report_failure(step.name, reason)
+    :undoing(_) => :finish_undo(step.name)
+    else => :begin_undo(step.name)
+  })
+
+  prove job.plan.steps
+    == before.with_item_at(at, Step { ..step, status: job.plan.steps[at].status })
+}
+
+proof fn waiting_loses_no_time(plan: Plan, step: Step, now: Moment, done: Moment) {
+  require plan.steps.has(step)
+  require step.status is :undoing(attempt)
+    and done == max(now, attempt.since + Duration.from_seconds(step.undo_time))
+  claim done.micros() + undo_micros_left(plan.steps, done)
+    <= now.micros() + undo_micros_left(plan.steps, now)
+
+  at = plan.steps.find(step) else return
+  prove undo_micros_left(plan.steps[..at], done) <= undo_micros_left(plan.steps[..at], now)
+  prove undo_micros_left(plan.steps[at + 1..], done) <= undo_micros_left(plan.steps[at + 1..], now)
+  prove plan.steps == plan.steps[..at] + [step] + plan.steps[at + 1..]
+}
+
+spec fn is_next(plan: Plan, step: Step) -> Bool {
+  plan.steps.has(step) and step.is_in_place() and is_free_to_undo(plan.steps, step.name)
+}
+
+spec fn moves_left(step: Step) -> Int {
+  match step.status {
+    :running(_) => 3
+    :finished | :failed => 2
+    :undoing(_) => 1
+    :waiting | :undone => 0
+  }
 }

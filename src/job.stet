@@ -251,7 +251,7 @@ spec fn can_start(job: Job, name: Name) -> Bool {
     and job.plan.steps.any(step => step.name == name and is_ready(job.plan.steps, step))
 }
 
-spec fn is_free_to_undo(steps: [Step], name: Name) -> Bool {
+pub spec fn is_free_to_undo(steps: [Step], name: Name) -> Bool {
   every other in steps {
     if depends_on(steps, other, name) { other.status is :waiting | :undone }
   }
