@@ -5,8 +5,29 @@ import ./values { Deadline, Name }
 // When the last step will end, if each starts as soon as its prerequisites allow and takes its
 // estimate. A step that has overrun is taken to end now, and one that failed to be tried again.
 pub fn projected_finish(plan: Plan, now: Moment) -> Moment {
+  // **Projected finish.** The work can be done by then, and can't be done any sooner.
+  claim any schedule: Map<Name, Moment> { is_done_by(plan.steps, schedule, now, result) }
+  claim every schedule: Map<Name, Moment> {
+    every other: Moment {
+      if is_done_by(plan.steps, schedule, now, other) { result <= other }
+    }
+  }
+
+  claim never panics
+
   var ends = Map<Name, Moment>(), finish = now
-  for step in plan.steps {
+  for at, step in plan.steps {
+    invariant ends.size <= at and is_done_by(plan.steps[..at], ends, now, finish)
+    invariant every schedule: Map<Name, Moment> {
+      every other: Moment {
+        if is_done_by(plan.steps, schedule, now, other) {
+          finish <= other
+            and every name, end in ends { schedule.get(name) is some(theirs) and end <= theirs }
+        }
+      }
+    }
+
+    prove every need in step.needs { ends.has(need) }
     end = match step.status {
       :waiting | :failed => earliest_start(step, ends, now) + Duration.from_seconds(step.work_time)
       :running(attempt) => max(now, planned_end(step, attempt))
@@ -25,6 +46,10 @@ fn planned_end(step: Step, attempt: Attempt) -> Moment {
 }
 
 fn earliest_start(step: Step, ends: Map<Name, Moment>, now: Moment) -> Moment {
+  proved require every need in step.needs { ends.has(need) }
+  claim result >= now and every need in step.needs { result >= ends[need] }
+  claim result == now or any need in step.needs { result == ends[need] }
+
   var start = now
   for need in step.needs {
     start = max(start, ends.get(need) else panic("a plan lists a step after its prerequisites"))
@@ -79,6 +104,23 @@ pub fn reversal_finish(plan: Plan, now: Moment) -> Moment {
 }
 
 // ## Terms for the claims
+
+// Whether `ends`, which says when each step ends, is a possible way to finish the work by `finish`.
+spec fn is_done_by(steps: [Step], ends: Map<Name, Moment>, now: Moment, finish: Moment) -> Bool {
+  now <= finish and every step in steps {
+    ends.get(step.name) is some(end) and now <= end <= finish and may_end_at(step, end, ends, now)
+  }
+}
+
+spec fn may_end_at(step: Step, end: Moment, ends: Map<Name, Moment>, now: Moment) -> Bool {
+  takes = step.work_time * 1s
+  match step.status {
+    :waiting | :failed => now + takes <= end
+      and every need in step.needs { ends.get(need) is some(ready) and ready + takes <= end }
+    :running(attempt) => attempt.since + takes <= end
+    :finished | :undoing(_) | :undone => true
+  }
+}
 
 // Arithmetic on moments stops at this many microseconds, near the year 20,000.
 const last_moment = 1 << 59
