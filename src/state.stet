@@ -20,16 +20,51 @@ pub State is store.Tables
 pub const database = saved_state.Database<State>.new()
 
 pub State is saved_state.Stored {
-  // This runs after every change, and nothing is saved if a rule is broken.
+  // This runs after every change, and nothing is saved if a rule is broken. Each `proved require`
+  // shows that no command can break one.
   fn rules(before: State, after: State, edit tx: saved_state.Tx) {
-    tx.guard_rule("the log is never rewritten", after.log.all_old_rows(before.log, _ => false))
+    kept_log =
+      tx.keeps_rule("the log is never rewritten", after.log.all_old_rows(before.log, _ => false))
+    proved require kept_log
 
     is_recorded = after.jobs.all_changes(before.jobs, (name, old_job, _) => {
       old_job is none or after.log_size(name) > before.log_size(name)
     })
 
-    tx.guard_rule("every change to a job is in its log", is_recorded)
+    kept_record = tx.keeps_rule("every change to a job is in its log", is_recorded)
+    proved require kept_record
+
+    is_kept = after.jobs.all_changes(before.jobs, (_, _, job) => job is not none)
+    kept_jobs = tx.keeps_rule("a job is never removed", is_kept)
+    proved require kept_jobs
+
+    // So what's proved of `Job.apply` holds of every saved job, and its log tells the truth.
+    if not tx.skips_proof {
+      proved require every name: Name { follows_its_log(before, after, name) }
+    }
   }
+}
+
+// A job begins empty. A change either leaves it and its log alone, or adds one entry and does just
+// what that says.
+spec fn follows_its_log(before: State, after: State, name: Name) -> Bool {
+  added = after.log.count_in(:under(name)) - before.log.count_in(:under(name))
+  job = after.jobs.row(name) else return added == 0
+  was = before.jobs.row(name)
+    else return added == 0
+      and job.plan.steps.is_empty()
+      and job.overrides.is_empty()
+      and job.abandoned is none
+
+  if added == 0 { return identical(job, was) }
+  entry = after.log.row((name, after.log.count_in(:under(name)))) else return false
+  added == 1 and identical(replayed(was, entry), some(job))
+}
+
+fn replayed(job: Job, entry: Entry) -> Job? {
+  var next = copy job
+  next.apply(entry.by, entry.at, entry.action) catch _ { return none }
+  next
 }
 
 pub fn State.job(self, name: Name) -> Job { @jobs.get(name) else fail Refusal.no_such_job }
@@ -55,7 +90,6 @@ pub fn State.open_job(edit self, name: Name, take job: Job) {
 }
 
 pub fn State.act(edit self, name: Name, user: Str, now: Moment, action: Action) {
-  edit job = @jobs.get_to_edit(name) else fail Refusal.no_such_job
-  job.apply(user, now, action)
+  if not @jobs.update(name, job => job.apply(user, now, action)) { fail Refusal.no_such_job }
   @log.insert((name, @log_size(name) + 1), Entry { at: now, by: user, action })
 }

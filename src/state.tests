@@ -35,6 +35,13 @@ test "an entry in the log can't be changed or removed" {
   expect not is_allowed(state => state.log.remove(("acme", 1)))
 }
 
+test "a job can't be removed, even with an entry in its log" {
+  expect not is_allowed(state => {
+    state.add_step("b")
+    _ = state.jobs.remove("acme")
+  })
+}
+
 test "the log is read 200 entries at a time" {
   var state = state_with_a_step()
   for n in 0..200 { state.add_step("s{n}") }
