@@ -67,6 +67,8 @@ fn replayed(job: Job, entry: Entry) -> Job? {
   next
 }
 
+pub fn State.new() -> State { State {} }
+
 pub fn State.job(self, name: Name) -> Job { @jobs.get(name) else fail Refusal.no_such_job }
 
 pub fn State.log_size(self, name: Name) -> Int { @log.count_under(name) }
