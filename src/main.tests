@@ -2,7 +2,8 @@
 import tasks
 import time
 import server/scenarios {
-  checkpoint, move_clock, power_loss, send_sigterm, set_disk_fault, start, wait, write_bytes,
+  checkpoint, count_writes_containing, move_clock, power_loss, send_sigterm, set_disk_fault, start,
+  wait, write_bytes,
 }
 
 with scenarios
@@ -80,6 +81,27 @@ test "a client that doesn't begin with a valid token is disconnected, and runs n
   })
 }
 
+test "a token, even a wrong or misplaced one, is never sent back, logged or saved" {
+  with_job(() => {
+    since = checkpoint()
+    secret = "0123456789abcdef"  // Every token ends with this.
+    replies = [
+      send("right", "hello ann-{secret}"),
+      send("right", "hello ann-{secret}"),
+      send("right", "ann-{secret}"),
+      send("right", "add acme a 1m 1m"),
+      send("wrong", "hello an-{secret}"),
+      send("extra", "hello ann-{secret} please"),
+      send("bo", "show acme"),
+      send("bo", "log acme"),
+    ]
+
+    expect not replies.any(reply => reply.contains(secret))
+    expect not since.was_logged(secret) and not since.output().contains(secret)
+    expect count_writes_containing(secret) == 0
+  })
+}
+
 test "whoever opens a job leads it, and its times are shown with the offset that they gave" {
   with_job(() => {
     expect shown("JOB") == ["JOB acme lead=lea closes=06:00:00Z"]
@@ -104,6 +126,7 @@ test "a mistyped line is refused, and only one that's too long ends the connecti
       ("open other 06:00", "bad_window"),
       ("open other 0s", "bad_window"),
       ("open other 2030-01-30T06:00:00Z", "bad_window"),
+      ("open other 9999-12-31T23:59:59-01:00", "bad_window"),
       ("watch other", "no_such_job"),
       ("log other", "no_such_job"),
       ("log acme -1", "bad_number"),
@@ -121,6 +144,9 @@ test "a mistyped line is refused, and only one that's too long ends the connecti
       expect outcome("ann", line) == refusal
     }
 
+    expect send("ann", " \r") == ""
+    expect write_bytes("ann", [0xff, '\n'], 1s).bytes().starts_with("ERR unknown_command ")
+
     reply = write_bytes("ann", "x".repeat(5_000), 1s)
     expect reply.bytes() == "ERR too_long the line is too long\n"
     expect reply.is_closed()
@@ -134,6 +160,37 @@ test "a job survives a power failure" {
     sign_in("later", "bo")
     expect shown("JOB", "later") == ["JOB acme lead=lea closes=06:00:00Z"]
   })
+}
+
+test "every kind of change is still on the screen and in the log after a power failure" {
+  with_plan(() => {
+    for turn, line in [
+      "estimate acme backup 7h 1m",
+      "override acme backup agreed",
+      "start acme backup",
+      "fail acme backup out of disk",
+      "add acme grow 1m 1m before=backup -- Grow the disk",
+      "start acme grow",
+      "finish acme grow",
+      "abandon acme still no room",
+      "undo acme backup",
+      "undone acme backup",
+    ] {
+      sign_in("before{turn}", "lea")
+      do_all("before{turn}", [line])
+      saved = screen_and_log("before{turn}")
+      power_loss()
+      start([])
+      sign_in("after{turn}", "bo")
+      expect screen_and_log("after{turn}") == saved
+    }
+  })
+}
+
+// Leaves out the STATUS line, which changes with the time.
+fn screen_and_log(connection: Str) -> List<Text> {
+  shown("", connection).filter(line => not line.starts_with("STATUS "))
+    + lines_with("LOG", send(connection, "log acme"))
 }
 
 test "a shutdown doesn't wait for idle clients or watchers" {
@@ -184,6 +241,16 @@ test "when three people start a step at once, one of them gets it" {
     })
 
     expect outcomes.sorted() == ["OK", "already_started", "already_started"]
+  })
+}
+
+test "when there's time to back out of one step but not two, only one of three at once starts" {
+  with_job(() => {
+    users = ["lea", "ann", "bo"]
+    for user in users { do_all(user, ["add acme {user} 1h 3h"]) }
+    outcomes =
+      simulate(only: [], () => tasks.map(users, user => outcome(user, "start acme {user}")))
+    expect outcomes.sorted() == ["OK", "needs_override", "needs_override"]
   })
 }
 
@@ -351,6 +418,19 @@ test "each change is pushed to every watcher, and abandoning switches all of the
       news = pushed(screen)
       expect news.contains("\nUNDO backup running ") and not news.contains("\nSTEP ")
     }
+  })
+}
+
+test "a connection watches the last job that it asked for, unless that was refused" {
+  with_job(() => {
+    watch("wall")
+    do_all("ann", ["open other 1h"])
+    expect send("wall", "watch other").starts_with("OK\nJOB other ")
+    expect outcome("wall", "watch missing") == "no_such_job"
+    do_all("ann", ["add acme a 1m 1m"])
+    expect pushed("wall") == ""
+    do_all("ann", ["add other a 1m 1m"])
+    expect pushed("wall").starts_with("JOB other ")
   })
 }
 
