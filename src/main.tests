@@ -111,6 +111,9 @@ test "whoever opens a job leads it, and its times are shown with the offset that
     expect lines_with("JOB", send("bo", "show zenith"))
       == ["JOB zenith lead=ann closes=06:00:00+01:00"]
 
+    expect send("ann", "open exact 2030-01-31T06:00:00.9Z") == "OK"
+    expect lines_with("JOB", send("bo", "show exact")) == ["JOB exact lead=ann closes=06:00:00Z"]
+
     set_clock("01:00:00")
     expect send("bo", "open short 1h30m") == "OK"
     expect lines_with("JOB", send("bo", "show short")) == ["JOB short lead=bo closes=02:30:00Z"]
@@ -274,6 +277,16 @@ test "the projected finish follows the longest chain of what's left" {
 
     do_all("bo", ["add acme reindex 4h 0s after=schema"])
     expect status().contains(" finish=06:30:00Z late=30m ")
+  })
+}
+
+test "an empty job isn't finished, and ending as the window closes isn't late" {
+  with_job(() => {
+    expect status().starts_with("working now=00:00:00Z finish=00:00:00Z spare=6h ")
+    do_all("ann", ["add acme a 6h 0s"])
+    expect status().contains(" finish=06:00:00Z spare=0s ")
+    set_clock("00:00:01")
+    expect status().contains(" finish=06:00:01Z late=1s ")
   })
 }
 
@@ -461,6 +474,24 @@ test "a quiet watcher gets a status each minute, and the second that it's too la
   })
 }
 
+test "once the job is abandoned, the time to turn back gets no status of its own" {
+  with_job(() => {
+    do_all("ann", ["add acme a 1m 1h", "start acme a", "abandon acme enough"])
+    set_clock("04:59:30")
+    watch("wall")
+    wait(50s)
+    expect pushed("wall") == ""
+  })
+}
+
+test "someone who says nothing while a long step runs can still report it" {
+  with_job(() => {
+    do_all("ann", ["add acme a 5h 1m", "start acme a"])
+    wait(5h, jumps: 10)
+    do_all("ann", ["finish acme a"])
+  })
+}
+
 test "a watcher that stops reading holds nobody up, and then skips to the latest screen" {
   with_job(() => {
     watch("stuck")
@@ -533,6 +564,13 @@ test "a change that can't be saved is refused, and no screen shows it" {
     expect pushed("wall") == ""
     set_disk_fault(:ok)
     do_all("ann", ["start acme backup"])
+  })
+}
+
+test "a change that was written but couldn't be synced isn't said to have changed nothing" {
+  with_plan(() => {
+    set_disk_fault(:error)
+    expect outcome("ann", "start acme backup") == "maybe_saved"
   })
 }
 
