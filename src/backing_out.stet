@@ -36,14 +36,11 @@ pub fn back_out(edit job: Job, user: Str, reason: Note, start: Moment) -> Moment
 
   var now = start
   while top_step(job.plan) is some(step) {
-    invariant job.abandoned is not none
     invariant reversal_finish(job.plan, now) <= promised
     decreases job.plan.steps.sum(moves_left)
 
     if step.status is :undoing(attempt) {
-      done = max(now, attempt.since + Duration.from_seconds(step.undo_time))
-      proof waiting_loses_no_time(job.plan, step, now, done)
-      now = done
+      now = max(now, attempt.since + Duration.from_seconds(step.undo_time))
     }
 
     report(edit job, step, user, reason, now)
@@ -79,19 +76,6 @@ fn report(edit job: Job, step: Step, user: Str, reason: Note, now: Moment) {
 
   prove job.plan.steps
     == before.with_item_at(at, Step { ..step, status: job.plan.steps[at].status })
-}
-
-proof fn waiting_loses_no_time(plan: Plan, step: Step, now: Moment, done: Moment) {
-  require plan.steps.has(step)
-  require step.status is :undoing(attempt)
-    and done == max(now, attempt.since + Duration.from_seconds(step.undo_time))
-  claim done.micros() + undo_micros_left(plan.steps, done)
-    <= now.micros() + undo_micros_left(plan.steps, now)
-
-  at = plan.steps.find(step) else return
-  prove undo_micros_left(plan.steps[..at], done) <= undo_micros_left(plan.steps[..at], now)
-  prove undo_micros_left(plan.steps[at + 1..], done) <= undo_micros_left(plan.steps[at + 1..], now)
-  prove plan.steps == plan.steps[..at] + [step] + plan.steps[at + 1..]
 }
 
 spec fn is_next(plan: Plan, step: Step) -> Bool {

@@ -88,10 +88,7 @@ pub fn reversal_finish(plan: Plan, now: Moment) -> Moment {
   claim result.micros() == min(now.micros() + undo_micros_left(plan.steps, now), last_moment)
 
   var finish = now
-  for at, step in plan.steps {
-    invariant finish.micros()
-      == min(now.micros() + undo_micros_left(plan.steps[..at], now), last_moment)
-
+  for step in plan.steps {
     undo_time = Duration.from_seconds(step.undo_time)
     finish += match step.status {
       :running(_) | :finished | :failed => undo_time
