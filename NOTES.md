@@ -11,6 +11,9 @@
   undo time. If a step can't be interrupted, the team has to allow for that in its undo time.
 - **Who may abandon the job?** Anyone who is signed in, since turning back mustn't wait for the
   lead. It can't be taken back.
+- **Should the lead have to approve a new step's estimates?** Anyone may add a step with any times,
+  and the server believes them. So someone who is refused a start could add the same work again
+  with shorter times, and start that with no override. The log shows who did.
 
 ## Rules that must always hold
 1. No step starts before its prerequisites finish. Not even the lead can override that.

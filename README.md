@@ -62,23 +62,57 @@ A request is one line. Its reply ends with a line that begins `OK`, or is `ERR c
 NOTES.md has the finer rules, and the open questions.
 
 ## What's proved
-These hold for the plan and the job, whatever is done to them:
+These hold for the plan and the job, whatever is done to them.
+
+**The work**
 - A step that's running or finished has only finished prerequisites. A plan has no cycles, no step
   loses a prerequisite, and a step that has started is never forgotten.
+- A step's status changes only by a command about that step: to running from waiting or failed, to
+  finished or failed from running, to undoing from finished or failed, and to undone from undoing.
+  A running step can always be finished or failed.
+- An accepted command does what it says, and a refused one leaves the job as it was.
+- The projected finish is the earliest time at which all the work can be done, given the
+  prerequisites, the estimates and the assumptions in NOTES.md.
+
+**The override**
 - Without an override from the last 15 minutes, a step starts only if all running work can reach
-  its planned end with time left to reverse everything started. A ready step that leaves that time
-  is never refused, unless the job is abandoned.
-- Only the lead's own command makes an override, and a start uses it up. The lead and the window
-  never change.
-- The time to turn back is the window's end, less the undo time of every step that has started.
+  its planned end with time left to reverse everything started. A ready step that leaves that time,
+  or has such an override, is never refused, unless the job is abandoned.
+- Only the lead's own command makes an override, and a start uses it up. Once a step is in the plan,
+  only the lead's `estimate` changes its times. The lead and the window never change.
+
+**Backing out**
+- A job that isn't abandoned can always be. That's final, no step starts after it, and no step is
+  undone before it.
 - The reversal plan lists every started step once and no others, each after the started steps that
-  have it as a prerequisite. Undoing a step can't begin until those are undone.
-- Abandoning is final, and no step starts after it.
+  depend on it, even through steps that never started. Undoing a finished or failed step can begin
+  once those are undone, and no sooner.
+- The time to turn back is the window's end, less the undo time of every step that has started. The
+  reversal's projected finish is now, plus the undo time that's left.
+- From any state, a team that works down the reversal plan from the top is never refused, undoes
+  everything, and is done by that projected finish. If it abandons by the time to turn back, it's
+  done within the window. Both times suppose that no undo overruns, that a running step stops at
+  once, and that no time is lost between steps.
 
-Checked on every change, which is refused otherwise: each change to a job, such as an override,
-adds to its log, and the log is never rewritten.
+**What's saved**
+- A job is saved with no steps at first, and is never removed. Each later change adds one entry to
+  its log, and does exactly what that entry says, as that person and at that time. The log is never
+  rewritten. This takes the store's word for how its tables work.
 
-The rest is only tested. That includes the projected finishes, the reversal's order where a
-dependency runs through a step that never started, that `add` and `estimate` store what was typed,
-parsing, sign-in, the text of screens and when they're pushed, and that confirmed changes survive a
-crash, a power loss or a bad disk.
+The server also checks each change as it runs, and refuses one that would remove a job, rewrite a
+log, or change a job without adding to its log.
+
+## What's only tested
+The proofs begin once a line has been parsed and its sender is known, and end before a screen is
+written or the disk is touched. They leave out a command that panics, except in working out the
+projected finish and in working down the reversal plan. These are only tested:
+- Parsing, sign-in, and that a command is carried out as the person who sent it, at the time that it
+  arrives. A token is never sent back, logged or saved, unless someone gives it as a name, a title
+  or a reason.
+- That a valid `open` or `add` is accepted, that `open` saves the right lead and window, and which
+  error a refusal gives.
+- The text of screens, including the switch to the reversal plan, and when they're pushed. On random
+  nights, each screen's `start_by`, `ready` and `waiting` are compared with what the job accepts,
+  and its times with the proved ones.
+- That people who act at the same time are dealt with one by one.
+- That confirmed changes survive a crash, a power loss or a bad disk.
