@@ -567,6 +567,22 @@ test "a change that can't be saved is refused, and no screen shows it" {
   })
 }
 
+// Unlike `set_disk_fault(:full)`, this lets the store use the room that it has kept in reserve.
+fn fill_disk() {
+  scenarios.main_host().edit_disk(disk => { disk.free_bytes = 0 })
+}
+
+test "a full disk stops new work, but the job can be abandoned, and its screens switch" {
+  with_plan(() => {
+    do_all("ann", ["start acme backup", "finish acme backup"])
+    watch("wall")
+    fill_disk()
+    expect outcome("ann", "start acme schema") == "try_later"
+    do_all("ann", ["abandon acme we can't go on"])
+    expect pushed("wall").contains("\nUNDO backup ready ")
+  })
+}
+
 test "a change that was written but couldn't be synced isn't said to have changed nothing" {
   with_plan(() => {
     set_disk_fault(:error)
