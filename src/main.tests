@@ -583,6 +583,49 @@ test "a full disk stops new work, but the job can be abandoned, and its screens 
   })
 }
 
+// The command that moves the top step of the reversal plan on, or none once all are undone.
+fn next_in_reversal() -> Text? {
+  top = try shown("UNDO").first_where(line => not line.contains(" undone "))
+  [_, step, stage, ..] = top.words().list() else panic("not a step: {top}")
+  match stage {
+    "running" => each("finish acme {step}", "fail acme {step} stopped")
+    "undoing" => "undone acme {step}"
+    else => "undo acme {step}"
+  }
+}
+
+test "whenever the disk fills, a team that works down the reversal plan is never refused" {
+  night = [
+    "start acme backup",
+    "finish acme backup",
+    "start acme schema",
+    "start acme app",
+    "fail acme app it won't boot",
+    "abandon acme enough",
+    "undo acme app",
+    "undone acme app",
+  ]
+
+  with_plan(() => {
+    do_all("ann", night[..each(0..=night.size)])
+    fill_disk()
+
+    // Other work mustn't use up the room that backing out needs.
+    expect outcome("lea", "open other 1h") == "try_later"
+    if shown("ABANDONED").is_empty() {
+      expect outcome("lea", "add acme more 1m 1m") == "try_later"
+      expect outcome("lea", "estimate acme switch 1m 1m") == "try_later"
+      do_all("ann", ["abandon acme enough"])
+    }
+
+    while next_in_reversal() is some(line) { do_all("ann", [line]) }
+    power_loss()
+    start([])
+    sign_in("later", "bo")
+    expect shown("STATUS acme reversed ", "later").size == 1
+  })
+}
+
 test "a change that was written but couldn't be synced isn't said to have changed nothing" {
   with_plan(() => {
     set_disk_fault(:error)
