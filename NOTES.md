@@ -39,6 +39,9 @@
 - Times are whole seconds by the server's clock, when it gets the command.
 - A connection watches one job, the last that it asked for. A slow one skips to the latest screen.
 - A refused command changes nothing. After `ERR maybe_saved` or no reply, look at the job's log.
+- When the disk or memory is full, changes are refused, except for abandoning a job and changes to
+  one that's abandoned. Those use a reserve, of about 1 MB on disk, and each takes up the size of
+  the whole job. So a large job can get its reversal plan, and then be unable to tick it all off.
 - A bad `hello`, or a line over 4,096 bytes, ends the connection. Other mistakes don't.
 - A job has at most 500 steps, with 50 prerequisites each. A name is at most 32 bytes, a title or a
   reason 200, and a duration a week.

@@ -11,6 +11,7 @@ import ./protocol { Request }
 import ./refusal { Refusal }
 import ./screen
 import ./state { database, State }
+import ./values { Name }
 import ./watching { Watcher }
 
 const max_line_size = 4_096
@@ -71,7 +72,7 @@ fn sign_in(edit connection: listener.Connection, tokens: config.Tokens) -> Text?
 
 fn respond(user: Str, request: Request, edit watcher: Watcher?) -> Text fails Refusal {
   match request {
-    :open(name, closing) => change((state, now) => {
+    :open(name, closing) => change(name, (state, now) => {
       job = match closing {
         :at(moment, utc_offset) => Job(user, moment, utc_offset, now)
         :after(length) => Job(user, now + length, 0, now)
@@ -79,7 +80,7 @@ fn respond(user: Str, request: Request, edit watcher: Watcher?) -> Text fails Re
 
       state.open_job(name, job)
     })
-    :act(name, action) => change((state, now) => state.act(name, user, now, action))
+    :act(name, action) => change(name, (state, now) => state.act(name, user, now, action))
     :show(name) => "{screen.screen(database.state(), name, whole_seconds(Clock.now()))}OK\n"
     :watch(name) => {
       watcher = Watcher(database.state(), name)
@@ -89,12 +90,15 @@ fn respond(user: Str, request: Request, edit watcher: Watcher?) -> Text fails Re
   }
 }
 
-// Makes one change to the store, at the current time, and returns the reply once it's on disk.
-fn change(apply: pure fn(edit State, Moment) fails Refusal uses nothing) -> Text fails Refusal {
-  database.change(
-    rules.no_caller(),
-    (state, tx) => apply(edit state, whole_seconds(tx.now)),
-  ) catch error.Error(failure) {
+// Makes one change to a job, at the current time, and returns the reply once it's on disk.
+fn change(name: Name, apply: pure fn(edit State, Moment) fails Refusal uses nothing) -> Text
+    fails Refusal {
+  database.change(rules.no_caller(), (state, tx) => {
+    apply(edit state, whole_seconds(tx.now))
+
+    // When the disk or memory is full, the store's small reserve is kept for backing out.
+    if state.job(name).abandoned is not none { tx.allow_when_full() }
+  }) catch error.Error(failure) {
     Log.line("can't save a change: {failure}")
     fail if failure.had_no_effect() { Refusal.try_later } else { Refusal.maybe_saved }
   }
