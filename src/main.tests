@@ -474,6 +474,16 @@ test "a quiet watcher gets a status each minute, and the second that it's too la
   })
 }
 
+test "a watcher is told at once if the clock jumps past the time to turn back" {
+  with_job(() => {
+    do_all("ann", ["add acme a 1m 1h", "start acme a"])
+    set_clock("04:58:00")
+    watch("wall")
+    set_clock("05:03:00")
+    expect pushed("wall").ends_with(" back_out=too_late\n")
+  })
+}
+
 test "once the job is abandoned, the time to turn back gets no status of its own" {
   with_job(() => {
     do_all("ann", ["add acme a 1m 1h", "start acme a", "abandon acme enough"])
