@@ -484,6 +484,26 @@ test "a watcher is told at once if the clock jumps past the time to turn back" {
   })
 }
 
+test "however the clock is set, a watcher's last status is recent, and right about backing out" {
+  times = ["04:00:00", "04:59:20", "04:59:55", "05:00:10", "06:30:00"]
+  with_job(() => {
+    do_all("ann", ["add acme a 1m 1h", "start acme a"])
+    set_clock(each(times))
+    sign_in("wall", "bo")
+    var seen = send("wall", "watch acme")
+    set_clock(each(times))
+    for pause in [0s, 20s, 30s] {
+      wait(pause)
+      seen += "\n{pushed("wall")}"
+      line = seen.lines().last_where(it => it.starts_with("STATUS ")) else panic("no status")
+      stamp = line.words().filter_map(word => word.strip_prefix("now=")).first() else ""
+      age = Clock.now() - (time.parse(stamp) else panic("no time in {line}"))
+      expect 0s <= age <= 61s
+      expect line.ends_with(" back_out=safe") == status().ends_with(" back_out=safe")
+    }
+  })
+}
+
 test "once the job is abandoned, the time to turn back gets no status of its own" {
   with_job(() => {
     do_all("ann", ["add acme a 1m 1h", "start acme a", "abandon acme enough"])
