@@ -47,7 +47,7 @@ A request is one line. Its reply ends with a line that begins `OK`, or is `ERR c
 | `abandon JOB REASON` | Turns back, for good. |
 | `undo JOB STEP`, `undone JOB STEP` | Reports that reversing a step has begun, or is done. |
 | `show JOB` | Sends the screen once. |
-| `watch JOB` | Sends the screen now and after each change. Between changes it sends the STATUS line each minute, and the second that it's too late to back out. |
+| `watch JOB` | Sends the screen now and after each change. Between changes it sends the STATUS line each minute, and the second that it's too late to back out, even if the server's clock has been set meanwhile. |
 | `log JOB [N]` | Lists who did what: up to 200 entries, after the one numbered N. |
 
 ## Screens

@@ -13,23 +13,25 @@ const status_interval = 1m
 pub type Watcher {
   job: Name,
   shown_log_size: Int? = none,  // Every change adds to the job's log, so this dates the screen.
-  status_due: MonotonicTime,
+  // The last status is good from `shown_at` until `status_due`. Both are whole seconds by the clock
+  // that the window is measured on, which can be set forward or back.
+  shown_at: Moment = Moment.epoch(),
+  status_due: Moment = Moment.epoch(),
 }
 
 pub fn Watcher.new(state: State, job: Name) -> Watcher {
   _ = state.job(job)
-  Watcher { job, status_due: Clock.monotonic() }
+  Watcher { job }
 }
 
 fn Watcher.is_behind(self, state: State) -> Bool { @shown_log_size != state.log_size(@job) }
 
-fn Watcher.is_status_due(self) -> Bool { Clock.monotonic() >= @status_due }
+fn Watcher.is_status_due(self) -> Bool { not (@shown_at <= Clock.now() < @status_due) }
 
 // Returns a whole screen if the job has changed, a STATUS line if one is due, or else nothing.
 pub fn Watcher.take_news(edit self, state: State) -> Text {
   if not @is_behind(state) and not @is_status_due() { return "" }
-  exact_now = Clock.now()
-  now = exact_now.round_down(1s)
+  now = Clock.now().round_down(1s)
   job = state.job(@job)
   news = if @is_behind(state) {
     screen.screen(state, @job, now)
@@ -38,7 +40,8 @@ pub fn Watcher.take_news(edit self, state: State) -> Text {
   }
 
   @shown_log_size = state.log_size(@job)
-  @status_due = Clock.monotonic() + time_until_status(job, exact_now)
+  @shown_at = now
+  @status_due = now + time_until_status(job, now)
   news
 }
 
@@ -70,9 +73,12 @@ pub fn Watcher.read_line_or_news(
       () => change.is_due() or @is_status_due(),
     ),
     () => {
-      _ = tasks.sleep(@status_due - Clock.monotonic())
-      change.key.wake_all()
-      _ = tasks.sleep(forever)  // Returning would cancel the read.
+      // A sleep doesn't notice the clock being set, so this looks at it each second.
+      while tasks.sleep(rest_of_second(Clock.now())) is :woke {
+        if @is_status_due() { change.key.wake_all() }
+      }
     },
   )
 }
+
+fn rest_of_second(now: Moment) -> Duration { now.round_down(1s) + 1s - now }
