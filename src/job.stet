@@ -84,6 +84,11 @@ pub fn Job.apply(edit self, user: Str, now: Moment, action: Action) {
 
   claim if succeeds and action is :start(name) { not @overrides.has(name) }
 
+  // Nothing else takes an override away, except abandoning the job.
+  claim every name, _ in old @overrides {
+    @overrides.has(name) or action == :start(name) or action is :abandon(_)
+  }
+
   // **No way around the override.** Every step stays in the plan, with its prerequisites. Its times
   // change only to those that the lead gives, and its status only by a report that fits.
   claim every was in old @plan.steps {
@@ -101,6 +106,15 @@ pub fn Job.apply(edit self, user: Str, now: Moment, action: Action) {
   claim every was in old @plan.steps {
     every step in @plan.steps {
       if step.name == was.name and step.status != was.status { may_move(was, action, step.status) }
+    }
+  }
+
+  // A step keeps its title, and gains a prerequisite only if a new step is put before it by name.
+  claim every was in old @plan.steps {
+    every step in @plan.steps {
+      if step.name == was.name {
+        step.title == was.title and (step.needs == was.needs or is_put_before(action, was, step))
+      }
     }
   }
 
@@ -191,6 +205,10 @@ spec fn running(step: Step, user: Text, now: Moment) -> Step {
 
 spec fn has_times(step: Step, work_time: Int, undo_time: Int) -> Bool {
   step.work_time == work_time and step.undo_time == undo_time
+}
+
+spec fn is_put_before(action: Action, was: Step, step: Step) -> Bool {
+  action is :add(added, before) and before.has(was.name) and step.needs == was.needs + [added.name]
 }
 
 // Whether this action may take a step from the status that it had to this one.
