@@ -35,8 +35,10 @@
 - A step can't be undone until every started step that depends on it has been, even if that's only
   through a step that never started.
 - A job whose steps have all finished can still get new steps, or be abandoned.
-- An override also lapses if the clock is set back to before it was given.
-- Times are whole seconds by the server's clock, when it gets the command.
+- Times are whole seconds by the server's clock, when it gets the command. If that's set back by up
+  to a minute, a command's time stands still until it catches up, so a start can be refused that
+  much before its `start_by`.
+- An override also lapses if the clock is set back by over a minute, to before it was given.
 - A connection watches one job, the last that it asked for. A slow one skips to the latest screen.
 - A refused command changes nothing. After `ERR maybe_saved` or no reply, look at the job's log.
 - When the disk or memory is full, changes are refused, except for abandoning a job and changes to

@@ -325,6 +325,20 @@ test "a step that would leave too little time to back out waits for the lead's o
   })
 }
 
+test "a command's time stands still if the clock is set back a little, but follows a larger step" {
+  with_job(() => {
+    do_all("ann", ["add acme a 7h 1m", "add acme b 7h 1m"])
+    set_clock("01:00:00")
+    do_all("lea", ["override acme a agreed", "override acme b agreed"])
+    set_clock("00:59:10")
+    do_all("ann", ["start acme a"])
+    expect shown("LAST") == ["LAST 01:00:00Z ann start a"]
+
+    set_clock("00:58:00")
+    expect outcome("ann", "start acme b") == "needs_override"
+  })
+}
+
 test "an abandoned job shows the reversal plan in place of the steps" {
   with_plan(() => {
     do_all("ann", ["start acme backup", "finish acme backup", "start acme schema"])
