@@ -10,10 +10,23 @@
 - **Can a running step be stopped at once?** The time to turn back assumes so, and counts its whole
   undo time. If a step can't be interrupted, the team has to allow for that in its undo time.
 - **Who may abandon the job?** Anyone who is signed in, since turning back mustn't wait for the
-  lead. It can't be taken back.
+  lead. It can't be taken back, and isn't confirmed first: `abandon acme schema`, meant for one
+  step, abandons the whole job. Nor can the reversal plan be seen beforehand.
 - **Should the lead have to approve a new step's estimates?** Anyone may add a step with any times,
   and the server believes them. So someone who is refused a start could add the same work again
-  with shorter times, and start that with no override. The log shows who did.
+  with shorter times, and start that with no override. The log shows who did, but the time to turn
+  back is then too late by the difference in undo times.
+- **Should an override lapse when another step starts?** It holds for 15 minutes, whatever happens.
+  So the lead can accept a step that's a minute over, someone can first start another that takes 55
+  minutes to reverse, and the overridden step still starts, 56 minutes over.
+- **Can a report be corrected?** A mistaken `finish` or `undone` stands, and lets the next steps go
+  ahead. An undo can't be reported as failed, so it stays `undoing`, and is projected to end now
+  once it has overrun.
+- **Can someone take over from the lead?** No, so a job whose lead is away, or has lost their token,
+  gets no more overrides or corrected estimates. Whoever runs the server can only give that name a
+  new token, and restart it.
+- **Should there be a quota, or should old jobs be removed?** There's neither, and every job and log
+  is held in memory. So one person's script can fill it, and stop new work on every job.
 
 ## Rules that must always hold
 1. No step starts before its prerequisites finish. Not even the lead can override that.
@@ -44,6 +57,7 @@
 - When the disk or memory is full, changes are refused, except for abandoning a job and changes to
   one that's abandoned. Those use a reserve, of about 1 MB on disk, and each takes up the size of
   the whole job. So a large job can get its reversal plan, and then be unable to tick it all off.
+  With memory full, a connection that asks for a very large screen may be dropped.
 - A bad `hello`, or a line over 4,096 bytes, ends the connection. Other mistakes don't.
 - A job has at most 500 steps, with 50 prerequisites each. A name is at most 32 bytes, a title or a
   reason 200, and a duration a week.

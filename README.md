@@ -66,7 +66,8 @@ These hold for the plan and the job, whatever is done to them.
 
 **The work**
 - A step that's running or finished has only finished prerequisites. A plan has no cycles, no step
-  loses a prerequisite, and a step that has started is never forgotten.
+  loses a prerequisite, and a step that has started is never forgotten. A step keeps its title, and
+  gains a prerequisite only from an `add` that names it in `before`.
 - A step's status changes only by a command about that step: to running from waiting or failed, to
   finished or failed from running, to undoing from finished or failed, and to undone from undoing.
   A running step can always be finished or failed.
@@ -78,8 +79,9 @@ These hold for the plan and the job, whatever is done to them.
 - Without an override from the last 15 minutes, a step starts only if all running work can reach
   its planned end with time left to reverse everything started. A ready step that leaves that time,
   or has such an override, is never refused, unless the job is abandoned.
-- Only the lead's own command makes an override, and a start uses it up. Once a step is in the plan,
-  only the lead's `estimate` changes its times. The lead and the window never change.
+- Only the lead's own command makes an override, and the step's start uses it up. No other command
+  takes it away, except `abandon`. Once a step is in the plan, only the lead's `estimate` changes
+  its times. The lead and the window never change.
 
 **Backing out**
 - A job that isn't abandoned can always be. That's final, no step starts after it, and no step is
@@ -105,7 +107,8 @@ log, or change a job without adding to its log.
 ## What's only tested
 The proofs begin once a line has been parsed and its sender is known, and end before a screen is
 written or the disk is touched. They leave out a command that panics, except in working out the
-projected finish and in working down the reversal plan. These are only tested:
+projected finish and in working down the reversal plan. A command that the rules never refuse can
+still fail if the server can't save it. These are only tested:
 - Parsing, sign-in, and that a command is carried out as the person who sent it, at the time that it
   arrives. A token is never sent back, logged or saved, unless someone gives it as a name, a title
   or a reason.
@@ -116,3 +119,4 @@ projected finish and in working down the reversal plan. These are only tested:
   and its times with the proved ones.
 - That people who act at the same time are dealt with one by one.
 - That confirmed changes survive a crash, a power loss or a bad disk.
+- That a small job can be abandoned and reversed on a full disk. NOTES.md has the limits.
