@@ -50,6 +50,17 @@ test "an override lapses after 15 minutes, or if the clock is set back" {
   job.apply("ann", minute(25), :start("a"))
 }
 
+test "every override lapses at a start without one, even the retry of a step that takes no time" {
+  var job = job_after([add("a", 90, 20), add("b", 90, 20), add("quick", 0, 0)])
+  for action in [:start("quick"), Action.report_failure("quick", "oops")][..each(0, 2)] {
+    job.apply("ann", minute(0), action)
+  }
+
+  for name in ["a", "b"] { job.apply("lea", minute(1), :override(name, "agreed")) }
+  job.apply("ann", minute(1), :start("quick"))
+  expect job.overrides.is_empty()
+}
+
 test "the lead can't override a prerequisite" {
   var job = job_after([add("a", 1, 1), add("b", 1, 1, ["a"])])
   expect job.apply("lea", minute(1), :override("b", "hurry")) fails :not_ready

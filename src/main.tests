@@ -35,15 +35,17 @@ fn sign_in(connection: Str, user: Str) {
 }
 
 // Runs `scene` at midnight. Lea, Ann and Bo each have a connection of that name, and Lea leads the
-// job acme, whose window closes at 06:00.
-fn with_job(scene: fn()) {
+// job acme, whose window closes at this time of day.
+fn with_job_until(closes: Str, scene: fn()) {
   scenarios.run(main, settings: ["--listen", "127.0.0.1:8090", tokens], () => {
     for user in ["lea", "ann", "bo"] { sign_in(user, user) }
     set_clock("00:00:00")
-    expect send("lea", "open acme 2030-01-31T06:00:00Z") == "OK"
+    expect send("lea", "open acme 2030-01-31T{closes}Z") == "OK"
     scene()
   })
 }
+
+fn with_job(scene: fn()) { with_job_until("06:00:00", scene) }
 
 fn do_all(connection: Str, lines: [Str]) {
   for line in lines { expect (line, send(connection, line)) == (line, "OK") }
@@ -322,6 +324,56 @@ test "a step that would leave too little time to back out waits for the lead's o
     do_all("ann", ["start acme schema"])
     expect shown("OVERRIDE").is_empty()
     expect shown("STEP app") == ["STEP app ready start_by=override takes=20m undo=15m after=backup"]
+  })
+}
+
+test "an override lapses when another step starts without one, and the lead can give it again" {
+  with_job_until("01:00:00", () => {
+    do_all("lea", ["add acme schema 31m 30m", "add acme dns 1m 55m", "override acme schema close"])
+    do_all("ann", ["start acme dns"])
+    expect outcome("ann", "start acme schema") == "needs_override"
+    expect shown("OVERRIDE").is_empty()
+
+    power_loss()
+    start([])
+    sign_in("later", "lea")
+    expect outcome("later", "start acme schema") == "needs_override"
+    do_all("later", ["override acme schema even so", "start acme schema"])
+    log = lines_with("LOG", send("later", "log acme"))
+    expect log.filter_map(line => line.cut_text(" lea override ").1)
+      == ["schema -- close", "schema -- even so"]
+  })
+}
+
+test "the lead can approve several steps together" {
+  with_job_until("01:00:00", () => {
+    do_all("lea", ["add acme schema 31m 30m", "add acme web 31m 30m"])
+    do_all("lea", ["override acme schema agreed", "override acme web agreed"])
+    do_all("ann", ["start acme web"])
+    expect shown("OVERRIDE") == ["OVERRIDE schema by=lea until=00:15:00Z -- agreed"]
+    do_all("ann", ["start acme schema"])
+  })
+}
+
+test "an override outlasts an earlier step's finish, and a start that's refused" {
+  with_job_until("01:00:00", () => {
+    do_all("ann", ["add acme notify 1m 0s", "add acme schema 31m 30m", "add acme web 31m 30m"])
+    do_all("ann", ["start acme notify"])
+    do_all("lea", ["override acme schema agreed"])
+    do_all("ann", ["finish acme notify"])
+    expect outcome("ann", "start acme web") == "needs_override"
+    do_all("ann", ["start acme schema"])
+  })
+}
+
+test "a step whose own override has run out starts without one, so the others lapse" {
+  with_job_until("02:00:00", () => {
+    do_all("lea", ["add acme notify 1m 0s", "add acme schema 90m 40m", "override acme notify fine"])
+    set_clock("00:10:00")
+    do_all("lea", ["override acme schema agreed"])
+    set_clock("00:16:00")
+    do_all("ann", ["start acme notify"])
+    expect outcome("ann", "start acme schema") == "needs_override"
   })
 }
 
