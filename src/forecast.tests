@@ -61,6 +61,7 @@ fn Model.start(edit self, name: Name) -> Bool {
   if not @is_ready(name) { return false }
   @tasks[name] = Task { ..@task(name), stage: :running, due: @now + @task(name).work }
   is_overridden = @overridden_at.swap_remove(name) is some(at) and @now - at <= 15
+  if not is_overridden { @overridden_at.clear() }
   is_overridden
     or @tasks.all((_, task) => task.stage is not :running or task.due + @undo_total() <= window)
 }
@@ -114,6 +115,7 @@ fn play_night() -> (Job, Model) {
     night.apply(user, minute(model.now), action) catch _ { was_accepted = false }
     expect was_accepted == draft.apply(user, action)
     if was_accepted { model = draft }
+    expect night.overrides.keys().sorted() == model.overridden_at.keys().sorted()
 
     last_end = model.tasks.keys().map(name => model.end_of(name)).max() else model.now
     expect projected_finish(night.plan, minute(model.now)) == minute(last_end)

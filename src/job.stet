@@ -84,9 +84,22 @@ pub fn Job.apply(edit self, user: Str, now: Moment, action: Action) {
 
   claim if succeeds and action is :start(name) { not @overrides.has(name) }
 
+  // No override outlasts a start that had none of its own in force.
+  claim if succeeds and is_unapproved_start(old @overrides, now, action) { @overrides.is_empty() }
+
   // Nothing else takes an override away, except abandoning the job.
   claim every name, _ in old @overrides {
-    @overrides.has(name) or action == :start(name) or action is :abandon(_)
+    @overrides.has(name)
+      or action == :start(name)
+      or is_unapproved_start(old @overrides, now, action)
+      or action is :abandon(_)
+  }
+
+  // While an override stands, there's never more to reverse than the lead has seen or approved.
+  claim if not @overrides.is_empty()
+      and forecast.undo_seconds(@plan.steps) > forecast.undo_seconds(old @plan.steps) {
+    (action is :estimate(_, _, _) and user == @lead)
+      or (action is :start(name) and is_overridden(old @overrides, name, now))
   }
 
   // **No way around the override.** Every step stays in the plan, with its prerequisites. Its times
@@ -277,6 +290,10 @@ pub spec fn is_free_to_undo(steps: [Step], name: Name) -> Bool {
 
 spec fn is_overridden(overrides: Map<Name, Decision>, name: Name, now: Moment) -> Bool {
   overrides.get(name) is some(given) and given.at <= now <= given.at + 15m
+}
+
+spec fn is_unapproved_start(overrides: Map<Name, Decision>, now: Moment, action: Action) -> Bool {
+  action is :start(name) and not is_overridden(overrides, name, now)
 }
 
 spec fn is_ready(steps: [Step], step: Step) -> Bool {
