@@ -16,9 +16,6 @@
   and the server believes them. So someone who is refused a start could add the same work again
   with shorter times, and start that with no override. The log shows who did, but the time to turn
   back is then too late by the difference in undo times.
-- **Should an override lapse when another step starts?** It holds for 15 minutes, whatever happens.
-  So the lead can accept a step that's a minute over, someone can first start another that takes 55
-  minutes to reverse, and the overridden step still starts, 56 minutes over.
 - **Can a report be corrected?** A mistaken `finish` or `undone` stands, and lets the next steps go
   ahead. An undo can't be reported as failed, so it stays `undoing`, and is projected to end now
   once it has overrun.
@@ -37,6 +34,7 @@
    the window closes.
 5. Once the job is abandoned, no step starts, and every screen shows the reversal plan.
 6. What the server has confirmed is never lost, and the record of who did what is never rewritten.
+7. No step starts late on an override that was given before another step started without one.
 
 ## Other rules
 - Everyone with a token can see and work on every job, and can report a step that someone else

@@ -43,7 +43,7 @@ A request is one line. Its reply ends with a line that begins `OK`, or is `ERR c
 | `add JOB STEP TAKES UNDO [after=A,B] [before=C,D] [-- TITLE]` | Adds a step. `before` makes it a prerequisite of steps that are waiting or have failed. |
 | `estimate JOB STEP TAKES UNDO` | The lead corrects a step's times. |
 | `start JOB STEP`, `finish JOB STEP`, `fail JOB STEP REASON` | Reports the work. A failed step can be started again. |
-| `override JOB STEP REASON` | The lead lets a ready step start once in the next 15 minutes, even if it leaves too little time to back out. |
+| `override JOB STEP REASON` | The lead lets a ready step start once in the next 15 minutes, even if it leaves too little time to back out. When any step starts or is retried with no override of its own in force, all of the job's unused overrides lapse, and the lead may give them again. |
 | `abandon JOB REASON` | Turns back, for good. |
 | `undo JOB STEP`, `undone JOB STEP` | Reports that reversing a step has begun, or is done. |
 | `show JOB` | Sends the screen once. |
@@ -79,9 +79,12 @@ These hold for the plan and the job, whatever is done to them.
 - Without an override from the last 15 minutes, a step starts only if all running work can reach
   its planned end with time left to reverse everything started. A ready step that leaves that time,
   or has such an override, is never refused, unless the job is abandoned.
-- Only the lead's own command makes an override, and the step's start uses it up. No other command
-  takes it away, except `abandon`. Once a step is in the plan, only the lead's `estimate` changes
-  its times. The lead and the window never change.
+- Only the lead's own command makes an override, and the step's start uses it up. A start with no
+  override in force takes all of them away, as `abandon` does, and no other command takes any. So
+  while an override stands, the time to reverse grows only by the lead's `estimate`, or by a start
+  that the lead has also overridden.
+- Once a step is in the plan, only the lead's `estimate` changes its times. The lead and the window
+  never change.
 
 **Backing out**
 - A job that isn't abandoned can always be. That's final, no step starts after it, and no step is

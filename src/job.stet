@@ -6,7 +6,8 @@ import ./plan { Attempt, carries_on, depends_on, Plan, Status, Step }
 import ./refusal { Refusal }
 import ./values { Deadline, Estimate, Name, Note }
 
-// An override is given for how things stand, so it lapses if it isn't used soon.
+// An override is given for how things stand, so it lapses if it isn't used soon, or if a step
+// starts without one.
 pub const override_lasts = 15m
 
 // Who overrode the rule on backing out, or abandoned the job, and why.
@@ -194,9 +195,10 @@ fn Job.check_phase(self, action: Action) {
 fn Job.start(edit self, user: Str, now: Moment, name: Name) {
   step = @plan.steps[@plan.check_can_start(name)]
   is_in_time = forecast.start_by(@plan, @closes, step) is some(latest) and now <= latest
-  if not is_in_time and not @has_override(name, now) { fail Refusal.needs_override }
+  is_approved = @has_override(name, now)
+  if not is_in_time and not is_approved { fail Refusal.needs_override }
   @plan.start(name, Attempt { by: user, since: now })
-  _ = @overrides.swap_remove(name)
+  if is_approved { _ = @overrides.swap_remove(name) } else { @overrides.clear() }
 }
 
 // One that's dated later than now was given before the clock was set back, so its age is unknown.
