@@ -409,6 +409,30 @@ test "an abandoned job shows the reversal plan in place of the steps" {
   })
 }
 
+test "an abandon that names a step is refused, unless its reason follows --" {
+  with_job(() => {
+    do_all("ann", ["add acme schema 1h 40m", "start acme schema"])
+    before = screen_and_log("bo")
+    expect outcome("ann", "abandon acme schema") == "names_a_step"
+    reply = send("ann", "abandon acme schema took too long")
+    expect reply.starts_with("ERR names_a_step ")
+    expect reply.contains("the whole job") and reply.contains("abandon JOB -- REASON")
+    expect outcome("ann", "abandon acme --") == "bad_note"
+    expect screen_and_log("bo") == before
+
+    do_all("bo", ["abandon acme -- schema took too long"])
+    expect shown("ABANDONED") == ["ABANDONED by=bo at=00:00:00Z -- schema took too long"]
+    expect outcome("ann", "abandon acme schema") == "abandoned"
+  })
+}
+
+test "a reason to abandon may mention a step later on, or begin with another job's step" {
+  with_job(() => {
+    do_all("ann", ["add acme schema 1h 40m", "start acme schema", "open other 6h"])
+    do_all("ann", ["abandon other schema", "abandon acme the schema took too long"])
+  })
+}
+
 test "a step that starts as the job is abandoned is either refused or in the reversal plan" {
   with_plan(() => {
     (started, abandoned) = simulate(
