@@ -433,6 +433,70 @@ test "a reason to abandon may mention a step later on, or begin with another job
   })
 }
 
+test "no line about one step turns back the job, and -- always does, whatever the step is called" {
+  step = each("db", "acme", "abandon", "-", "---", "--.", "7", "x".repeat(32))
+  night = [
+    "add acme {step} 1m 1m",
+    "start acme {step}",
+    each("finish acme {step}", "fail acme {step} oops"),
+  ]
+
+  with_job(() => {
+    do_all("ann", ["add acme first 1m 1m"])
+    for line in night {
+      do_all("ann", [line])
+      before = screen_and_log("bo")
+      for user in ["lea", "ann"] {
+        for rest in [step, "{step} is stuck", "{step} -- is stuck", " \t{step} \r"] {
+          expect (rest, outcome(user, "abandon acme {rest}")) == (rest, "names_a_step")
+        }
+      }
+
+      expect screen_and_log("bo") == before
+    }
+
+    do_all("bo", ["abandon acme -- {step}"])
+    expect shown("LAST") == ["LAST 00:00:00Z bo abandon -- {step}"]
+  })
+}
+
+test "an abandon's reason is recorded as it was given, less one -- in front" {
+  longest = "schema {"x".repeat(193)}"
+  (dashes, reason) = each(
+    ("-- ", longest),
+    ("-- ", "--"),
+    ("-- ", "-- schema"),
+    ("-- ", "no time -- sorry"),
+    ("", "no time -- sorry"),
+    ("", "--schema"),
+    ("", "Schema failed"),
+    ("", "schema: failed"),
+    ("", "schem"),
+    ("", "schemas"),
+  )
+
+  with_plan(() => {
+    expect outcome("ann", "abandon acme") == "bad_arguments"
+    expect outcome("ann", "abandon acme -- {longest}x") == "bad_note"
+    expect outcome("ann", "abandon other {dashes}{reason}") == "no_such_job"
+    do_all("ann", ["abandon acme {dashes}{reason}"])
+    expect shown("ABANDONED") == ["ABANDONED by=ann at=00:00:00Z -- {reason}"]
+  })
+}
+
+test "when a step is added as an abandon names it, just one of the two is accepted" {
+  with_job(() => {
+    outcomes = simulate(
+      only: [],
+      () => tasks.all(
+        () => outcome("ann", "add acme dns 1m 1m"),
+        () => outcome("bo", "abandon acme dns"),
+      ),
+    )
+    expect outcomes is ("OK", "names_a_step") | ("abandoned", "OK")
+  })
+}
+
 test "a step that starts as the job is abandoned is either refused or in the reversal plan" {
   with_plan(() => {
     (started, abandoned) = simulate(
