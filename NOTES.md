@@ -10,8 +10,8 @@
 - **Can a running step be stopped at once?** The time to turn back assumes so, and counts its whole
   undo time. If a step can't be interrupted, the team has to allow for that in its undo time.
 - **Who may abandon the job?** Anyone who is signed in, since turning back mustn't wait for the
-  lead. It can't be taken back, and isn't confirmed first: `abandon acme schema`, meant for one
-  step, abandons the whole job. Nor can the reversal plan be seen beforehand.
+  lead. It can't be taken back, and isn't confirmed first. Nor can the reversal plan be seen
+  beforehand.
 - **Should the lead have to approve a new step's estimates?** Anyone may add a step with any times,
   and the server believes them. So someone who is refused a start could add the same work again
   with shorter times, and start that with no override. The log shows who did, but the time to turn
@@ -35,6 +35,8 @@
 5. Once the job is abandoned, no step starts, and every screen shows the reversal plan.
 6. What the server has confirmed is never lost, and the record of who did what is never rewritten.
 7. No step starts late on an override that was given before another step started without one.
+8. Anyone who is signed in can turn back a job with `abandon JOB -- REASON`, whatever its steps are
+   called.
 
 ## Other rules
 - Everyone with a token can see and work on every job, and can report a step that someone else
@@ -52,6 +54,8 @@
 - An override also lapses if the clock is set back by over a minute, to before it was given.
 - A connection watches one job, the last that it asked for. A slow one skips to the latest screen.
 - A refused command changes nothing. After `ERR maybe_saved` or no reply, look at the job's log.
+- A line is checked before the job is looked at. So an `abandon` whose reason is empty, too long or
+  unprintable gets `ERR bad_note`, even if it names a step or the job is abandoned already.
 - When the disk or memory is full, changes are refused, except for abandoning a job and changes to
   one that's abandoned. Those use a reserve, of about 1 MB on disk, and each takes up the size of
   the whole job. So a large job can get its reversal plan, and then be unable to tick it all off.

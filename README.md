@@ -44,7 +44,7 @@ A request is one line. Its reply ends with a line that begins `OK`, or is `ERR c
 | `estimate JOB STEP TAKES UNDO` | The lead corrects a step's times. |
 | `start JOB STEP`, `finish JOB STEP`, `fail JOB STEP REASON` | Reports the work. A failed step can be started again. |
 | `override JOB STEP REASON` | The lead lets a ready step start once in the next 15 minutes, even if it leaves too little time to back out. When any step starts or is retried with no override of its own in force, all of the job's unused overrides lapse, and the lead may give them again. |
-| `abandon JOB REASON` | Turns back, for good. |
+| `abandon JOB [--] REASON` | Turns back the whole job, for good. Without the `--`, a reason whose first word is exactly the name of one of the job's steps gets `ERR names_a_step`. A misspelled step name isn't caught, and abandons the job. After `--`, which isn't part of it, the reason can begin with anything. |
 | `undo JOB STEP`, `undone JOB STEP` | Reports that reversing a step has begun, or is done. |
 | `show JOB` | Sends the screen once. |
 | `watch JOB` | Sends the screen now and after each change. Between changes it sends the STATUS line each minute, and the second that it's too late to back out, even if the server's clock has been set meanwhile. |
@@ -117,6 +117,8 @@ still fail if the server can't save it. These are only tested:
   or a reason.
 - That a valid `open` or `add` is accepted, that `open` saves the right lead and window, and which
   error a refusal gives.
+- That an `abandon` which names a step is refused, and that `abandon JOB -- REASON` isn't, whatever
+  the steps are called.
 - The text of screens, including the switch to the reversal plan, and when they're pushed. On random
   nights, each screen's `start_by`, `ready` and `waiting` are compared with what the job accepts,
   and its times with the proved ones.

@@ -177,6 +177,14 @@ pub fn Job.apply(edit self, user: Str, now: Moment, action: Action) {
   }
 }
 
+// An abandon whose reason begins with a step's name may have been meant for just that step. If the
+// job is abandoned already, it's left to `apply` to say so.
+pub fn Job.check_not_meant_for_a_step(self, first_word: Str) {
+  if @abandoned is none and @plan.steps.any(step => step.name == first_word) {
+    fail Refusal.names_a_step
+  }
+}
+
 fn Job.check_lead(self, user: Str) {
   if user != @lead { fail Refusal.not_lead }
 }

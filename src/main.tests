@@ -420,8 +420,9 @@ test "an abandon that names a step is refused, unless its reason follows --" {
     expect outcome("ann", "abandon acme --") == "bad_note"
     expect screen_and_log("bo") == before
 
+    set_clock("01:10:00")
     do_all("bo", ["abandon acme -- schema took too long"])
-    expect shown("ABANDONED") == ["ABANDONED by=bo at=00:00:00Z -- schema took too long"]
+    expect shown("ABANDONED") == ["ABANDONED by=bo at=01:10:00Z -- schema took too long"]
     expect outcome("ann", "abandon acme schema") == "abandoned"
   })
 }
@@ -455,8 +456,9 @@ test "no line about one step turns back the job, and -- always does, whatever th
       expect screen_and_log("bo") == before
     }
 
+    set_clock("01:10:00")
     do_all("bo", ["abandon acme -- {step}"])
-    expect shown("LAST") == ["LAST 00:00:00Z bo abandon -- {step}"]
+    expect shown("LAST") == ["LAST 01:10:00Z bo abandon -- {step}"]
   })
 }
 

@@ -11,6 +11,7 @@ pub type Closing = at(moment: Moment, utc_offset: time.Offset) | after(Duration)
 pub type Request =
   | open(job: Name, closing: Closing)
   | act(job: Name, action: Action)
+  | abandon_unless_step(job: Name, first_word: Text, reason: Note)  // It had no "--".
   | show(job: Name)
   | watch(job: Name)
   | log(job: Name, after: Int)
@@ -42,7 +43,9 @@ pub fn parse(line: [u8]) -> Request {
       :act(parse_name(job), :report_failure(parse_name(step), parse_note(words[3..])))
     ["override", job, step, _, ..] =>
       :act(parse_name(job), :override(parse_name(step), parse_note(words[3..])))
-    ["abandon", job, _, ..] => :act(parse_name(job), :abandon(parse_note(words[2..])))
+    ["abandon", job, "--", ..] => :act(parse_name(job), :abandon(parse_note(words[3..])))
+    ["abandon", job, first_word, ..] =>
+      :abandon_unless_step(parse_name(job), first_word, parse_note(words[2..]))
     ["undo", job, step] => :act(parse_name(job), :begin_undo(parse_name(step)))
     ["undone", job, step] => :act(parse_name(job), :finish_undo(parse_name(step)))
     [word, ..] if is_command(word) => fail Refusal.bad_arguments

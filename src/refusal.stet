@@ -23,6 +23,7 @@ pub table Refusal | message: Str {
   needs_override  | "the step would leave too little time to back out, so the lead has to override"
   not_lead        | "only the job's lead may do that"
   abandoned       | "the job has been abandoned"
+  names_a_step    | "this turns back the whole job, not one step, and to do that, send abandon JOB -- REASON"
   not_abandoned   | "steps are undone only after the job is abandoned"
   still_running   | "the step is running, so finish or fail it first"
   nothing_to_undo | "the step never started, or someone has begun to undo it"

@@ -81,6 +81,10 @@ fn respond(user: Str, request: Request, edit watcher: Watcher?) -> Text fails Re
       state.open_job(name, job)
     })
     :act(name, action) => change(name, (state, now) => state.act(name, user, now, action))
+    :abandon_unless_step(name, first_word, reason) => change(name, (state, now) => {
+      state.job(name).check_not_meant_for_a_step(first_word)
+      state.act(name, user, now, :abandon(reason))
+    })
     :show(name) => "{screen.screen(database.state(), name, whole_seconds(Clock.now()))}OK\n"
     :watch(name) => {
       watcher = Watcher(database.state(), name)
