@@ -538,6 +538,74 @@ test "the reversal is ticked off, and its projected finish follows" {
   })
 }
 
+test "an undo that fails is ready again, counts in full, and still holds up its prerequisite" {
+  with_job(() => {
+    do_all("ann", ["add acme stop 10m 10m", "add acme schema 1h 40m after=stop"])
+    do_all("ann", ["start acme stop", "finish acme stop", "start acme schema"])
+    do_all("ann", ["finish acme schema", "abandon acme enough"])
+    set_clock("02:00:00")
+    do_all("ann", ["undo acme schema"])
+    set_clock("02:35:00")
+    watch("wall")
+    do_all("bo", ["fail acme schema restore crashed"])
+    expect lines_with("", pushed("wall"))[2..] == [
+      "UNDO schema ready takes=40m",
+      "UNDO stop waiting takes=10m",
+      "LAST 02:35:00Z bo fail schema -- restore crashed",
+      "STATUS acme reversing now=02:35:00Z finish=03:25:00Z spare=2h35m",
+      "END",
+    ]
+
+    power_loss()
+    start([])
+    sign_in("later", "bo")
+    expect outcome("later", "undo acme stop") == "still_needed"
+    expect outcome("later", "undone acme schema") == "not_undoing"
+    expect outcome("later", "fail acme schema again") == "not_running"
+    do_all("later", ["undo acme schema", "undone acme schema"])
+    expect outcome("later", "fail acme schema again") == "not_running"
+    do_all("later", ["undo acme stop", "undone acme stop"])
+    expect shown("STATUS acme reversed ", "later").size == 1
+  })
+}
+
+test "an undo can fail again and again, even on a full disk, and the log has each failure" {
+  with_job(() => {
+    do_all("ann", ["add acme a 1m 1m", "start acme a", "fail acme a work", "abandon acme enough"])
+    fill_disk()
+    for user in ["lea", "ann", "bo"] {
+      do_all("ann", ["undo acme a"])
+      expect outcome(user, "finish acme a") == "not_running"
+      do_all(user, ["fail acme a {user} saw it crash"])
+      expect outcome(user, "start acme a") == "abandoned"
+    }
+
+    expect shown("UNDO") == ["UNDO a ready takes=1m"]
+    log = lines_with("LOG", send("bo", "log acme"))
+    expect log.filter_map(line => line.cut_text(" fail a -- ").1)
+      == ["work", "lea saw it crash", "ann saw it crash", "bo saw it crash"]
+  })
+}
+
+test "when an undo is reported as both failed and done at once, the screen follows the first" {
+  with_job(() => {
+    do_all("ann", ["add acme a 1m 1m", "start acme a", "finish acme a"])
+    do_all("ann", ["abandon acme enough", "undo acme a"])
+    (failed, undone) = simulate(
+      only: [],
+      () => tasks.all(
+        () => outcome("ann", "fail acme a crashed"),
+        () => outcome("bo", "undone acme a"),
+      ),
+    )
+    expect (failed, undone, shown("UNDO").join("\n")) is (
+      "OK",
+      "not_undoing",
+      "UNDO a ready takes=1m",
+    ) | ("not_running", "OK", "UNDO a undone takes=1m")
+  })
+}
+
 test "the log records who did what, and leaves out what was refused and other jobs" {
   with_job(() => {
     do_all("bo", ["open acme2 1h", "add acme2 x 1m 1m", "add acme a 7h 1m -- Migrate"])
