@@ -1,7 +1,8 @@
-// Proves that a team which turns back in time is done in time. The server runs none of this.
+// Proves that a team which turns back in time is done in time, and that an undo which fails isn't
+// lost. The server runs none of this.
 import ./forecast { reversal_finish, turn_back_by, undo_micros_left }
 import ./job { is_free_to_undo, Job }
-import ./plan { Plan, Step }
+import ./plan { depends_on, Plan, Step }
 import ./values { Note }
 
 // The time to turn back is the last at which the reversal is projected to end within the window.
@@ -47,6 +48,27 @@ pub fn back_out(edit job: Job, user: Str, reason: Note, start: Moment) -> Moment
   }
 
   now
+}
+
+// Plays someone who reports that the undo of the step at this position has failed.
+pub fn fail_undo(edit job: Job, at: Size, user: Str, reason: Note, now: Moment) {
+  require at < job.plan.steps.size and job.plan.steps[at].status is :undoing(_)
+  spec failed = Step { ..(old job).plan.steps[at], status: :failed }
+
+  // Anyone may, and no other step changes or moves.
+  claim succeeds
+  claim job.plan.steps == (old job.plan.steps).with_item_at(at, failed)
+
+  // The step is still to be reversed, and nothing that it depends on can be undone yet.
+  claim job.plan.reversal().has(failed)
+  claim every step in job.plan.steps {
+    if depends_on(job.plan.steps, failed, step.name) {
+      not is_free_to_undo(job.plan.steps, step.name)
+    }
+  }
+
+  name = job.plan.steps[at].name
+  job.apply(user, now, :report_failure(name, reason))
 }
 
 fn top_step(plan: Plan) -> Step? {

@@ -156,3 +156,34 @@ test "a team that turns back at the last safe moment is done just as the window 
     expect night.plan.steps.all(step => step.status is :waiting | :undone)
   })
 }
+
+test "however often undos fail, each step keeps its place, counts in full and holds up its needs" {
+  simulate(() => {
+    (played, model) = play_night()
+    var night = played, now = minute(model.now)
+    night.apply("ann", now, :abandon("enough"))
+    order = night.plan.reversal().map(step => step.name)
+    for name in order.filter(it => model.is_in(it, [:running])) {
+      night.apply("ann", now, :finish(name))
+    }
+
+    for at, name in order {
+      for _ in 0..Sim.below(3) {
+        night.apply("ann", now, :begin_undo(name))
+        now += 5m * Sim.below(5)
+        night.apply("bo", now, :report_failure(name, "crashed"))
+
+        expect night.plan.reversal().map(step => step.name) == order
+        left = order[at..].sum(it => model.task(it).undo)
+        expect reversal_finish(night.plan, now) == now + 1m * left
+        expect night.apply("ann", now, :finish_undo(name)) fails :not_undoing
+        for need in order.filter(it => model.depends_on(name, it)) {
+          expect night.apply("ann", now, :begin_undo(need)) fails :still_needed
+        }
+      }
+
+      night.apply("ann", now, :begin_undo(name))
+      night.apply("ann", now, :finish_undo(name))
+    }
+  })
+}

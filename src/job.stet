@@ -240,7 +240,9 @@ spec fn may_move(was: Step, action: Action, status: Status) -> Bool {
     :waiting => false
     :running(_) => was.status is :waiting | :failed and action == :start(was.name)
     :finished => was.status is :running(_) and action == :finish(was.name)
-    :failed => was.status is :running(_) and action is :report_failure(name, _) and name == was.name
+    :failed => was.status is :running(_) | :undoing(_)
+      and action is :report_failure(name, _)
+      and name == was.name
     :undoing(_) => was.status is :finished | :failed and action == :begin_undo(was.name)
     :undone => was.status is :undoing(_) and action == :finish_undo(was.name)
   }
@@ -274,8 +276,9 @@ spec fn must_accept(job: Job, user: Text, now: Moment, action: Action) -> Bool {
   steps = job.plan.steps
   match action {
     :estimate(name, _, _) => user == job.lead and steps.any(step => step.name == name)
-    :finish(name) | :report_failure(name, _) =>
-      steps.any(step => step.name == name and step.status is :running(_))
+    :finish(name) => steps.any(step => step.name == name and step.status is :running(_))
+    :report_failure(name, _) =>
+      steps.any(step => step.name == name and step.status is :running(_) | :undoing(_))
     :override(name, _) => user == job.lead and can_start(job, name)
     :start(name) => is_overridden(job.overrides, name, now) and can_start(job, name)
     :abandon(_) => job.abandoned is none
