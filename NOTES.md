@@ -17,8 +17,7 @@
   with shorter times, and start that with no override. The log shows who did, but the time to turn
   back is then too late by the difference in undo times.
 - **Can a report be corrected?** A mistaken `finish` or `undone` stands, and lets the next steps go
-  ahead. An undo can't be reported as failed, so it stays `undoing`, and is projected to end now
-  once it has overrun.
+  ahead.
 - **Can someone take over from the lead?** No, so a job whose lead is away, or has lost their token,
   gets no more overrides or corrected estimates. Whoever runs the server can only give that name a
   new token, and restart it.
@@ -30,20 +29,23 @@
 2. A step that would leave too little time to back out starts only with the lead's recorded
    override.
 3. The reversal plan lists every started step once, after all started steps that depended on it.
-4. If we turn back by the time on the screen, and the estimates hold, everything is reversed before
-   the window closes.
+4. If we turn back by the time on the screen, the estimates hold and no undo fails, everything is
+   reversed before the window closes.
 5. Once the job is abandoned, no step starts, and every screen shows the reversal plan.
 6. What the server has confirmed is never lost, and the record of who did what is never rewritten.
 7. No step starts late on an override that was given before another step started without one.
 8. Anyone who is signed in can turn back a job with `abandon JOB -- REASON`, whatever its steps are
    called.
+9. A step whose undo has failed is still in the reversal plan, once, and nothing that it depends on
+   can be undone before it is.
 
 ## Other rules
 - Everyone with a token can see and work on every job, and can report a step that someone else
   started. A job's lead and window never change, and neither a job nor a step can be removed.
 - The time to turn back covers the work started so far, so it moves earlier as steps start.
 - The projected finish assumes that there are enough people to run all ready steps at once, that an
-  overrunning step ends now, and that a failed one is tried again in full.
+  overrunning step ends now, and that a failed one is tried again in full. An undo that has overrun
+  is also taken to end now.
 - A failed step has to be reversed like any other started step, and once, however often it was tried.
 - A step can't be undone until every started step that depends on it has been, even if that's only
   through a step that never started.

@@ -46,6 +46,7 @@ A request is one line. Its reply ends with a line that begins `OK`, or is `ERR c
 | `override JOB STEP REASON` | The lead lets a ready step start once in the next 15 minutes, even if it leaves too little time to back out. When any step starts or is retried with no override of its own in force, all of the job's unused overrides lapse, and the lead may give them again. |
 | `abandon JOB [--] REASON` | Turns back the whole job, for good. Without the `--`, a reason whose first word is exactly the name of one of the job's steps gets `ERR names_a_step`. A misspelled step name isn't caught, and abandons the job. After `--`, which isn't part of it, the reason can begin with anything. |
 | `undo JOB STEP`, `undone JOB STEP` | Reports that reversing a step has begun, or is done. |
+| `fail JOB STEP REASON`, during an undo | Reports that the undo has failed. The step is `ready` again in the same place, its whole undo time counts again, and it needs a new `undo`. Anyone may do this, any number of times. |
 | `show JOB` | Sends the screen once. |
 | `watch JOB` | Sends the screen now and after each change. Between changes it sends the STATUS line each minute, and the second that it's too late to back out, even if the server's clock has been set meanwhile. |
 | `log JOB [N]` | Lists who did what: up to 200 entries, after the one numbered N. |
@@ -69,8 +70,8 @@ These hold for the plan and the job, whatever is done to them.
   loses a prerequisite, and a step that has started is never forgotten. A step keeps its title, and
   gains a prerequisite only from an `add` that names it in `before`.
 - A step's status changes only by a command about that step: to running from waiting or failed, to
-  finished or failed from running, to undoing from finished or failed, and to undone from undoing.
-  A running step can always be finished or failed.
+  finished or failed from running, to undoing from finished or failed, and to undone or failed from
+  undoing. A running step can always be finished or failed, and an undo can always be failed.
 - An accepted command does what it says, and a refused one leaves the job as it was.
 - The projected finish is the earliest time at which all the work can be done, given the
   prerequisites, the estimates and the assumptions in NOTES.md.
@@ -92,12 +93,14 @@ These hold for the plan and the job, whatever is done to them.
 - The reversal plan lists every started step once and no others, each after the started steps that
   depend on it, even through steps that never started. Undoing a finished or failed step can begin
   once those are undone, and no sooner.
+- When an undo fails, no other step changes or moves. The step is still in the reversal plan, once,
+  with its whole undo time left, and nothing that it depends on can be undone until it has been.
 - The time to turn back is the window's end, less the undo time of every step that has started. The
   reversal's projected finish is now, plus the undo time that's left.
 - From any state, a team that works down the reversal plan from the top is never refused, undoes
   everything, and is done by that projected finish. If it abandons by the time to turn back, it's
-  done within the window. Both times suppose that no undo overruns, that a running step stops at
-  once, and that no time is lost between steps.
+  done within the window. Both times suppose that no undo overruns or fails, that a running step
+  stops at once, and that no time is lost between steps.
 
 **What's saved**
 - A job is saved with no steps at first, and is never removed. Each later change adds one entry to

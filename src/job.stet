@@ -195,7 +195,8 @@ fn Job.check_phase(self, action: Action) {
       fail Refusal.abandoned
     }
     :begin_undo(_) | :finish_undo(_) => if @abandoned is none { fail Refusal.not_abandoned }
-    // A step that was running when the job was abandoned still has to be reported.
+    // A step that was running when the job was abandoned still has to be reported, and an undo can
+    // fail.
     :finish(_) | :report_failure(_, _) | :estimate(_, _, _) => {}
   }
 }

@@ -154,10 +154,15 @@ pub fn Plan.start(edit self, name: Name, take attempt: Attempt) {
   @steps[at].status = :running(attempt)
 }
 
+// Ends a step's work, or an undo that has failed. Either kind of failure leaves an unknown part of
+// the work in place, so the step has to be reversed in full.
 pub fn Plan.stop(edit self, name: Name, has_worked: Bool) {
   at = @position(name)
-  if @steps[at].status is not :running(_) { fail Refusal.not_running }
-  @steps[at].status = if has_worked { :finished } else { :failed }
+  @steps[at].status = match @steps[at].status {
+    :running(_) if has_worked => :finished
+    :running(_) | :undoing(_) if not has_worked => :failed
+    else => fail Refusal.not_running
+  }
 }
 
 // ## Backing out
