@@ -832,7 +832,8 @@ test "a full disk stops new work, but the job can be abandoned, and its screens 
     watch("wall")
     fill_disk()
     expect outcome("ann", "start acme schema") == "try_later"
-    do_all("ann", ["abandon acme we can't go on"])
+    expect outcome("ann", "abandon acme schema is stuck") == "names_a_step"
+    do_all("ann", [each("abandon acme we can't go on", "abandon acme -- schema is stuck")])
     expect pushed("wall").contains("\nUNDO backup ready ")
   })
 }

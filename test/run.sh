@@ -60,9 +60,16 @@ wait "$pid" 2> /dev/null || true
 start_server
 send 'watch acme'
 expect_line 'STATUS acme working * back_out=safe'
-send 'abandon acme the server was killed'
+send "abandon acme ${steps[499]}" 'ERR names_a_step *'
+send "abandon acme -- $title"
 for n in $(seq 19 -1 0); do expect_line "UNDO ${steps[n]} *"; done
 expect_line 'STATUS acme reversing *'
+
+send "undo acme ${steps[19]}"
+expect_line "UNDO ${steps[19]} undoing *"
+send "fail acme ${steps[19]} $title"
+expect_line "UNDO ${steps[19]} ready *"
+expect_line "UNDO ${steps[18]} waiting *"
 
 kill "$pid"
 wait "$pid" || { echo "the server didn't exit cleanly on SIGTERM"; exit 1; }
