@@ -1,28 +1,9 @@
 # Notes
 
 ## Open questions about the spec
-- **Are steps reversed one at a time, or side by side?** The time to back out assumes one at a
-  time, so it's the sum of the undo times. That holds however few people are left, but a large team
-  will be asked for an override earlier than it needs one.
-- **What is "too little time to back out"?** A start needs the override unless this step, and every
-  step that's running, can reach its planned end with time left to reverse all the started work.
-  Ending exactly as the window closes is in time.
-- **Can a running step be stopped at once?** The time to turn back assumes so, and counts its whole
-  undo time. If a step can't be interrupted, the team has to allow for that in its undo time.
-- **Who may abandon the job?** Anyone who is signed in, since turning back mustn't wait for the
-  lead. It can't be taken back, and isn't confirmed first. Nor can the reversal plan be seen
-  beforehand.
-- **Should the lead have to approve a new step's estimates?** Anyone may add a step with any times,
-  and the server believes them. So someone who is refused a start could add the same work again
-  with shorter times, and start that with no override. The log shows who did, but the time to turn
-  back is then too late by the difference in undo times.
-- **Can a report be corrected?** A mistaken `finish` or `undone` stands, and lets the next steps go
-  ahead.
-- **Can someone take over from the lead?** No, so a job whose lead is away, or has lost their token,
-  gets no more overrides or corrected estimates. Whoever runs the server can only give that name a
-  new token, and restart it.
-- **Should there be a quota, or should old jobs be removed?** There's neither, and every job and log
-  is held in memory. So one person's script can fill it, and stop new work on every job.
+- **Should an upgrade drop the overrides that are already saved?** It keeps them, so that jobs open
+  as they were. One that an earlier version had kept past another step's start is then usable,
+  against rule 7, for what's left of its 15 minutes. To avoid that, upgrade when none is in force.
 
 ## Rules that must always hold
 1. No step starts before its prerequisites finish. Not even the lead can override that.
@@ -40,6 +21,21 @@
    can be undone before it is.
 
 ## Other rules
+- Steps are taken to be reversed one at a time, so the time to back out is the sum of the undo
+  times, however large the team is.
+- A start leaves "too little time to back out" unless this step, and every step that's running, can
+  reach its planned end with time left to reverse all the started work. Ending exactly as the window
+  closes is in time.
+- A running step is taken to stop at once, and its whole undo time counts. If a step can't be
+  interrupted, the team has to allow for that in its undo time.
+- Anyone who is signed in may abandon a job. That can't be taken back and isn't confirmed first, and
+  the reversal plan can't be seen beforehand.
+- Anyone may add a step with any times, and the lead doesn't approve them.
+- A `finish` or an `undone` stands, even if it was a mistake, and lets the next steps go ahead.
+- Nobody can take over from the lead. A job whose lead is away, or has lost their token, gets no
+  more overrides or corrected estimates, unless whoever runs the server gives that name a new token.
+- There's no quota, and every job and log is held in memory. So one person's script can fill it, and
+  stop new work on every job.
 - Everyone with a token can see and work on every job, and can report a step that someone else
   started. A job's lead and window never change, and neither a job nor a step can be removed.
 - The time to turn back covers the work started so far, so it moves earlier as steps start.

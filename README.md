@@ -51,6 +51,11 @@ A request is one line. Its reply ends with a line that begins `OK`, or is `ERR c
 | `watch JOB` | Sends the screen now and after each change. Between changes it sends the STATUS line each minute, and the second that it's too late to back out, even if the server's clock has been set meanwhile. |
 | `log JOB [N]` | Lists who did what: up to 200 entries, after the one numbered N. |
 
+The server believes the times that a new step is given, and can't tell that two steps are the same
+work. So someone who is refused a start could add the same work again with shorter times, and start
+that with no override. The time to turn back is then too late by the difference in undo times. The
+log shows who gave the times.
+
 ## Screens
 | Line | What it says |
 |-|-|
@@ -60,7 +65,7 @@ A request is one line. Its reply ends with a line that begins `OK`, or is `ERR c
 | `LAST` | The latest entry in the log. |
 | `STATUS` | `working`, `finished`, `reversing` or `reversed`. `finish` is the projected end of the work or the reversal, and `spare` or `late` compares that with the window. `back_out` is `safe` through `turn_back_by`, and then `too_late`. |
 
-NOTES.md has the finer rules, and the open questions.
+NOTES.md has the finer rules.
 
 ## What's proved
 These hold for the plan and the job, whatever is done to them.
