@@ -3,6 +3,7 @@
 part proofs/plan
 
 import bytes { Bytes }
+import ./forecast { undo_seconds }
 import ./refusal { Refusal }
 import ./values { Estimate, Name, Note }
 
@@ -83,6 +84,7 @@ fn Plan.position(self, name: Name) -> Size {
 // follows from them, move to after it.
 pub fn Plan.add(edit self, take step: Step, before: [Name] = []) {
   require step.status is :waiting
+  claim undo_seconds(@steps) == undo_seconds(old @steps)
 
   if @has(step.name) { fail Refusal.step_exists }
   if not step.needs.all(need => @has(need)) or not before.all(name => @has(name)) {
@@ -100,6 +102,8 @@ pub fn Plan.add(edit self, take step: Step, before: [Name] = []) {
     if before.has(other.name) { Step { ..other, needs: other.needs + [step.name] } } else { other }
   })
 
+  prove undo_seconds(later) == undo_seconds(@steps.filter(other => following.has(other.name)))
+  prove undo_seconds(earlier) + undo_seconds(later) == undo_seconds(@steps)
   steps = earlier + [step] + later
   prove every was in @steps {
     any kept in steps { carries_on(was, kept) }
