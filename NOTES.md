@@ -1,9 +1,7 @@
 # Notes
 
 ## Open questions about the spec
-- **Should an upgrade drop the overrides that are already saved?** It keeps them, so that jobs open
-  as they were. One that an earlier version had kept past another step's start is then usable,
-  against rule 7, for what's left of its 15 minutes. To avoid that, upgrade when none is in force.
+None.
 
 ## Rules that must always hold
 1. No step starts before its prerequisites finish. Not even the lead can override that.
@@ -11,7 +9,8 @@
    override.
 3. The reversal plan lists every started step once, after all started steps that depended on it.
 4. If we turn back by the time on the screen, the estimates hold and no undo fails, everything is
-   reversed before the window closes.
+   reversed before the window closes. With a crew, that's if we keep the crew and begin each undo
+   when the latest screen says it's due, and it holds even if some end early.
 5. Once the job is abandoned, no step starts, and every screen shows the reversal plan.
 6. What the server has confirmed is never lost, and the record of who did what is never rewritten.
 7. No step starts late on an override that was given before another step started without one.
@@ -19,10 +18,13 @@
    called.
 9. A step whose undo has failed is still in the reversal plan, once, and nothing that it depends on
    can be undone before it is.
+10. While the screen shows `margin`, a team that keeps to the timetable needs no override.
+11. Nothing is due before what it waits for has ended, or while the whole crew is busy.
 
 ## Other rules
-- Steps are taken to be reversed one at a time, so the time to back out is the sum of the undo
-  times, however large the team is.
+- With no crew, steps are taken to be reversed one at a time, so the time to back out is the sum of
+  the undo times. With one, it's the length of the reversal's timetable.
+- A job's crew can be changed, but not taken away.
 - A start leaves "too little time to back out" unless this step, and every step that's running, can
   reach its planned end with time left to reverse all the started work. Ending exactly as the window
   closes is in time.
@@ -33,15 +35,15 @@
 - Anyone may add a step with any times, and the lead doesn't approve them.
 - A `finish` or an `undone` stands, even if it was a mistake, and lets the next steps go ahead.
 - Nobody can take over from the lead. A job whose lead is away, or has lost their token, gets no
-  more overrides or corrected estimates, unless whoever runs the server gives that name a new token.
+  more overrides, corrected estimates or changes of crew, unless whoever runs the server gives that
+  name a new token.
 - There's no quota, and every job and log is held in memory. So one person's script can fill it, and
   stop new work on every job.
 - Everyone with a token can see and work on every job, and can report a step that someone else
   started. A job's lead and window never change, and neither a job nor a step can be removed.
 - The time to turn back covers the work started so far, so it moves earlier as steps start.
-- The projected finish assumes that there are enough people to run all ready steps at once, that an
-  overrunning step ends now, and that a failed one is tried again in full. An undo that has overrun
-  is also taken to end now.
+- The projected finish assumes that a step or an undo that has overrun ends now, and that a failed
+  one is tried again in full. With no crew, it assumes enough people to run all ready steps at once.
 - A failed step has to be reversed like any other started step, and once, however often it was tried.
 - A step can't be undone until every started step that depends on it has been, even if that's only
   through a step that never started.
@@ -50,6 +52,8 @@
   to a minute, a command's time stands still until it catches up, so a start can be refused that
   much before its `start_by`.
 - An override also lapses if the clock is set back by over a minute, to before it was given.
+- An upgrade keeps the overrides that are saved. So one that a version from before rule 7 had kept
+  past another step's start is usable for what's left of its 15 minutes.
 - A connection watches one job, the last that it asked for. A slow one skips to the latest screen.
 - A refused command changes nothing. After `ERR maybe_saved` or no reply, look at the job's log.
 - A line is checked before the job is looked at. So an `abandon` whose reason is empty, too long or
