@@ -4,7 +4,7 @@ import server/store
 import ./forecast
 import ./plan { Attempt, carries_on, depends_on, Plan, Status, Step }
 import ./refusal { Refusal }
-import ./values { Deadline, Estimate, Name, Note }
+import ./values { Crew, Deadline, Estimate, Name, Note }
 
 // An override is given for how things stand, so it lapses if it isn't used soon, or if a step
 // starts without one.
@@ -24,6 +24,7 @@ pub type Action =
   | abandon(reason: Note)
   | begin_undo(step: Name)
   | finish_undo(step: Name)
+  | set_crew(size: Crew)
 
 pub type Job {
   pub readonly lead: Text,
@@ -32,6 +33,7 @@ pub type Job {
   pub readonly plan: Plan = Plan(),
   pub readonly overrides: Map<Name, Decision> = Map(),  // Those not used yet, by step.
   pub readonly abandoned: Decision? = none,
+  pub readonly crew: Crew? = none,
 }
   claim every _, given in @overrides { given.by == @lead }
   // Steps are undone only after the job is abandoned.
@@ -157,6 +159,9 @@ pub fn Job.apply(edit self, user: Str, now: Moment, action: Action) {
   // Nobody gets around those rules by moving the window or taking over as lead.
   claim @closes == old @closes and @lead == old @lead
 
+  // Only the lead's own action changes the crew.
+  claim @crew == old @crew or (user == @lead and action is :set_crew(_))
+
   @check_phase(action)
   match action {
     :add(step, before) => @plan.add(step, before)
@@ -174,6 +179,10 @@ pub fn Job.apply(edit self, user: Str, now: Moment, action: Action) {
     }
     :begin_undo(name) => @plan.begin_undo(name, Attempt { by: user, since: now })
     :finish_undo(name) => @plan.finish_undo(name)
+    :set_crew(size) => {
+      @check_lead(user)
+      @crew = size
+    }
   }
 }
 
@@ -197,7 +206,7 @@ fn Job.check_phase(self, action: Action) {
     :begin_undo(_) | :finish_undo(_) => if @abandoned is none { fail Refusal.not_abandoned }
     // A step that was running when the job was abandoned still has to be reported, and an undo can
     // fail.
-    :finish(_) | :report_failure(_, _) | :estimate(_, _, _) => {}
+    :finish(_) | :report_failure(_, _) | :estimate(_, _, _) | :set_crew(_) => {}
   }
 }
 
@@ -265,6 +274,7 @@ spec fn reflects(job: Job, user: Text, now: Moment, action: Action) -> Bool {
     :abandon(reason) => job.abandoned == Decision { by: user, at: now, reason }
     :begin_undo(name) => has_status(steps, name, :undoing(Attempt { by: user, since: now }))
     :finish_undo(name) => has_status(steps, name, :undone)
+    :set_crew(size) => job.crew == size
   }
 }
 
@@ -287,6 +297,7 @@ spec fn must_accept(job: Job, user: Text, now: Moment, action: Action) -> Bool {
       and steps.any(step => step.name == name and step.status is :finished | :failed)
       and is_free_to_undo(steps, name)
     :finish_undo(name) => steps.any(step => step.name == name and step.status is :undoing(_))
+    :set_crew(_) => user == job.lead
     :add(_, _) => false
   }
 }

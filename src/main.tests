@@ -911,3 +911,64 @@ test "whatever fails, a confirmed start is in the reversal plan, and its overrid
     if started == "try_later" { expect not has_start }
   })
 }
+
+// ## With a crew
+
+// Each line takes a moment, so these two set the clock before each.
+fn do_at(time_of_day: Str, lines: [Str]) {
+  for line in lines {
+    set_clock(time_of_day)
+    do_all("lea", [line])
+  }
+}
+
+fn shown_at(time_of_day: Str, prefix: Str) -> List<Text> {
+  set_clock(time_of_day)
+  shown(prefix)
+}
+
+// A database and three web servers, in a two-hour window.
+fn with_web_plan(scene: fn()) {
+  with_job_until("02:00:00", () => {
+    do_all("lea", ["add acme schema 30m 30m"])
+    for n in 1..=3 { do_all("lea", ["add acme web{n} 20m 20m after=schema"]) }
+    scene()
+  })
+}
+
+test "only the lead says how many are working, and that's pushed, logged and saved" {
+  with_web_plan(() => {
+    for size in ["0", "51", "two", "-1", "+2", "2.0", "9".repeat(30)] {
+      expect outcome("lea", "crew acme {size}") == "bad_crew"
+    }
+
+    for line in ["crew acme", "crew acme 2 3"] { expect outcome("lea", line) == "bad_arguments" }
+    expect outcome("lea", "crew other 2") == "no_such_job"
+    expect outcome("ann", "crew acme 2") == "not_lead"
+    expect shown_at("00:00:00", "STATUS")[0].contains(" finish=00:50:00Z ")
+    expect not ["crew", "due", "margin", "short"].any(
+      word => send("bo", "show acme").contains(word)
+    )
+
+    watch("wall")
+    do_at("00:00:00", ["crew acme 2"])
+    news = pushed("wall")
+    expect lines_with("JOB", news) == ["JOB acme lead=lea closes=02:00:00Z crew=2"]
+    expect lines_with("LAST", news) == ["LAST 00:00:00Z lea crew 2"]
+
+    power_loss()
+    start([])
+    sign_in("later", "bo")
+    set_clock("00:00:00")
+    expect send("later", "show acme") == "{news}OK"
+  })
+}
+
+test "the crew can change after the job is abandoned, even on a full disk" {
+  with_web_plan(() => {
+    do_all("lea", ["crew acme 1", "abandon acme enough"])
+    fill_disk()
+    do_all("lea", ["crew acme 50"])
+    expect shown("JOB") == ["JOB acme lead=lea closes=02:00:00Z crew=50"]
+  })
+}

@@ -3,7 +3,7 @@ import time
 import ./job { Action }
 import ./plan { Step }
 import ./refusal { Refusal }
-import ./values { Estimate, Name, Note }
+import ./values { Crew, Estimate, Name, Note }
 
 // When a window closes.
 pub type Closing = at(moment: Moment, utc_offset: time.Offset) | after(Duration)
@@ -37,6 +37,7 @@ pub fn parse(line: [u8]) -> Request {
       parse_name(job),
       :estimate(parse_name(step), parse_estimate(work_time), parse_estimate(undo_time)),
     )
+    ["crew", job, size] => :act(parse_name(job), :set_crew(parse_crew(size)))
     ["start", job, step] => :act(parse_name(job), :start(parse_name(step)))
     ["finish", job, step] => :act(parse_name(job), :finish(parse_name(step)))
     ["fail", job, step, _, ..] =>
@@ -55,7 +56,7 @@ pub fn parse(line: [u8]) -> Request {
 
 fn is_command(word: Str) -> Bool {
   word is "open" | "show" | "add" | "start" | "finish" | "fail" | "override" | "abandon" | "undo"
-    | "undone" | "log" | "watch" | "estimate"
+    | "undone" | "log" | "watch" | "estimate" | "crew"
 }
 
 // A title has to follow "--", so that a misspelled `after=` isn't taken for one.
@@ -89,6 +90,11 @@ fn add_names(edit names: List<Name>, with_commas: Str) {
 fn parse_note(words: [Str]) -> Note { Note.of(words.join(" ")) else fail Refusal.bad_note }
 
 fn parse_name(word: Str) -> Name { Name.of(word) else fail Refusal.bad_name }
+
+fn parse_crew(word: Str) -> Crew {
+  size = word.parse_digits(10) else fail Refusal.bad_crew
+  Crew.of(size) else fail Refusal.bad_crew
+}
 
 fn parse_closing(word: Str) -> Closing {
   if parse_seconds(word) is some(seconds) { return :after(Duration.from_seconds(seconds)) }

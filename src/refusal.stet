@@ -31,4 +31,5 @@ pub table Refusal | message: Str {
   not_undoing     | "nobody is undoing the step"
   bad_number      | "that isn't the number of a log entry"
   cycle           | "the step would have to come both before and after another"
+  bad_crew        | "a crew is a whole number from 1 to 50"
 }

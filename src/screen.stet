@@ -9,7 +9,8 @@ import ./values { Name, Note }
 // Everything about a job, from a JOB line to an END line.
 pub fn screen(state: State, name: Name, now: Moment) -> Text {
   job = state.job(name)
-  heading = "JOB {name} lead={job.lead} closes={local(job, job.closes)}\n"
+  crew = if job.crew is some(size) { " crew={size}" } else { "" }
+  heading = "JOB {name} lead={job.lead} closes={local(job, job.closes)}{crew}\n"
   body = if job.abandoned is some(decision) { reversal_plan(job, decision) } else { work_plan(job) }
   last = if state.latest_entry(name) is some(entry) { "LAST {record(job, entry)}\n" } else { "" }
   "{heading}{body}{last}{status(name, job, now)}END\n"
@@ -115,6 +116,7 @@ fn record(job: Job, entry: Entry) -> Text {
     :abandon(reason) => "abandon{remark(reason)}"
     :begin_undo(step) => "undo {step}"
     :finish_undo(step) => "undone {step}"
+    :set_crew(size) => "crew {size}"
   }
 
   "{local(job, entry.at)} {entry.by} {what}"

@@ -55,6 +55,7 @@ spec fn follows_its_log(before: State, after: State, name: Name) -> Bool {
       and job.plan.steps.is_empty()
       and job.overrides.is_empty()
       and job.abandoned is none
+      and job.crew is none
 
   if added == 0 { return identical(job, was) }
   entry = after.log.row((name, after.log.count_in(:under(name)))) else return false
