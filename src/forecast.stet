@@ -1,4 +1,5 @@
 // Works out when the job will finish, and how long the team can wait before it turns back.
+import ./lineup { Lineup }
 import ./plan { Attempt, Plan, Step }
 import ./values { Deadline, Name }
 
@@ -98,6 +99,17 @@ pub fn reversal_finish(plan: Plan, now: Moment) -> Moment {
   }
 
   finish
+}
+
+// ## With a crew
+
+fn undo_lineup(plan: Plan) -> Lineup {
+  Lineup.backward(plan.need_positions(), plan.steps.map(step => step.undo_time))
+}
+
+// The positions of the steps to reverse, in the order that a crew is given them.
+pub fn reversal_order(plan: Plan) -> List<Size> {
+  undo_lineup(plan).order.filter(at => plan.steps[at].has_started())
 }
 
 // ## Terms for the claims

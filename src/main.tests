@@ -972,3 +972,15 @@ test "the crew can change after the job is abandoned, even on a full disk" {
     expect shown("JOB") == ["JOB acme lead=lea closes=02:00:00Z crew=50"]
   })
 }
+
+test "a crew's reversal plan has the longest chain first, counting steps that never started" {
+  with_job(() => {
+    do_all("lea", ["add acme a 1m 10m", "add acme b 1m 30m", "add acme c 1m 20m"])
+    do_all("lea", ["start acme a", "start acme b", "start acme c", "fail acme a oops"])
+    do_all("lea", ["add acme fix 1m 15m before=a", "abandon acme enough"])
+    do_all("lea", ["undo acme a", "undone acme a"])
+    expect shown("UNDO").map(line => line[..6]) == ["UNDO a", "UNDO c", "UNDO b"]
+    do_all("lea", ["crew acme 1"])
+    expect shown("UNDO").map(line => line[..6]) == ["UNDO b", "UNDO a", "UNDO c"]
+  })
+}

@@ -78,6 +78,20 @@ fn Plan.position(self, name: Name) -> Size {
   @steps.find_where(step => step.name == name) else fail Refusal.no_such_step
 }
 
+// For each step, the positions of its prerequisites.
+pub fn Plan.need_positions(self) -> List<List<Size>> {
+  var positions = Map<Name, Size>(), found = List<List<Size>>()
+  for at, step in @steps {
+    found.push(step.needs.map(need => {
+      positions.get(need) else panic("a plan lists a step after its prerequisites")
+    }))
+
+    positions[step.name] = at
+  }
+
+  found
+}
+
 // ## Changing the plan
 
 // Adds a step, and makes it a prerequisite of the steps named in `before`. Those, and all that

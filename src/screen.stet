@@ -33,12 +33,17 @@ fn work_plan(job: Job) -> Text {
 fn reversal_plan(job: Job, decision: Decision) -> Text {
   var text = "ABANDONED by={decision.by} at={local(job, decision.at)}{remark(decision.reason)}\n"
   still_needed = job.plan.still_needed()
-  for step in job.plan.reversal() {
+  for step in steps_to_reverse(job) {
     details = "takes={length(step.undo_time)}{remark(step.title)}"
     text.add("UNDO {step.name} {undo_progress(job, step, still_needed)} {details}\n")
   }
 
   text
+}
+
+fn steps_to_reverse(job: Job) -> List<Step> {
+  if job.crew is none { return job.plan.reversal() }
+  forecast.reversal_order(job.plan).map(at => job.plan.steps[at])
 }
 
 // The one line of a screen that changes as time passes.
