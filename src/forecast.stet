@@ -1,7 +1,8 @@
 // Works out when the job will finish, and how long the team can wait before it turns back.
 import ./lineup { Lineup }
 import ./plan { Attempt, Plan, Step }
-import ./values { Deadline, Name }
+import ./timetable { Timetable }
+import ./values { Crew, Deadline, Name }
 
 // When the last step will end, if each starts as soon as its prerequisites allow and takes its
 // estimate. A step that has overrun is taken to end now, and one that failed to be tried again.
@@ -102,6 +103,23 @@ pub fn reversal_finish(plan: Plan, now: Moment) -> Moment {
 }
 
 // ## With a crew
+
+pub fn work_timetable(plan: Plan, crew: Crew, now: Moment) -> Timetable {
+  Timetable(work_lineup(plan), plan.steps.map(step => work_left(step, now)), crew, now)
+}
+
+fn work_lineup(plan: Plan) -> Lineup {
+  Lineup.forward(plan.need_positions(), plan.steps.map(step => step.work_time))
+}
+
+fn work_left(step: Step, now: Moment) -> timetable.Task {
+  takes = 1_000_000 * step.work_time
+  match step.status {
+    :waiting | :failed => :to_do(takes)
+    :running(attempt) => :under_way(attempt.since.micros() + takes - now.micros())
+    :finished | :undoing(_) | :undone => :nothing
+  }
+}
 
 fn undo_lineup(plan: Plan) -> Lineup {
   Lineup.backward(plan.need_positions(), plan.steps.map(step => step.undo_time))

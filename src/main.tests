@@ -984,3 +984,77 @@ test "a crew's reversal plan has the longest chain first, counting steps that ne
     expect shown("UNDO").map(line => line[..6]) == ["UNDO b", "UNDO a", "UNDO c"]
   })
 }
+
+// The STEP or UNDO lines in order, each as its name and the hour and minute that it's due, if it
+// is.
+fn due_at(time_of_day: Str) -> Text {
+  lines = shown_at(time_of_day, "STEP") + shown_at(time_of_day, "UNDO")
+  lines
+    .map(line => {
+      name = line.words().list()[1]
+      rest = line.cut_text(" due=").1 else return "{name}"
+      "{name} {rest.cut_text(":00Z takes=").0}"
+    })
+    .join(", ")
+}
+
+fn status_at(time_of_day: Str) -> Text {
+  set_clock(time_of_day)
+  status()
+}
+
+test "a step is due once its prerequisites have ended and someone is free" {
+  with_web_plan(() => {
+    do_at("00:00:00", ["crew acme 2"])
+    expect due_at("00:00:00") == "schema 00:00, web1 00:30, web2 00:30, web3 00:50"
+    expect status_at("00:00:00").contains(" finish=01:10:00Z spare=50m ")
+    do_at("00:05:00", ["start acme schema"])
+    expect due_at("00:10:00") == "schema, web1 00:35, web2 00:35, web3 00:55"
+  })
+}
+
+fn add_four_steps_for_two() {
+  do_at("00:00:00", [
+    "crew acme 2",
+    "add acme notify 10m 5m",
+    "add acme dns 10m 25m",
+    "add acme stop 5m 30m",
+    "add acme schema 40m 0s after=stop",
+  ])
+}
+
+test "the longest chain is due first, but steps may start out of turn, or with everyone busy" {
+  with_job(() => {
+    add_four_steps_for_two()
+    expect due_at("00:00:00") == "notify 00:05, dns 00:15, stop 00:00, schema 00:05"
+    expect status_at("00:00:00").contains(" finish=00:45:00Z ")
+    do_at("00:00:00", ["start acme stop", "start acme notify", "start acme dns"])
+    expect due_at("00:00:00") == "notify, dns, stop, schema 00:10"
+    expect status_at("00:00:00").contains(" finish=00:50:00Z ")
+
+    do_at("00:04:00", ["fail acme stop it won't"])
+    expect due_at("00:04:00") == "notify, dns, stop 00:10, schema 00:15"
+  })
+}
+
+// A crew of two start three steps, all of which have overrun by 00:20.
+fn start_three_steps_with_two() {
+  do_at("00:00:00", [
+    "crew acme 2",
+    "add acme stop 5m 30m",
+    "add acme schema 40m 0s after=stop",
+    "add acme dns 10m 25m",
+    "add acme notify 15m 5m",
+    "start acme stop",
+    "start acme dns",
+    "start acme notify",
+  ])
+}
+
+test "a step that has overrun holds its person only until now" {
+  with_job(() => {
+    start_three_steps_with_two()
+    expect due_at("00:20:00") == "stop, schema 00:20, dns, notify"
+    expect status_at("00:20:00").contains(" finish=01:00:00Z ")
+  })
+}

@@ -11,15 +11,22 @@ pub fn screen(state: State, name: Name, now: Moment) -> Text {
   job = state.job(name)
   crew = if job.crew is some(size) { " crew={size}" } else { "" }
   heading = "JOB {name} lead={job.lead} closes={local(job, job.closes)}{crew}\n"
-  body = if job.abandoned is some(decision) { reversal_plan(job, decision) } else { work_plan(job) }
+  body = if job.abandoned is some(decision) {
+    reversal_plan(job, decision)
+  } else {
+    work_plan(job, now)
+  }
+
   last = if state.latest_entry(name) is some(entry) { "LAST {record(job, entry)}\n" } else { "" }
   "{heading}{body}{last}{status(name, job, now)}END\n"
 }
 
-fn work_plan(job: Job) -> Text {
+fn work_plan(job: Job, now: Moment) -> Text {
+  timetable = job.crew.map(crew => forecast.work_timetable(job.plan, crew, now))
   var text = ""
-  for step in job.plan.steps {
-    text.add("STEP {step.name} {progress(job, step)} {definition(step)}\n")
+  for at, step in job.plan.steps {
+    when = if timetable is some(times) { due(job, times.due[at]) } else { "" }
+    text.add("STEP {step.name} {progress(job, step)} {when}{definition(step)}\n")
   }
 
   for step, given in job.overrides {
@@ -56,6 +63,9 @@ fn work_outlook(job: Job, now: Moment) -> Text {
   steps = job.plan.steps
   head = if not steps.is_empty() and steps.all(step => step.status is :finished) {
     "finished now={local(job, now)}"
+  } else if job.crew is some(crew) {
+    end = forecast.work_timetable(job.plan, crew, now).finish
+    "working now={local(job, now)} {finish(job, end)}"
   } else {
     "working now={local(job, now)} {finish(job, forecast.projected_finish(job.plan, now))}"
   }
@@ -99,6 +109,10 @@ fn worker(job: Job, attempt: Attempt) -> Text {
 fn start_by(job: Job, step: Step) -> Text {
   latest = forecast.start_by(job.plan, job.closes, step) else return "start_by=override"
   "start_by={local(job, latest)}"
+}
+
+fn due(job: Job, moment: Moment?) -> Text {
+  if moment is some(at) { "due={local(job, at)} " } else { "" }
 }
 
 // A page of the record of who did what.
