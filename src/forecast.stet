@@ -121,6 +121,20 @@ fn work_left(step: Step, now: Moment) -> timetable.Task {
   }
 }
 
+pub fn reversal_timetable(plan: Plan, crew: Crew, now: Moment) -> Timetable {
+  Timetable(undo_lineup(plan), plan.steps.map(step => undo_left(step, now)), crew, now)
+}
+
+// A running step stops at once, and holds nobody.
+fn undo_left(step: Step, now: Moment) -> timetable.Task {
+  takes = 1_000_000 * step.undo_time
+  match step.status {
+    :running(_) | :finished | :failed => :to_do(takes)
+    :undoing(attempt) => :under_way(attempt.since.micros() + takes - now.micros())
+    :waiting | :undone => :nothing
+  }
+}
+
 fn undo_lineup(plan: Plan) -> Lineup {
   Lineup.backward(plan.need_positions(), plan.steps.map(step => step.undo_time))
 }

@@ -1058,3 +1058,17 @@ test "a step that has overrun holds its person only until now" {
     expect status_at("00:20:00").contains(" finish=01:00:00Z ")
   })
 }
+
+test "on backing out, a running step holds nobody, and its undo is due like any other" {
+  with_job(() => {
+    start_three_steps_with_two()
+    do_at("00:20:00", ["finish acme stop", "start acme schema", "abandon acme enough"])
+    expect shown_at("00:20:00", "UNDO") == [
+      "UNDO schema running by=lea since=00:20:00Z due=00:20:00Z takes=0s",
+      "UNDO stop waiting due=00:20:00Z takes=30m",
+      "UNDO dns running by=lea since=00:00:00Z due=00:20:00Z takes=25m",
+      "UNDO notify running by=lea since=00:00:00Z due=00:45:00Z takes=5m",
+    ]
+    expect status_at("00:20:00") == "reversing now=00:20:00Z finish=00:50:00Z spare=5h10m"
+  })
+}

@@ -12,7 +12,7 @@ pub fn screen(state: State, name: Name, now: Moment) -> Text {
   crew = if job.crew is some(size) { " crew={size}" } else { "" }
   heading = "JOB {name} lead={job.lead} closes={local(job, job.closes)}{crew}\n"
   body = if job.abandoned is some(decision) {
-    reversal_plan(job, decision)
+    reversal_plan(job, decision, now)
   } else {
     work_plan(job, now)
   }
@@ -37,20 +37,22 @@ fn work_plan(job: Job, now: Moment) -> Text {
   text
 }
 
-fn reversal_plan(job: Job, decision: Decision) -> Text {
+fn reversal_plan(job: Job, decision: Decision, now: Moment) -> Text {
   var text = "ABANDONED by={decision.by} at={local(job, decision.at)}{remark(decision.reason)}\n"
   still_needed = job.plan.still_needed()
-  for step in steps_to_reverse(job) {
-    details = "takes={length(step.undo_time)}{remark(step.title)}"
+  for (step, when) in steps_to_reverse(job, now) {
+    details = "{due(job, when)}takes={length(step.undo_time)}{remark(step.title)}"
     text.add("UNDO {step.name} {undo_progress(job, step, still_needed)} {details}\n")
   }
 
   text
 }
 
-fn steps_to_reverse(job: Job) -> List<Step> {
-  if job.crew is none { return job.plan.reversal() }
-  forecast.reversal_order(job.plan).map(at => job.plan.steps[at])
+// The steps of the reversal plan, each with when its undo is due, if it is.
+fn steps_to_reverse(job: Job, now: Moment) -> List<(Step, Moment?)> {
+  crew = job.crew else return job.plan.reversal().map(step => (step, none))
+  timetable = forecast.reversal_timetable(job.plan, crew, now)
+  forecast.reversal_order(job.plan).map(at => (job.plan.steps[at], timetable.due[at]))
 }
 
 // The one line of a screen that changes as time passes.
@@ -77,7 +79,12 @@ fn work_outlook(job: Job, now: Moment) -> Text {
 
 fn reversal_outlook(job: Job, now: Moment) -> Text {
   if not job.plan.steps.any(step => step.is_in_place()) { return "reversed now={local(job, now)}" }
-  "reversing now={local(job, now)} {finish(job, forecast.reversal_finish(job.plan, now))}"
+  end = match job.crew {
+    some(crew) => forecast.reversal_timetable(job.plan, crew, now).finish
+    none => forecast.reversal_finish(job.plan, now)
+  }
+
+  "reversing now={local(job, now)} {finish(job, end)}"
 }
 
 fn finish(job: Job, end: Moment) -> Text {
