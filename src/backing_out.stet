@@ -9,7 +9,7 @@ import ./values { Note }
 pub proof fn turning_back_in_time(job: Job, now: Moment) {
   require job.abandoned is none
 
-  claim (now <= turn_back_by(job.plan, job.closes))
+  claim (now <= turn_back_by(job.plan, none, job.closes))
     == (reversal_finish(job.plan, now) <= job.closes)
 }
 
@@ -25,7 +25,7 @@ pub fn back_out(edit job: Job, user: Str, reason: Note, start: Moment) -> Moment
   // If the estimates hold, they're done by the projected finish. So if they turned back by the time
   // on the screen, the window is still open.
   claim succeeds and result <= reversal_finish(old job.plan, start)
-  claim if old job.abandoned is none and start <= turn_back_by(old job.plan, old job.closes) {
+  claim if old job.abandoned is none and start <= turn_back_by(old job.plan, none, old job.closes) {
     succeeds and result <= old job.closes
   }
 

@@ -62,27 +62,57 @@ fn earliest_start(step: Step, ends: Map<Name, Moment>, now: Moment) -> Moment {
 
 // The seconds that it takes to reverse every started step, one at a time. A step that's running or
 // has failed counts in full, since nobody knows how far it got.
-fn time_to_reverse(plan: Plan) -> Int {
+fn undo_total(plan: Plan) -> Int {
   plan.steps.sum(step => if step.has_started() { step.undo_time } else { 0 })
 }
 
-// The last moment at which the team can abandon the job, and still be done as the window closes.
-pub fn turn_back_by(plan: Plan, closes: Deadline) -> Moment {
-  claim (closes - result).micros() == 1_000_000 * undo_seconds(plan.steps)
+// The microseconds that it takes to reverse every started step.
+pub fn time_to_reverse(plan: Plan, crew: Crew?) -> Int {
+  claim if crew is none { result == 1_000_000 * undo_seconds(plan.steps) }
 
-  closes - Duration.from_seconds(time_to_reverse(plan))
+  size = crew else return 1_000_000 * undo_total(plan)
+  timetable.length(undo_lineup(plan), plan.steps.map(undo_if_started), size)
+}
+
+// The last moment at which the team can abandon the job, and still be done as the window closes.
+pub fn turn_back_by(plan: Plan, crew: Crew?, closes: Deadline) -> Moment {
+  claim (closes - result).micros() == time_to_reverse(plan, crew)
+
+  closes - 1us * time_to_reverse(plan, crew)
+}
+
+// How a plan would be reversed. A screen makes one for all of its calls of `start_by`, since lining
+// the steps up takes far longer than timetabling them.
+pub type Pace = one_at_a_time | shared_out(crew: Crew, lineup: Lineup)
+
+pub fn Pace.new(plan: Plan, crew: Crew?) -> Pace {
+  if crew is some(size) { :shared_out(size, undo_lineup(plan)) } else { :one_at_a_time }
 }
 
 // The last moment at which a step can start and leave time to back out after it ends. Starting it
 // brings the time to turn back forward, so there's none if that would cut a running step short.
-pub fn start_by(plan: Plan, closes: Deadline, step: Step) -> Moment? {
-  added_undo_time = if step.has_started() { 0 } else { step.undo_time }
-  limit = turn_back_by(plan, closes) - Duration.from_seconds(added_undo_time)
+pub fn start_by(plan: Plan, pace: Pace, closes: Deadline, at: Size) -> Moment? {
+  step = plan.steps[at]
+  limit = closes - 1us * time_to_reverse_with(plan, pace, at)
   cuts_another_short = plan.steps.any(other => {
     other.status is :running(attempt) and planned_end(other, attempt) > limit
   })
 
   if cuts_another_short { none } else { limit - Duration.from_seconds(step.work_time) }
+}
+
+// As `time_to_reverse`, with the step at this position counted as started.
+fn time_to_reverse_with(plan: Plan, pace: Pace, at: Size) -> Int {
+  step = plan.steps[at]
+  match pace {
+    :one_at_a_time =>
+      1_000_000 * (undo_total(plan) + if step.has_started() { 0 } else { step.undo_time })
+    :shared_out(crew, lineup) => {
+      var undos = plan.steps.map(undo_if_started)
+      undos[at] = whole_undo(step)
+      timetable.length(lineup, undos, crew)
+    }
+  }
 }
 
 // When the reversal will end, if what's left of it is done one step at a time.
@@ -133,6 +163,12 @@ fn undo_left(step: Step, now: Moment) -> timetable.Task {
     :undoing(attempt) => :under_way(attempt.since.micros() + takes - now.micros())
     :waiting | :undone => :nothing
   }
+}
+
+fn whole_undo(step: Step) -> timetable.Task { :to_do(1_000_000 * step.undo_time) }
+
+fn undo_if_started(step: Step) -> timetable.Task {
+  if step.has_started() { whole_undo(step) } else { :nothing }
 }
 
 fn undo_lineup(plan: Plan) -> Lineup {

@@ -119,7 +119,7 @@ fn play_night() -> (Job, Model) {
 
     last_end = model.tasks.keys().map(name => model.end_of(name)).max() else model.now
     expect projected_finish(night.plan, minute(model.now)) == minute(last_end)
-    expect turn_back_by(night.plan, night.closes) == minute(window - model.undo_total())
+    expect turn_back_by(night.plan, night.crew, night.closes) == minute(window - model.undo_total())
   }
 
   (night, model)
@@ -139,7 +139,7 @@ test "a job agrees with the model, and its reversal respects indirect dependenci
 test "a team that turns back at the last safe moment is done just as the window closes" {
   simulate(() => {
     var night = play_night().0
-    var now = turn_back_by(night.plan, night.closes)
+    var now = turn_back_by(night.plan, night.crew, night.closes)
     night.apply("ann", now, :abandon("time is up"))
     for step in night.plan.reversal() {
       expect reversal_finish(night.plan, now) == night.closes

@@ -1,7 +1,7 @@
 // One night's job.
 import time
 import server/store
-import ./forecast
+import ./forecast { time_to_reverse }
 import ./plan { Attempt, carries_on, depends_on, Plan, Status, Step }
 import ./refusal { Refusal }
 import ./values { Crew, Deadline, Estimate, Name, Note }
@@ -52,7 +52,8 @@ pub fn Job.apply(edit self, user: Str, now: Moment, action: Action) {
   // **Backing out.** Without an override from the last 15 minutes, a step starts only if all the
   // running work can reach its planned end, with time left to reverse everything that has started.
   claim if succeeds and action is :start(name) {
-    leaves_time_to_back_out(@plan.steps, @closes, now) or is_overridden(old @overrides, name, now)
+    leaves_time_to_back_out(@plan.steps, time_to_reverse(@plan, @crew), @closes, now)
+      or is_overridden(old @overrides, name, now)
   }
 
   // A start that the rules allow is never refused, and it marks the step as running.
@@ -63,9 +64,11 @@ pub fn Job.apply(edit self, user: Str, now: Moment, action: Action) {
       if succeeds {
         @plan.steps == started
       } else {
-        old @abandoned is not none
-          or not is_ready(old @plan.steps, step)
-          or not leaves_time_to_back_out(started, @closes, now)
+        old @abandoned is not none or not is_ready(old @plan.steps, step) or every next: Plan {
+          if next.steps == started {
+            not leaves_time_to_back_out(started, time_to_reverse(next, @crew), @closes, now)
+          }
+        }
       }
     }
   }
@@ -100,8 +103,8 @@ pub fn Job.apply(edit self, user: Str, now: Moment, action: Action) {
 
   // While an override stands, there's never more to reverse than the lead has seen or approved.
   claim if not @overrides.is_empty()
-      and forecast.undo_seconds(@plan.steps) > forecast.undo_seconds(old @plan.steps) {
-    (action is :estimate(_, _, _) and user == @lead)
+      and time_to_reverse(@plan, @crew) > time_to_reverse(old @plan, old @crew) {
+    (action is :estimate(_, _, _) | :set_crew(_) and user == @lead)
       or (action is :start(name) and is_overridden(old @overrides, name, now))
   }
 
@@ -211,8 +214,9 @@ fn Job.check_phase(self, action: Action) {
 }
 
 fn Job.start(edit self, user: Str, now: Moment, name: Name) {
-  step = @plan.steps[@plan.check_can_start(name)]
-  is_in_time = forecast.start_by(@plan, @closes, step) is some(latest) and now <= latest
+  at = @plan.check_can_start(name)
+  pace = forecast.Pace(@plan, @crew)
+  is_in_time = forecast.start_by(@plan, pace, @closes, at) is some(latest) and now <= latest
   is_approved = @has_override(name, now)
   if not is_in_time and not is_approved { fail Refusal.needs_override }
   @plan.start(name, Attempt { by: user, since: now })
@@ -327,8 +331,13 @@ spec fn is_ready(steps: [Step], step: Step) -> Bool {
   }
 }
 
-spec fn leaves_time_to_back_out(steps: [Step], closes: Moment, now: Moment) -> Bool {
-  last_chance = closes.micros() - 1_000_000 * forecast.undo_seconds(steps)
+spec fn leaves_time_to_back_out(
+  steps: [Step],
+  undo_micros: Int,
+  closes: Moment,
+  now: Moment,
+) -> Bool {
+  last_chance = closes.micros() - undo_micros
   now.micros() <= last_chance and every step in steps {
     if step.status is :running(attempt) {
       attempt.since.micros() + 1_000_000 * step.work_time <= last_chance

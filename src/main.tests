@@ -1072,3 +1072,69 @@ test "on backing out, a running step holds nobody, and its undo is due like any 
     expect status_at("00:20:00") == "reversing now=00:20:00Z finish=00:50:00Z spare=5h10m"
   })
 }
+
+fn start_two_web_servers() {
+  do_at("00:00:00", ["start acme schema"])
+  do_at("00:30:00", ["finish acme schema", "start acme web1", "start acme web2"])
+}
+
+test "with no crew, there's no time to back out of a third web server" {
+  with_web_plan(() => {
+    start_two_web_servers()
+    expect outcome("ann", "start acme web3") == "needs_override"
+  })
+}
+
+test "the time to back out follows the crew, all through the work and its reversal" {
+  with_web_plan(() => {
+    do_at("00:00:00", ["crew acme 3"])
+    start_two_web_servers()
+    expect status().contains(" turn_back_by=01:10:00Z ")
+    expect shown_at("00:30:00", "STEP web3")
+      == ["STEP web3 ready start_by=00:50:00Z due=00:30:00Z takes=20m undo=20m after=schema"]
+    do_at("00:30:00", ["start acme web3"])
+
+    head = "working now=00:35:00Z finish=00:50:00Z spare=1h10m"
+    do_at("00:35:00", ["crew acme 1"])
+    expect status_at("00:35:00") == "{head} turn_back_by=00:30:00Z back_out=too_late"
+    do_at("00:35:00", ["crew acme 2"])
+    expect status_at("00:35:00") == "{head} turn_back_by=00:50:00Z back_out=safe"
+
+    do_at("00:50:00", ["finish acme web1", "finish acme web2", "finish acme web3"])
+    expect status_at("00:50:00") == "finished now=00:50:00Z turn_back_by=00:50:00Z back_out=safe"
+    do_at("00:50:00", ["abandon acme enough"])
+    expect due_at("00:50:00") == "web3 00:50, web2 00:50, web1 01:10, schema 01:30"
+    expect status_at("00:50:00") == "reversing now=00:50:00Z finish=02:00:00Z spare=0s"
+
+    do_at("00:50:00", ["undo acme web3", "undo acme web2"])
+    do_at("01:05:00", ["fail acme web3 it crashed"])
+    expect due_at("01:05:00") == "web3 01:05, web2, web1 01:10, schema 01:30"
+    do_at("01:05:00", ["crew acme 3"])
+    expect due_at("01:05:00") == "web3 01:05, web2, web1 01:05, schema 01:25"
+    expect status_at("01:05:00").ends_with(" spare=5m")
+  })
+}
+
+test "a watcher is told the second that it's too late for the crew to back out" {
+  with_job(() => {
+    do_all("lea", ["crew acme 2", "add acme a 1m 1h", "add acme b 1m 1h"])
+    do_all("ann", ["start acme a", "start acme b", "finish acme a", "finish acme b"])
+    set_clock("04:59:30")
+    watch("wall")
+    wait(40s)
+    expect lines_with("", pushed("wall"))
+      == ["STATUS acme finished now=05:00:01Z turn_back_by=05:00:00Z back_out=too_late"]
+  })
+}
+
+test "a step that starts as the crew shrinks is judged by the crew that the log has before it" {
+  with_job(() => {
+    do_all("lea", ["crew acme 2", "add acme a 1h 3h", "add acme b 1h 3h", "start acme a"])
+    (shrunk, started) = simulate(
+      only: [],
+      () => tasks.all(() => outcome("lea", "crew acme 1"), () => outcome("ann", "start acme b")),
+    )
+    expect shrunk == "OK" and shown("LAST")[0].ends_with(" lea crew 1")
+    expect (started, shown("STEP b running").size) is ("OK", 1) | ("needs_override", 0)
+  })
+}

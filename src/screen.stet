@@ -23,10 +23,11 @@ pub fn screen(state: State, name: Name, now: Moment) -> Text {
 
 fn work_plan(job: Job, now: Moment) -> Text {
   timetable = job.crew.map(crew => forecast.work_timetable(job.plan, crew, now))
+  pace = forecast.Pace(job.plan, job.crew)
   var text = ""
   for at, step in job.plan.steps {
     when = if timetable is some(times) { due(job, times.due[at]) } else { "" }
-    text.add("STEP {step.name} {progress(job, step)} {when}{definition(step)}\n")
+    text.add("STEP {step.name} {work_progress(job, pace, at)} {when}{definition(step)}\n")
   }
 
   for step, given in job.overrides {
@@ -72,7 +73,7 @@ fn work_outlook(job: Job, now: Moment) -> Text {
     "working now={local(job, now)} {finish(job, forecast.projected_finish(job.plan, now))}"
   }
 
-  turn_back_by = forecast.turn_back_by(job.plan, job.closes)
+  turn_back_by = forecast.turn_back_by(job.plan, job.crew, job.closes)
   back_out = if now <= turn_back_by { "safe" } else { "too_late" }
   "{head} turn_back_by={local(job, turn_back_by)} back_out={back_out}"
 }
@@ -92,13 +93,18 @@ fn finish(job: Job, end: Moment) -> Text {
   "finish={local(job, end)} {margin}={length((job.closes - end).abs().seconds())}"
 }
 
+fn work_progress(job: Job, pace: forecast.Pace, at: Size) -> Text {
+  step = job.plan.steps[at]
+  if not step.is_to_do() or not job.plan.prerequisites_finished(step) { return progress(job, step) }
+  "{if step.status is :failed { "failed" } else { "ready" }} {start_by(job, pace, at)}"
+}
+
 fn progress(job: Job, step: Step) -> Text {
-  can_start = step.is_to_do() and job.plan.prerequisites_finished(step)
   match step.status {
-    :waiting => if can_start { "ready {start_by(job, step)}" } else { "waiting" }
+    :waiting => "waiting"
     :running(attempt) => "running {worker(job, attempt)}"
     :finished => "finished"
-    :failed => if can_start { "failed {start_by(job, step)}" } else { "failed" }
+    :failed => "failed"
     :undoing(attempt) => "undoing {worker(job, attempt)}"
     :undone => "undone"
   }
@@ -113,8 +119,8 @@ fn worker(job: Job, attempt: Attempt) -> Text {
   "by={attempt.by} since={local(job, attempt.since)}"
 }
 
-fn start_by(job: Job, step: Step) -> Text {
-  latest = forecast.start_by(job.plan, job.closes, step) else return "start_by=override"
+fn start_by(job: Job, pace: forecast.Pace, at: Size) -> Text {
+  latest = forecast.start_by(job.plan, pace, job.closes, at) else return "start_by=override"
   "start_by={local(job, latest)}"
 }
 

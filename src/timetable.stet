@@ -30,8 +30,12 @@ pub fn ends(lineup: Lineup, tasks: [Task], crew: Crew) -> List<Int> {
   found
 }
 
+pub fn length(lineup: Lineup, tasks: [Task], crew: Crew) -> Int {
+  latest(ends(lineup, tasks, crew))
+}
+
 // The latest of these times, or now if there are none.
-pub fn latest(times: [Int]) -> Int { times.max() else 0 }
+fn latest(times: [Int]) -> Int { times.max() else 0 }
 
 fn first_free(free_from: [Int]) -> Size {
   free_from.find_min_by(time => time) else panic("a crew has someone in it")
