@@ -165,6 +165,11 @@ fn undo_left(step: Step, now: Moment) -> timetable.Task {
   }
 }
 
+// What's left of the window if the work ends at `finish`, and all of it is then reversed.
+pub fn margin(plan: Plan, crew: Crew, closes: Deadline, finish: Moment) -> Duration {
+  closes - 1us * timetable.length(undo_lineup(plan), plan.steps.map(whole_undo), crew) - finish
+}
+
 fn whole_undo(step: Step) -> timetable.Task { :to_do(1_000_000 * step.undo_time) }
 
 fn undo_if_started(step: Step) -> timetable.Task {

@@ -1096,9 +1096,9 @@ test "the time to back out follows the crew, all through the work and its revers
 
     head = "working now=00:35:00Z finish=00:50:00Z spare=1h10m"
     do_at("00:35:00", ["crew acme 1"])
-    expect status_at("00:35:00") == "{head} turn_back_by=00:30:00Z back_out=too_late"
+    expect status_at("00:35:00") == "{head} turn_back_by=00:30:00Z back_out=too_late short=20m"
     do_at("00:35:00", ["crew acme 2"])
-    expect status_at("00:35:00") == "{head} turn_back_by=00:50:00Z back_out=safe"
+    expect status_at("00:35:00") == "{head} turn_back_by=00:50:00Z back_out=safe margin=0s"
 
     do_at("00:50:00", ["finish acme web1", "finish acme web2", "finish acme web3"])
     expect status_at("00:50:00") == "finished now=00:50:00Z turn_back_by=00:50:00Z back_out=safe"
@@ -1136,5 +1136,28 @@ test "a step that starts as the crew shrinks is judged by the crew that the log 
     )
     expect shrunk == "OK" and shown("LAST")[0].ends_with(" lea crew 1")
     expect (started, shown("STEP b running").size) is ("OK", 1) | ("needs_override", 0)
+  })
+}
+
+test "before any step starts, the status says whether there's time to do it all and back out" {
+  (crew, finish, margin) = each(
+    (1, "01:30:00Z spare=30m", "short=1h"),
+    (2, "01:10:00Z spare=50m", "short=20m"),
+    (3, "00:50:00Z spare=1h10m", "margin=20m"),
+    (50, "00:50:00Z spare=1h10m", "margin=20m"),
+  )
+
+  with_web_plan(() => {
+    do_at("00:00:00", ["crew acme {crew}"])
+    expect status_at("00:00:00")
+      == "working now=00:00:00Z finish={finish} turn_back_by=02:00:00Z back_out=safe {margin}"
+  })
+}
+
+test "an empty job's margin is the rest of its window" {
+  with_job(() => {
+    do_all("lea", ["crew acme 2"])
+    expect status_at("01:00:00").ends_with(" margin=5h")
+    expect status_at("06:00:01").ends_with(" short=1s")
   })
 }

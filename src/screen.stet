@@ -64,18 +64,28 @@ pub fn status(name: Name, job: Job, now: Moment) -> Text {
 
 fn work_outlook(job: Job, now: Moment) -> Text {
   steps = job.plan.steps
-  head = if not steps.is_empty() and steps.all(step => step.status is :finished) {
-    "finished now={local(job, now)}"
-  } else if job.crew is some(crew) {
-    end = forecast.work_timetable(job.plan, crew, now).finish
-    "working now={local(job, now)} {finish(job, end)}"
-  } else {
-    "working now={local(job, now)} {finish(job, forecast.projected_finish(job.plan, now))}"
+  if not steps.is_empty() and steps.all(step => step.status is :finished) {
+    return "finished now={local(job, now)} {turning_back(job, now)}"
   }
 
+  end = match job.crew {
+    some(crew) => forecast.work_timetable(job.plan, crew, now).finish
+    none => forecast.projected_finish(job.plan, now)
+  }
+
+  "working now={local(job, now)} {finish(job, end)} {turning_back(job, now)}{margin(job, end)}"
+}
+
+fn turning_back(job: Job, now: Moment) -> Text {
   turn_back_by = forecast.turn_back_by(job.plan, job.crew, job.closes)
   back_out = if now <= turn_back_by { "safe" } else { "too_late" }
-  "{head} turn_back_by={local(job, turn_back_by)} back_out={back_out}"
+  "turn_back_by={local(job, turn_back_by)} back_out={back_out}"
+}
+
+fn margin(job: Job, end: Moment) -> Text {
+  crew = job.crew else return ""
+  left = forecast.margin(job.plan, crew, job.closes, end)
+  " {if left >= 0s { "margin" } else { "short" }}={length(left.abs().seconds())}"
 }
 
 fn reversal_outlook(job: Job, now: Moment) -> Text {
@@ -89,8 +99,8 @@ fn reversal_outlook(job: Job, now: Moment) -> Text {
 }
 
 fn finish(job: Job, end: Moment) -> Text {
-  margin = if end <= job.closes { "spare" } else { "late" }
-  "finish={local(job, end)} {margin}={length((job.closes - end).abs().seconds())}"
+  label = if end <= job.closes { "spare" } else { "late" }
+  "finish={local(job, end)} {label}={length((job.closes - end).abs().seconds())}"
 }
 
 fn work_progress(job: Job, pace: forecast.Pace, at: Size) -> Text {
