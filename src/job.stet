@@ -6,8 +6,8 @@ import ./plan { Attempt, carries_on, depends_on, Plan, Status, Step }
 import ./refusal { Refusal }
 import ./values { Crew, Deadline, Estimate, Name, Note }
 
-// An override is given for how things stand, so it lapses if it isn't used soon, or if a step
-// starts without one.
+// An override is given for how things stand, so it lapses if it isn't used soon, if a step
+// starts without one, or if a new step brings the time to turn back forward.
 pub const override_lasts = 15m
 
 // Who overrode the rule on backing out, or abandoned the job, and why.
@@ -93,17 +93,22 @@ pub fn Job.apply(edit self, user: Str, now: Moment, action: Action) {
   // No override outlasts a start that had none of its own in force.
   claim if succeeds and is_unapproved_start(old @overrides, now, action) { @overrides.is_empty() }
 
+  // Nor does one outlast a new step that brings the time to turn back forward.
+  claim if action is :add(_, _) and takes_longer_to_reverse(self, old self) {
+    @overrides.is_empty()
+  }
+
   // Nothing else takes an override away, except abandoning the job.
   claim every name, _ in old @overrides {
     @overrides.has(name)
       or action == :start(name)
       or is_unapproved_start(old @overrides, now, action)
+      or (action is :add(_, _) and takes_longer_to_reverse(self, old self))
       or action is :abandon(_)
   }
 
   // While an override stands, there's never more to reverse than the lead has seen or approved.
-  claim if not @overrides.is_empty()
-      and time_to_reverse(@plan, @crew) > time_to_reverse(old @plan, old @crew) {
+  claim if not @overrides.is_empty() and takes_longer_to_reverse(self, old self) {
     (action is :estimate(_, _, _) | :set_crew(_) and user == @lead)
       or (action is :start(name) and is_overridden(old @overrides, name, now))
   }
@@ -167,7 +172,7 @@ pub fn Job.apply(edit self, user: Str, now: Moment, action: Action) {
 
   @check_phase(action)
   match action {
-    :add(step, before) => @plan.add(step, before)
+    :add(step, before) => @add(step, before)
     :estimate(name, work_time, undo_time) => {
       @check_lead(user)  // Anyone else could get around the override by lowering an estimate.
       @plan.estimate(name, work_time, undo_time)
@@ -211,6 +216,12 @@ fn Job.check_phase(self, action: Action) {
     // fail.
     :finish(_) | :report_failure(_, _) | :estimate(_, _, _) | :set_crew(_) => {}
   }
+}
+
+fn Job.add(edit self, take step: Step, before: [Name]) {
+  time_before = time_to_reverse(@plan, @crew)
+  @plan.add(step, before)
+  if time_to_reverse(@plan, @crew) > time_before { @overrides.clear() }
 }
 
 fn Job.start(edit self, user: Str, now: Moment, name: Name) {
@@ -323,6 +334,10 @@ spec fn is_overridden(overrides: Map<Name, Decision>, name: Name, now: Moment) -
 
 spec fn is_unapproved_start(overrides: Map<Name, Decision>, now: Moment, action: Action) -> Bool {
   action is :start(name) and not is_overridden(overrides, name, now)
+}
+
+spec fn takes_longer_to_reverse(job: Job, was: Job) -> Bool {
+  time_to_reverse(job.plan, job.crew) > time_to_reverse(was.plan, was.crew)
 }
 
 spec fn is_ready(steps: [Step], step: Step) -> Bool {

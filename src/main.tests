@@ -1013,21 +1013,18 @@ test "a step is due once its prerequisites have ended and someone is free" {
   })
 }
 
-fn add_four_steps_for_two() {
-  do_at("00:00:00", [
-    "crew acme 2",
-    "add acme notify 10m 5m",
-    "add acme dns 10m 25m",
-    "add acme stop 5m 30m",
-    "add acme schema 40m 0s after=stop",
-  ])
-}
-
 test "the longest chain is due first, but steps may start out of turn, or with everyone busy" {
   with_job(() => {
-    add_four_steps_for_two()
+    do_at("00:00:00", [
+      "crew acme 2",
+      "add acme notify 10m 5m",
+      "add acme dns 10m 25m",
+      "add acme stop 5m 30m",
+      "add acme schema 40m 0s after=stop",
+    ])
     expect due_at("00:00:00") == "notify 00:05, dns 00:15, stop 00:00, schema 00:05"
     expect status_at("00:00:00").contains(" finish=00:45:00Z ")
+    expect status_at("00:00:00").ends_with(" margin=4h45m")
     do_at("00:00:00", ["start acme stop", "start acme notify", "start acme dns"])
     expect due_at("00:00:00") == "notify, dns, stop, schema 00:10"
     expect status_at("00:00:00").contains(" finish=00:50:00Z ")
@@ -1159,5 +1156,31 @@ test "an empty job's margin is the rest of its window" {
     do_all("lea", ["crew acme 2"])
     expect status_at("01:00:00").ends_with(" margin=5h")
     expect status_at("06:00:01").ends_with(" short=1s")
+  })
+}
+
+test "overrides outlast a change of crew, but not a new step that makes backing out take longer" {
+  with_job_until("02:00:00", () => {
+    do_at("00:00:00", [
+      "crew acme 2",
+      "add acme db 10m 30m",
+      "add acme app 10m 30m",
+      "add acme big 100m 0s",
+      "start acme db",
+      "finish acme db",
+      "start acme app",
+      "fail acme app oops",
+    ])
+    expect status().contains(" turn_back_by=01:30:00Z ")
+    do_at("00:00:00", ["override acme big agreed", "crew acme 1", "crew acme 3"])
+    do_all("ann", ["add acme note 1m 0s", "add acme look 1m 5m before=app"])
+    expect shown("OVERRIDE") == ["OVERRIDE big by=lea until=00:15:00Z -- agreed"]
+
+    do_all("ann", ["add acme fix 5m 5m after=db before=app"])
+    expect status_at("00:00:00").contains(" turn_back_by=01:00:00Z ")
+    expect shown("OVERRIDE").is_empty()
+    expect outcome("ann", "start acme big") == "needs_override"
+    do_at("00:00:00", ["abandon acme enough"])
+    expect due_at("00:00:00") == "app 00:00, db 00:30"
   })
 }
