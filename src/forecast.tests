@@ -5,11 +5,17 @@ import ./job { Action, Job }
 const window = 90  // The model counts in minutes from the start of the night.
 const names: List<Name> = ["a", "b", "c", "d", "e"]
 
-type Stage = fresh | running | finished | failed
+type Stage = fresh | running | finished | failed | undoing | undone
 
 data Task { needs: List<Name>, work: Int, undo: Int, stage: Stage = :fresh, due: Int = 0 }
 
-type Model { tasks: Map<Name, Task> = Map(), overridden_at: Map<Name, Int> = Map(), now: Int = 0 }
+type Model {
+  tasks: Map<Name, Task> = Map(),
+  listed: List<Name> = [],  // The order of the STEP lines.
+  overridden_at: Map<Name, Int> = Map(),
+  crew: Int? = none,
+  now: Int = 0,
+}
 
 fn Model.task(self, name: Name) -> Task { @tasks.get(name) else panic("no such task") }
 
@@ -24,7 +30,7 @@ fn Model.depends_on(self, name: Name, other: Name) -> Bool {
 fn Model.end_of(self, name: Name) -> Int {
   task = @task(name)
   match task.stage {
-    :finished => @now
+    :finished | :undoing | :undone => @now
     :running => max(@now, task.due)
     :fresh | :failed => (task.needs.map(need => @end_of(need)).max() else @now) + task.work
   }
@@ -34,6 +40,48 @@ fn Model.started(self) -> List<Name> { @tasks.keys().filter(name => not @is_in(n
 
 fn Model.undo_total(self) -> Int { @started().sum(name => @task(name).undo) }
 
+fn Model.waits_for(self, name: Name, other: Name, is_undo: Bool) -> Bool {
+  if is_undo { @depends_on(other, name) } else { @depends_on(name, other) }
+}
+
+fn Model.takes(self, name: Name, is_undo: Bool) -> Int {
+  if is_undo { @task(name).undo } else { @task(name).work }
+}
+
+fn Model.chain(self, name: Name, is_undo: Bool) -> Int {
+  followers = @listed.filter(other => @waits_for(other, name, is_undo))
+  @takes(name, is_undo) + (followers.map(other => @chain(other, is_undo)).max() else 0)
+}
+
+// When each step or undo is due, and when they've all ended.
+fn Model.share_out(self, crew: Int, is_undo: Bool) -> (Map<Name, Int>, Int) {
+  var ends = Map<Name, Int>(), due = Map<Name, Int>()
+  for name, task in @tasks {
+    if task.stage == if is_undo { :undoing } else { :running } { ends[name] = max(@now, task.due) }
+  }
+
+  var people = copy (ends.values() + List.filled(crew, @now)).sorted().last_items(crew)
+  others = if is_undo {
+    @listed.reversed().filter(name => @is_in(name, [:running, :finished, :failed]))
+  } else {
+    @listed.filter(name => @is_in(name, [:fresh, :failed]))
+  }
+
+  for name in others.sorted_by(it => -@chain(it, is_undo)) {
+    awaited = ends.keys().filter(other => @waits_for(name, other, is_undo))
+    due[name] = max(people[0], awaited.map(other => ends[other]).max() else @now)
+    ends[name] = due[name] + @takes(name, is_undo)
+    people[0] = ends[name]
+    people.sort()
+  }
+
+  (due, ends.values().max() else @now)
+}
+
+fn Model.time_to_back_out(self) -> Int {
+  if @crew is some(crew) { @share_out(crew, is_undo: true).1 - @now } else { @undo_total() }
+}
+
 fn Model.is_ready(self, name: Name) -> Bool {
   @is_in(name, [:fresh, :failed]) and @task(name).needs.all(need => @is_in(need, [:finished]))
 }
@@ -42,6 +90,7 @@ fn Model.is_ready(self, name: Name) -> Bool {
 
 fn Model.add(edit self, step: Step, before: [Name]) -> Bool {
   if @tasks.has(step.name) or not step.needs.all(need => @tasks.has(need)) { return false }
+  time_before = @time_to_back_out()
   for name in before {
     if not @is_in(name, [:fresh, :failed]) { return false }
     if step.needs.any(need => need == name or @depends_on(need, name)) { return false }
@@ -54,6 +103,9 @@ fn Model.add(edit self, step: Step, before: [Name]) -> Bool {
     undo: step.undo_time / 60,
   }
 
+  later = @listed.filter(name => @depends_on(name, step.name))
+  @listed = @listed.filter(name => not later.has(name)) + [step.name] + later
+  if @time_to_back_out() > time_before { @overridden_at.clear() }
   true
 }
 
@@ -63,7 +115,9 @@ fn Model.start(edit self, name: Name) -> Bool {
   is_overridden = @overridden_at.swap_remove(name) is some(at) and @now - at <= 15
   if not is_overridden { @overridden_at.clear() }
   is_overridden
-    or @tasks.all((_, task) => task.stage is not :running or task.due + @undo_total() <= window)
+    or @tasks.all(
+      (_, task) => task.stage is not :running or task.due + @time_to_back_out() <= window
+    )
 }
 
 fn Model.stop(edit self, name: Name, stage: Stage) -> Bool {
@@ -82,6 +136,10 @@ fn Model.apply(edit self, user: Str, action: Action) -> Bool {
       @overridden_at[name] = @now
       user == "lea" and @is_ready(name)
     }
+    :set_crew(size) => {
+      @crew = size
+      user == "lea"
+    }
     else => panic("random_action makes no other action")
   }
 }
@@ -90,7 +148,8 @@ fn minute(n: Int) -> Moment { Moment.from_seconds(60 * n) }
 
 fn random_name() -> Name { names[Sim.below(names.size)] }
 
-fn random_action() -> Action {
+fn random_action(has_crew: Bool) -> Action {
+  if has_crew and Sim.below(10) == 0 { return :set_crew(1 + Sim.below(3)) }
   name = random_name()
   match Sim.below(10) {
     0..=2 => {
@@ -105,12 +164,34 @@ fn random_action() -> Action {
   }
 }
 
+fn check_timetables(night: Job, crew: Crew, model: Model) {
+  now = minute(model.now)
+  work = work_timetable(night.plan, crew, now)
+  for (is_undo, found) in [(false, work), (true, reversal_timetable(night.plan, crew, now))] {
+    (due, finish) = model.share_out(crew, is_undo)
+    expect found.due == model.listed.map(name => due.get(name).map(minute))
+    expect found.finish == minute(finish)
+  }
+
+  started = model.listed.reversed().filter(name => not model.is_in(name, [:fresh]))
+  expect reversal_order(night.plan).map(at => night.plan.steps[at].name)
+    == started.sorted_by(name => -model.chain(name, is_undo: true))
+
+  var complete = Model { ..model, crew }
+  for name in model.listed {
+    complete.tasks[name] = Task { ..model.task(name), stage: :finished }
+  }
+
+  expect work.finish + margin(night.plan, crew, night.closes, work.finish)
+    == minute(window - complete.time_to_back_out())
+}
+
 // Plays a night on both, and expects them to agree after every action.
-fn play_night() -> (Job, Model) {
+fn play_night(has_crew: Bool = false) -> (Job, Model) {
   var night = Job("lea", minute(window), 0, minute(0)), model = Model {}
   for _ in 0..(1 + Sim.below(150)) {
     if Sim.below(6) == 0 { model.now += 5 }
-    (user, action) = (["lea", "ann"][Sim.below(2)], random_action())
+    (user, action) = (["lea", "ann"][Sim.below(2)], random_action(has_crew))
     var draft = copy model, was_accepted = true
     night.apply(user, minute(model.now), action) catch _ { was_accepted = false }
     expect was_accepted == draft.apply(user, action)
@@ -119,7 +200,9 @@ fn play_night() -> (Job, Model) {
 
     last_end = model.tasks.keys().map(name => model.end_of(name)).max() else model.now
     expect projected_finish(night.plan, minute(model.now)) == minute(last_end)
-    expect turn_back_by(night.plan, night.crew, night.closes) == minute(window - model.undo_total())
+    expect turn_back_by(night.plan, night.crew, night.closes)
+      == minute(window - model.time_to_back_out())
+    if night.crew is some(crew) { check_timetables(night, crew, model) }
   }
 
   (night, model)
@@ -184,6 +267,27 @@ test "however often undos fail, each step keeps its place, counts in full and ho
 
       night.apply("ann", now, :begin_undo(name))
       night.apply("ann", now, :finish_undo(name))
+    }
+  })
+}
+
+test "a crew's timetables agree with the model, through the work and a disorderly reversal" {
+  simulate(() => {
+    (played, modeled) = play_night(has_crew: true)
+    var night = played, model = modeled
+    night.apply("ann", minute(model.now), :abandon("enough"))
+    for _ in 0..40 {
+      if Sim.below(6) == 0 { model.now += 5 }
+      name = random_name()
+      (action, stage) = sim.one_of([
+        (Action.begin_undo(name), Stage.undoing),
+        (:finish_undo(name), :undone),
+        (:report_failure(name, "oops"), :failed),
+      ])
+
+      night.apply("ann", minute(model.now), action) catch _ { continue }
+      model.tasks[name] = Task { ..model.task(name), stage, due: model.now + model.task(name).undo }
+      check_timetables(night, 1 + Sim.below(3), model)
     }
   })
 }
