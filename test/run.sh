@@ -71,5 +71,42 @@ send "fail acme ${steps[19]} $title"
 expect_line "UNDO ${steps[19]} ready *"
 expect_line "UNDO ${steps[18]} waiting *"
 
+# Sends a request as `send` does, and fails unless it's answered within a second.
+send_quickly() {
+  began=$(date +%s%3N)
+  send "$@"
+  took=$(($(date +%s%3N) - began))
+  ((took < 1000)) || { echo "$1 took $took ms"; exit 1; }
+}
+
+# The costliest screen: 450 started steps, each with 50 prerequisites and a timetable
+# for its start_by.
+connect
+send 'hello lea-0123456789abcdef' 'OK lea'
+send 'open wide 12h'
+send 'crew wide 50'
+for n in $(seq 450); do
+  send "add wide $n 1m ${n}s"
+  send "start wide $n"
+  send "fail wide $n oops"
+done
+
+for fix in $(seq -f 'fix%g' 50); do
+  send_quickly "add wide $fix 1m 10s before=$(seq -s , 450)"
+  send_quickly "start wide $fix"
+  send "finish wide $fix"
+done
+
+send_quickly 'show wide' 'JOB wide * crew=50'
+expect_line 'STEP 450 failed start_by=* due=*'
+expect_line 'STATUS wide working * margin=*'
+expect_line OK
+send_quickly 'abandon wide enough'
+send_quickly 'crew wide 49'
+send_quickly 'show wide' 'JOB wide * crew=49'
+expect_line 'UNDO 450 ready due=*'
+expect_line 'UNDO fix1 waiting due=*'
+expect_line OK
+
 kill "$pid"
 wait "$pid" || { echo "the server didn't exit cleanly on SIGTERM"; exit 1; }
