@@ -1,6 +1,8 @@
 // Works out when the job will finish, and how long the team can wait before it turns back.
+part proofs/forecast
+
 import ./lineup { Lineup }
-import ./plan { Attempt, Plan, Step }
+import ./plan { Attempt, depends_on, holds_along_chains, Plan, Step }
 import ./timetable { Timetable }
 import ./values { Crew, Deadline, Name }
 
@@ -177,12 +179,28 @@ fn undo_if_started(step: Step) -> timetable.Task {
 }
 
 fn undo_lineup(plan: Plan) -> Lineup {
+  claim waits_for_dependents(plan.steps, result)
+
   Lineup.backward(plan.need_positions(), plan.steps.map(step => step.undo_time))
 }
 
 // The positions of the steps to reverse, in the order that a crew is given them.
 pub fn reversal_order(plan: Plan) -> List<Size> {
-  undo_lineup(plan).order.filter(at => plan.steps[at].has_started())
+  // **Reversal.** It lists every started step, and nothing else, once.
+  claim every at, step in plan.steps { result.has(at) == (step.status is not :waiting) }
+  claim every at in result { at < plan.steps.size }
+
+  // No step comes before one that depends on it, directly or not.
+  claim every j in 0..result.size {
+    every i in 0..j {
+      result[i] != result[j]
+        and not depends_on(plan.steps, plan.steps[result[j]], plan.steps[result[i]].name)
+    }
+  }
+
+  lineup = undo_lineup(plan)
+  proof dependents_go_first(plan, lineup)
+  lineup.order.filter(at => plan.steps[at].has_started())
 }
 
 // ## Terms for the claims
@@ -219,4 +237,12 @@ pub spec fn undo_micros_left(steps: [Step], now: Moment) -> Int {
 // The undo times of all the steps that anyone has ever started.
 pub spec fn undo_seconds(steps: [Step]) -> Int {
   steps.sum(step => if step.status is :waiting { 0 } else { step.undo_time })
+}
+
+spec fn waits_for_dependents(steps: [Step], lineup: Lineup) -> Bool {
+  lineup.waits_for.size == steps.size and every i in 0..steps.size {
+    every j in 0..steps.size {
+      lineup.waits_for[i].has(j) == steps[j].needs.has(steps[i].name)
+    }
+  }
 }

@@ -8,38 +8,111 @@ pub type Lineup {
   pub readonly order: List<Size>,
   pub readonly waits_for: List<List<Size>>,  // By position.
 }
+  // Every step has one turn, which comes after those of all that it waits for.
+  claim @order.size == @waits_for.size and every at in 0..@order.size { @order.has(at) }
+  claim every at in @order { at < @order.size }
+  claim every turn in 0..@order.size {
+    every earlier in 0..turn { @order[earlier] != @order[turn] }
+  }
+  claim every turn, at in @order {
+    every other in @waits_for[at] {
+      any earlier in 0..turn { @order[earlier] == other }
+    }
+  }
+
+pub spec fn needs_come_first(needs: [List<Size>]) -> Bool {
+  every at in 0..needs.size {
+    every need in needs[at] { need < at }
+  }
+}
 
 // For the work: the longest chain of dependents first, with ties in the plan's order.
 pub fn Lineup.forward(take needs: List<List<Size>>, times: [Estimate]) -> Lineup {
+  proved require times.size == needs.size and needs_come_first(needs)
+  claim result.waits_for == old needs
+
   var chains = List.filled(needs.size, 0)
   for at in reverse 0..needs.size {
+    invariant every later in at..needs.size {
+      every need in needs[later] { chains[need] >= chains[later] }
+    }
+
     chains[at] += times[at]
-    for need in needs[at] { chains[need] = max(chains[need], chains[at]) }
+    spec before = chains
+    for done, need in needs[at] {
+      invariant every i in 0..chains.size {
+        chains[i] >= before[i] and (i < at or chains[i] == before[i])
+      }
+
+      invariant every raised in needs[at][..done] { chains[raised] >= chains[at] }
+
+      chains[need] = max(chains[need], chains[at])
+    }
   }
 
-  Lineup { order: positions(needs.size).sorted_by(at => (-chains[at], at)), waits_for: needs }
+  Lineup.by_rank(needs, List.filled_by(chains.size, at => (-chains[at], at)))
 }
 
 // For the reversal: the longest chain of prerequisites first, with ties in the opposite order.
 pub fn Lineup.backward(needs: [List<Size>], times: [Estimate]) -> Lineup {
+  proved require times.size == needs.size and needs_come_first(needs)
+  claim are_opposite(needs, result.waits_for)
+
   var chains = List<Int>()
   for at in 0..needs.size {
+    invariant chains.size == at and every earlier in 0..at {
+      every need in needs[earlier] { chains[need] <= chains[earlier] }
+    }
+
     chains.push(times[at] + (needs[at].map(need => chains[need]).max() else 0))
   }
 
-  Lineup {
-    order: positions(needs.size).sorted_by(at => (-chains[at], -at)),
-    waits_for: dependents(needs),
-  }
+  Lineup.by_rank(dependents(needs), List.filled_by(chains.size, at => (-chains[at], -at)))
 }
 
-fn positions(count: Size) -> List<Size> { List.filled_by(count, at => Size(at)) }
+fn Lineup.by_rank(take waits_for: List<List<Size>>, ranks: [(Int, Int)]) -> Lineup {
+  proved require ranks.size == waits_for.size and every at in 0..ranks.size {
+    every other in waits_for[at] { other < ranks.size and ranks[other] < ranks[at] }
+  }
+
+  claim result.waits_for == old waits_for
+
+  order = List.filled_by(ranks.size, at => Size(at)).sorted_by(at => ranks[at])
+  prove every at in 0..order.size { order.has(at) }
+  prove every turn in 0..order.size {
+    every other in 0..order.size {
+      if ranks[order[other]] < ranks[order[turn]] { other < turn }
+    }
+  }
+
+  prove every turn, at in order {
+    every other in waits_for[at] {
+      any earlier in 0..turn { order[earlier] == other }
+    }
+  } by {
+    prove order.has(other)
+    spec earlier = order.find(other) else 0
+    prove order[earlier] == other and earlier < turn
+  }
+
+  Lineup { order, waits_for }
+}
 
 fn dependents(needs: [List<Size>]) -> List<List<Size>> {
+  proved require needs_come_first(needs)
+  claim are_opposite(needs, result)
+
   var found = List.filled(needs.size, List<Size>())
   for at in 0..needs.size {
     for need in needs[at] { found[need].push(at) }
   }
 
   found
+}
+
+pub spec fn are_opposite(needs: [List<Size>], needed_by: [List<Size>]) -> Bool {
+  needed_by.size == needs.size and every at in 0..needs.size {
+    (every need in needs[at] { need < needs.size and needed_by[need].has(at) })
+      and every other in needed_by[at] { other < needs.size and needs[other].has(at) }
+  }
 }

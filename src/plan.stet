@@ -80,8 +80,14 @@ fn Plan.position(self, name: Name) -> Size {
 
 // For each step, the positions of its prerequisites.
 pub fn Plan.need_positions(self) -> List<List<Size>> {
+  claim result.size == @steps.size
+  claim every at in 0..@steps.size { locates_needs(@steps, at, result[at]) }
+
   var positions = Map<Name, Size>(), found = List<List<Size>>()
   for at, step in @steps {
+    invariant every name, place in positions { place < at and @steps[place].name == name }
+    invariant found.size == at and every i in 0..at { locates_needs(@steps, i, found[i]) }
+
     found.push(step.needs.map(need => {
       positions.get(need) else panic("a plan lists a step after its prerequisites")
     }))
@@ -90,6 +96,12 @@ pub fn Plan.need_positions(self) -> List<List<Size>> {
   }
 
   found
+}
+
+pub spec fn locates_needs(steps: [Step], at: Int, positions: [Size]) -> Bool {
+  0 <= at < steps.size and positions.size == steps[at].needs.size and every i in 0..positions.size {
+    positions[i] < at and steps[positions[i]].name == steps[at].needs[i]
+  }
 }
 
 // ## Changing the plan

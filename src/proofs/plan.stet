@@ -42,3 +42,43 @@ proof fn covers_every_chain(steps: [Step], needed: Set<Name>, max_links: Int) {
 
   if max_links > 0 { covers_every_chain(steps, needed, max_links - 1) }
 }
+
+// If each step's number is at most those of its prerequisites, that holds along any chain.
+pub proof fn holds_along_chains(steps: [Step], numbers: [Int]) {
+  require rises_to_prerequisites(steps, numbers)
+  claim every i in 0..steps.size {
+    every j in 0..steps.size {
+      if depends_on(steps, steps[j], steps[i].name) {
+        any link in 0..steps.size {
+          steps[link].needs.has(steps[i].name) and numbers[j] <= numbers[link]
+        }
+      }
+    }
+  }
+
+  holds_along_links(steps, numbers, steps.size)
+}
+
+pub spec fn rises_to_prerequisites(steps: [Step], numbers: [Int]) -> Bool {
+  numbers.size == steps.size and every i in 0..steps.size {
+    every j in 0..steps.size {
+      if steps[j].needs.has(steps[i].name) { numbers[j] <= numbers[i] }
+    }
+  }
+}
+
+proof fn holds_along_links(steps: [Step], numbers: [Int], max_links: Int) {
+  require rises_to_prerequisites(steps, numbers)
+  decreases max_links
+  claim every i in 0..steps.size {
+    every j in 0..steps.size {
+      if is_linked(steps, steps[j], steps[i].name, max_links) {
+        any link in 0..steps.size {
+          steps[link].needs.has(steps[i].name) and numbers[j] <= numbers[link]
+        }
+      }
+    }
+  }
+
+  if max_links > 0 { holds_along_links(steps, numbers, max_links - 1) }
+}
