@@ -1,48 +1,111 @@
 // Shares out tasks among a crew, in a lineup's order. A task is a step or an undo. Times here are
 // microseconds from now.
+part proofs/timetable
+
 import ./lineup { Lineup }
 import ./values { Crew }
 
+pub const week = 7 * 24 * 3_600 * 1_000_000
+
+pub type Length = Int where 0 <= it <= week
+
 pub type Task =
-  | to_do(takes: Int)
+  | to_do(takes: Length)
   | under_way(ends: Int)  // That's below zero if it has overrun.
   | nothing               // It needs nobody, but passes on the wait for those before it.
 
 // When each task will have ended, along with all that it waits for.
 pub fn ends(lineup: Lineup, tasks: [Task], crew: Crew) -> List<Int> {
-  var free_from = List.filled(crew, 0)
-  for task in tasks {
-    if task is :under_way(end) { hold_first_free(edit free_from, end) }
-  }
+  require tasks.size == lineup.order.size
+  claim result.size == tasks.size and is_timetable(lineup, tasks, crew, result)
 
-  var found = List.filled(tasks.size, 0)
-  for at in lineup.order {
+  var free_from = once_under_way_ends(lineup, tasks, crew), found = List.filled(tasks.size, 0)
+  proof only_under_way_at_first(lineup, tasks, found)
+  for turn, at in lineup.order {
+    invariant found.size == tasks.size and free_from.size == crew
+    invariant (every free in free_from { free >= 0 }) and every end in found { end >= 0 }
+    invariant every earlier in 0..turn { is_soonest(lineup, tasks, crew, found, earlier) }
+    invariant every time: Int {
+      if time >= 0 {
+        held(free_from, time) == min(crew, busy(lineup, tasks, found, turn, time))
+      }
+    }
+
+    spec before = found
     ready = latest(lineup.waits_for[at].map(other => found[other]))
-    found[at] = match tasks[at] {
+    end = match tasks[at] {
       :to_do(takes) => max(ready, free_from[first_free(free_from)]) + takes
-      :under_way(end) => max(ready, end)
+      :under_way(planned) => max(ready, planned)
       :nothing => ready
     }
 
-    if tasks[at] is :to_do(_) { hold_first_free(edit free_from, found[at]) }
+    prove every time: Int {
+      can_begin(lineup, tasks, crew, found, turn, time) == (end - tasks[at].takes() <= time)
+    }
+
+    found[at] = end
+    proof one_more_turn(lineup, tasks, crew, before, found, turn)
+    if tasks[at] is :to_do(_) { hold_first_free(edit free_from, end) }
   }
 
   found
 }
 
 pub fn length(lineup: Lineup, tasks: [Task], crew: Crew) -> Int {
-  latest(ends(lineup, tasks, crew))
+  claim result >= 0
+  claim tasks.any(task => task is :under_way(_)) or result <= tasks.size * week
+
+  times = ends(lineup, tasks, crew)
+  proof a_week_each_at_most(lineup, tasks, crew, times, tasks.size)
+  proof nothing_is_due_early(lineup, tasks, crew, times)
+  latest(times)
 }
 
 // The latest of these times, or now if there are none.
 fn latest(times: [Int]) -> Int { times.max() else 0 }
 
+// When each person is free of what's under way.
+fn once_under_way_ends(lineup: Lineup, tasks: [Task], crew: Crew) -> List<Int> {
+  require tasks.size == lineup.order.size
+  claim result.size == crew and every free in result { free >= 0 }
+  claim every time: Int {
+    if time >= 0 {
+      held(result, time) == min(crew, under_way(lineup, tasks, tasks.size, time))
+    }
+  }
+
+  var free_from = List.filled(crew, 0)
+  for turn, at in lineup.order {
+    invariant free_from.size == crew and every free in free_from { free >= 0 }
+    invariant every time: Int {
+      if time >= 0 {
+        held(free_from, time) == min(crew, under_way(lineup, tasks, turn, time))
+      }
+    }
+
+    if tasks[at] is :under_way(end) { hold_first_free(edit free_from, end) }
+  }
+
+  free_from
+}
+
 fn first_free(free_from: [Int]) -> Size {
+  claim result < free_from.size
+  claim every time: Int {
+    (held(free_from, time) < free_from.size) == (free_from[result] <= time)
+  }
+
   free_from.find_min_by(time => time) else panic("a crew has someone in it")
 }
 
 // If more tasks are under way than there are people, this keeps those that end last.
 fn hold_first_free(edit free_from: List<Int>, until: Int) {
+  claim free_from.size == old free_from.size
+  claim every person, free in free_from { free >= (old free_from)[person] }
+  claim every time: Int {
+    held(free_from, time) == min(free_from.size, held(old free_from, time) + Int(until > time))
+  }
+
   person = first_free(free_from)
   free_from[person] = max(free_from[person], until)
 }
@@ -58,4 +121,147 @@ pub fn Timetable.new(lineup: Lineup, tasks: [Task], crew: Crew, now: Moment) -> 
     }),
     finish: now + 1us * latest(times),
   }
+}
+
+// ## What follows from the timetable's rule
+
+// Nothing is due before now, or before all that it waits for has ended.
+pub proof fn nothing_is_due_early(lineup: Lineup, tasks: [Task], crew: Crew, times: [Int]) {
+  require is_timetable(lineup, tasks, crew, times)
+  claim every at, task in tasks {
+    due(tasks, times, at) >= 0
+      and (every other in lineup.waits_for[at] {
+        other < times.size and times[other] <= due(tasks, times, at)
+      })
+      and if task is :under_way(end) { end <= times[at] } else { true }
+  } by {
+    spec turn = lineup.order.find(at) else 0
+    prove lineup.order[turn] == at
+    can_begin_when_due(lineup, tasks, crew, times, turn)
+  }
+}
+
+// Nothing is due while the whole crew is busy, even with tasks that are behind it in the lineup.
+pub proof fn someone_is_free(lineup: Lineup, tasks: [Task], crew: Crew, times: [Int], turn: Size) {
+  require is_timetable(lineup, tasks, crew, times)
+  require turn < tasks.size and tasks[lineup.order[turn]] is :to_do(_)
+  claim range_list(0, tasks.size).count(other => is_in_hand(lineup, tasks, times, other, turn))
+    < crew
+
+  can_begin_when_due(lineup, tasks, crew, times, turn)
+  last = range_list(0, tasks.size).find_last_where(other => {
+    tasks[lineup.order[other]] is :to_do(_)
+      and (other == turn or is_in_hand(lineup, tasks, times, other, turn))
+  }) else turn
+
+  start = due(tasks, times, lineup.order[last])
+  can_begin_when_due(lineup, tasks, crew, times, last)
+  if last == turn {
+    count_at_most(
+      tasks.size,
+      other => is_in_hand(lineup, tasks, times, other, turn),
+      other => holds_up(lineup, tasks, times, other, last, start),
+    )
+  } else {
+    count_at_most_but(
+      tasks.size,
+      other => is_in_hand(lineup, tasks, times, other, turn),
+      other => holds_up(lineup, tasks, times, other, last, start),
+      last,
+      turn,
+    )
+  }
+}
+
+// ## Terms for the claims
+
+// Whether the task with the `other` turn has begun, and hasn't ended, when this turn's is due.
+// Those that are due together begin in the lineup's order.
+spec fn is_in_hand(lineup: Lineup, tasks: [Task], times: [Int], other: Int, turn: Int) -> Bool {
+  if not (fit(lineup, tasks, times) and 0 <= other < tasks.size and 0 <= turn < tasks.size) {
+    return false
+  }
+
+  (at, time) = (lineup.order[other], due(tasks, times, lineup.order[turn]))
+  match tasks[at] {
+    :to_do(_) => (due(tasks, times, at), other) < (time, turn) and time < times[at]
+    :under_way(end) => time < end
+    :nothing => false
+  }
+}
+
+// **The timetable.** Each task is due as soon as all that it waits for has ended, and those that
+// are under way or ahead of it leave someone free.
+pub spec fn is_timetable(lineup: Lineup, tasks: [Task], crew: Int, times: [Int]) -> Bool {
+  fit(lineup, tasks, times)
+    and every turn in 0..tasks.size { is_soonest(lineup, tasks, crew, times, turn) }
+}
+
+spec fn is_soonest(lineup: Lineup, tasks: [Task], crew: Int, times: [Int], turn: Int) -> Bool {
+  opaque
+
+  require fit(lineup, tasks, times) and 0 <= turn < tasks.size
+
+  start = due(tasks, times, lineup.order[turn])
+  start >= 0 and times[lineup.order[turn]] <= Int.max_value() and every time: Int {
+    can_begin(lineup, tasks, crew, times, turn, time) == (start <= time)
+  }
+}
+
+spec fn can_begin(
+  lineup: Lineup,
+  tasks: [Task],
+  crew: Int,
+  times: [Int],
+  turn: Int,
+  time: Int,
+) -> Bool {
+  opaque
+
+  require fit(lineup, tasks, times) and 0 <= turn < tasks.size
+
+  at = lineup.order[turn]
+  time >= 0 and (every other in lineup.waits_for[at] { times[other] <= time }) and match tasks[at] {
+    :to_do(_) => busy(lineup, tasks, times, turn, time) < crew
+    :under_way(end) => end <= time
+    :nothing => true
+  }
+}
+
+// How many tasks that are under way, or ahead of this turn, haven't ended by `time`.
+spec fn busy(lineup: Lineup, tasks: [Task], times: [Int], turn: Int, time: Int) -> Int {
+  opaque
+
+  require fit(lineup, tasks, times)
+
+  range_list(0, tasks.size).count(other => holds_up(lineup, tasks, times, other, turn, time))
+}
+
+spec fn holds_up(
+  lineup: Lineup,
+  tasks: [Task],
+  times: [Int],
+  other: Int,
+  turn: Int,
+  time: Int,
+) -> Bool {
+  fit(lineup, tasks, times) and 0 <= other < tasks.size and match tasks[lineup.order[other]] {
+    :to_do(_) => other < turn and times[lineup.order[other]] > time
+    :under_way(end) => end > time
+    :nothing => false
+  }
+}
+
+pub spec fn due(tasks: [Task], times: [Int], at: Int) -> Int {
+  require 0 <= at < tasks.size and at < times.size
+
+  times[at] - tasks[at].takes()
+}
+
+spec fn Task.takes(self) -> Int {
+  if self is :to_do(takes) { takes } else { 0 }
+}
+
+spec fn fit(lineup: Lineup, tasks: [Task], times: [Int]) -> Bool {
+  tasks.size == lineup.order.size and times.size == tasks.size
 }

@@ -1,0 +1,201 @@
+// Lemmas about how many people are busy.
+part of timetable
+
+spec fn held(free_from: [Int], time: Int) -> Int {
+  opaque
+
+  free_from.count(free => free > time)
+}
+
+// How many of the first tasks in the lineup are under way, and haven't ended by `time`.
+spec fn under_way(lineup: Lineup, tasks: [Task], turns: Int, time: Int) -> Int {
+  require tasks.size == lineup.order.size and turns <= tasks.size
+  decreases turns
+
+  if turns <= 0 { return 0 }
+  under_way(lineup, tasks, turns - 1, time)
+    + Int(tasks[lineup.order[turns - 1]] is :under_way(end) and end > time)
+}
+
+proof fn only_under_way_at_first(lineup: Lineup, tasks: [Task], times: [Int]) {
+  require fit(lineup, tasks, times)
+  claim every time: Int {
+    busy(lineup, tasks, times, 0, time) == under_way(lineup, tasks, tasks.size, time)
+  } by {
+    counts_under_way(lineup, tasks, times, tasks.size, time)
+  }
+}
+
+proof fn counts_under_way(lineup: Lineup, tasks: [Task], times: [Int], turns: Int, time: Int) {
+  require fit(lineup, tasks, times) and 0 <= turns <= tasks.size
+  decreases turns
+  claim under_way(lineup, tasks, turns, time)
+    == range_list(0, turns).count(other => holds_up(lineup, tasks, times, other, 0, time))
+
+  if turns > 0 { counts_under_way(lineup, tasks, times, turns - 1, time) }
+}
+
+proof fn count_at_most(size: Int, f: fn(Int) -> Bool, g: fn(Int) -> Bool) {
+  require every i in 0..size {
+    if f(i) { g(i) }
+  }
+
+  decreases size
+  claim range_list(0, size).count(f) <= range_list(0, size).count(g)
+
+  if size > 0 { count_at_most(size - 1, f, g) }
+}
+
+// Two of the numbers are counted apart from the others.
+proof fn count_at_most_but(
+  size: Int,
+  f: fn(Int) -> Bool,
+  g: fn(Int) -> Bool,
+  gained: Int,
+  lost: Int,
+) {
+  require every i in 0..size {
+    if f(i) and i != gained { g(i) }
+  }
+
+  require g(lost) and not f(lost)
+  decreases size
+  claim range_list(0, size).count(f) + Int(0 <= lost < size)
+    <= range_list(0, size).count(g) + Int(0 <= gained < size)
+
+  if size > 0 { count_at_most_but(size - 1, f, g, gained, lost) }
+}
+
+proof fn busy_after_turn(lineup: Lineup, tasks: [Task], times: [Int], turn: Int, time: Int) {
+  require fit(lineup, tasks, times) and 0 <= turn < tasks.size
+  claim busy(lineup, tasks, times, turn + 1, time)
+    == busy(lineup, tasks, times, turn, time)
+      + Int(tasks[lineup.order[turn]] is :to_do(_) and times[lineup.order[turn]] > time)
+
+  count_differs_at(
+    range_list(0, tasks.size),
+    turn,
+    other => holds_up(lineup, tasks, times, other, turn + 1, time),
+    other => holds_up(lineup, tasks, times, other, turn, time),
+  )
+}
+
+proof fn busy_ignores_later(
+  lineup: Lineup,
+  tasks: [Task],
+  before: [Int],
+  after: [Int],
+  turn: Int,
+  time: Int,
+) {
+  require fit(lineup, tasks, before) and fit(lineup, tasks, after) and turn <= tasks.size
+  require every earlier in 0..turn {
+    after[lineup.order[earlier]] == before[lineup.order[earlier]]
+  }
+
+  claim busy(lineup, tasks, after, turn, time) == busy(lineup, tasks, before, turn, time)
+
+  count_same(
+    range_list(0, tasks.size),
+    other => holds_up(lineup, tasks, after, other, turn, time),
+    other => holds_up(lineup, tasks, before, other, turn, time),
+  )
+}
+
+proof fn can_begin_ignores_later(
+  lineup: Lineup,
+  tasks: [Task],
+  crew: Int,
+  before: [Int],
+  after: [Int],
+  turn: Int,
+) {
+  require fit(lineup, tasks, before) and fit(lineup, tasks, after) and 0 <= turn < tasks.size
+  require every earlier in 0..turn {
+    after[lineup.order[earlier]] == before[lineup.order[earlier]]
+  }
+
+  claim every time: Int {
+    can_begin(lineup, tasks, crew, after, turn, time)
+      == can_begin(lineup, tasks, crew, before, turn, time)
+  } by {
+    prove every other in lineup.waits_for[lineup.order[turn]] { after[other] == before[other] }
+    busy_ignores_later(lineup, tasks, before, after, turn, time)
+  }
+}
+
+proof fn one_more_turn(
+  lineup: Lineup,
+  tasks: [Task],
+  crew: Int,
+  before: [Int],
+  after: [Int],
+  turn: Int,
+) {
+  require fit(lineup, tasks, before) and fit(lineup, tasks, after) and 0 <= turn < tasks.size
+  require every earlier in 0..turn {
+    after[lineup.order[earlier]] == before[lineup.order[earlier]]
+  }
+
+  require every earlier in 0..turn { is_soonest(lineup, tasks, crew, before, earlier) }
+  require due(tasks, after, lineup.order[turn]) >= 0
+    and after[lineup.order[turn]] <= Int.max_value()
+  require every time: Int {
+    can_begin(lineup, tasks, crew, before, turn, time)
+      == (due(tasks, after, lineup.order[turn]) <= time)
+  }
+
+  claim every earlier in 0..=turn { is_soonest(lineup, tasks, crew, after, earlier) } by {
+    can_begin_ignores_later(lineup, tasks, crew, before, after, earlier)
+    prove earlier == turn or is_soonest(lineup, tasks, crew, before, earlier)
+  }
+
+  claim every time: Int {
+    busy(lineup, tasks, after, turn + 1, time)
+      == busy(lineup, tasks, before, turn, time)
+        + Int(tasks[lineup.order[turn]] is :to_do(_) and after[lineup.order[turn]] > time)
+  } by {
+    busy_after_turn(lineup, tasks, after, turn, time)
+    busy_ignores_later(lineup, tasks, before, after, turn, time)
+  }
+}
+
+proof fn can_begin_when_due(lineup: Lineup, tasks: [Task], crew: Int, times: [Int], turn: Int) {
+  require is_timetable(lineup, tasks, crew, times) and 0 <= turn < tasks.size
+
+  spec at = lineup.order[turn]
+  spec start = due(tasks, times, at)
+  claim start >= 0 and times[at] <= Int.max_value()
+  claim every other in lineup.waits_for[at] { other < times.size and times[other] <= start }
+  claim if tasks[at] is :to_do(_) { busy(lineup, tasks, times, turn, start) < crew }
+  claim if tasks[at] is :under_way(end) { end <= start }
+
+  prove is_soonest(lineup, tasks, crew, times, turn)
+  prove can_begin(lineup, tasks, crew, times, turn, start)
+}
+
+proof fn is_due_by(lineup: Lineup, tasks: [Task], crew: Int, times: [Int], turn: Int, time: Int) {
+  require is_timetable(lineup, tasks, crew, times) and 0 <= turn < tasks.size
+  require can_begin(lineup, tasks, crew, times, turn, time)
+  claim due(tasks, times, lineup.order[turn]) <= time
+
+  prove is_soonest(lineup, tasks, crew, times, turn)
+}
+
+proof fn a_week_each_at_most(lineup: Lineup, tasks: [Task], crew: Crew, times: [Int], turns: Int) {
+  require is_timetable(lineup, tasks, crew, times) and 0 <= turns <= tasks.size
+  decreases turns
+  claim tasks.any(task => task is :under_way(_))
+    or every turn in 0..turns { times[lineup.order[turn]] <= turns * week }
+
+  if turns > 0 and not tasks.any(task => task is :under_way(_)) {
+    (turn, time) = (turns - 1, (turns - 1) * week)
+    a_week_each_at_most(lineup, tasks, crew, times, turn)
+    count_range(
+      range_list(0, tasks.size),
+      other => holds_up(lineup, tasks, times, other, turn, time),
+    )
+    prove busy(lineup, tasks, times, turn, time) == 0
+    is_due_by(lineup, tasks, crew, times, turn, time)
+  }
+}
