@@ -4,7 +4,7 @@ part proofs/forecast
 import ./lineup { Lineup }
 import ./plan { Attempt, depends_on, holds_along_chains, Plan, Step }
 import ./timetable { Timetable }
-import ./values { Crew, Deadline, Name }
+import ./values { Crew, Deadline, max_estimate, Name }
 
 // When the last step will end, if each starts as soon as its prerequisites allow and takes its
 // estimate. A step that has overrun is taken to end now, and one that failed to be tried again.
@@ -71,6 +71,9 @@ fn undo_total(plan: Plan) -> Int {
 // The microseconds that it takes to reverse every started step.
 pub fn time_to_reverse(plan: Plan, crew: Crew?) -> Int {
   claim if crew is none { result == 1_000_000 * undo_seconds(plan.steps) }
+  claim 0 <= result <= 1_000_000 * max_estimate * plan.steps.size
+  claim terminates
+  claim never panics
 
   size = crew else return 1_000_000 * undo_total(plan)
   timetable.length(undo_lineup(plan), plan.steps.map(undo_if_started), size)
@@ -105,6 +108,20 @@ pub fn start_by(plan: Plan, pace: Pace, closes: Deadline, at: Size) -> Moment? {
 
 // As `time_to_reverse`, with the step at this position counted as started.
 fn time_to_reverse_with(plan: Plan, pace: Pace, at: Size) -> Int {
+  require at < plan.steps.size
+  require if pace is :shared_out(_, lineup) { lineup.order.size == plan.steps.size } else { true }
+  claim terminates
+  claim never panics
+  claim result == match pace {
+    :one_at_a_time => 1_000_000
+      * undo_seconds(plan.steps.with_item_at(at, Step { ..plan.steps[at], status: :finished }))
+    :shared_out(crew, lineup) => timetable.length(
+      lineup,
+      plan.steps.map(undo_if_started).with_item_at(at, whole_undo(plan.steps[at])),
+      crew,
+    )
+  }
+
   step = plan.steps[at]
   match pace {
     :one_at_a_time =>
@@ -141,6 +158,10 @@ pub fn work_timetable(plan: Plan, crew: Crew, now: Moment) -> Timetable {
 }
 
 fn work_lineup(plan: Plan) -> Lineup {
+  claim result.waits_for == plan.need_positions()
+  claim terminates
+  claim never panics
+
   Lineup.forward(plan.need_positions(), plan.steps.map(step => step.work_time))
 }
 
@@ -180,6 +201,8 @@ fn undo_if_started(step: Step) -> timetable.Task {
 
 fn undo_lineup(plan: Plan) -> Lineup {
   claim waits_for_dependents(plan.steps, result)
+  claim terminates
+  claim never panics
 
   Lineup.backward(plan.need_positions(), plan.steps.map(step => step.undo_time))
 }

@@ -52,7 +52,7 @@ pub fn Job.apply(edit self, user: Str, now: Moment, action: Action) {
   // **Backing out.** Without an override from the last 15 minutes, a step starts only if all the
   // running work can reach its planned end, with time left to reverse everything that has started.
   claim if succeeds and action is :start(name) {
-    leaves_time_to_back_out(@plan.steps, time_to_reverse(@plan, @crew), @closes, now)
+    leaves_time_to_back_out(@plan.steps, undo_micros(@plan, @crew), @closes, now)
       or is_overridden(old @overrides, name, now)
   }
 
@@ -66,7 +66,7 @@ pub fn Job.apply(edit self, user: Str, now: Moment, action: Action) {
       } else {
         old @abandoned is not none or not is_ready(old @plan.steps, step) or every next: Plan {
           if next.steps == started {
-            not leaves_time_to_back_out(started, time_to_reverse(next, @crew), @closes, now)
+            not leaves_time_to_back_out(started, undo_micros(next, @crew), @closes, now)
           }
         }
       }
@@ -192,6 +192,12 @@ pub fn Job.apply(edit self, user: Str, now: Moment, action: Action) {
       @crew = size
     }
   }
+
+  prove if action is :finish(_) | :report_failure(_, _) | :begin_undo(_) | :finish_undo(_) {
+    undo_micros(@plan, @crew) == undo_micros(old @plan, old @crew)
+  } by {
+    forecast.same_work_to_reverse(old @plan, @plan, @crew)
+  }
 }
 
 // An abandon whose reason begins with a step's name may have been meant for just that step. If the
@@ -226,12 +232,25 @@ fn Job.add(edit self, take step: Step, before: [Name]) {
 
 fn Job.start(edit self, user: Str, now: Moment, name: Name) {
   at = @plan.check_can_start(name)
-  pace = forecast.Pace(@plan, @crew)
-  is_in_time = forecast.start_by(@plan, pace, @closes, at) is some(latest) and now <= latest
+  is_in_time = @is_in_time(now, at)
   is_approved = @has_override(name, now)
   if not is_in_time and not is_approved { fail Refusal.needs_override }
   @plan.start(name, Attempt { by: user, since: now })
   if is_approved { _ = @overrides.swap_remove(name) } else { @overrides.clear() }
+}
+
+fn Job.is_in_time(self, now: Moment, at: Size) -> Bool {
+  proved require at < @plan.steps.size and @plan.steps[at].status is :waiting | :failed
+  claim every next: Plan {
+    if is_started_at(@plan.steps, next.steps, at, now) {
+      result == leaves_time_to_back_out(next.steps, undo_micros(next, @crew), @closes, now)
+    }
+  } by {
+    forecast.one_more_to_reverse(@plan, next, @crew, at)
+  }
+
+  pace = forecast.Pace(@plan, @crew)
+  forecast.start_by(@plan, pace, @closes, at) is some(latest) and now <= latest
 }
 
 // One that's dated later than now was given before the clock was set back, so its age is unknown.
@@ -249,6 +268,14 @@ fn Job.override(edit self, user: Str, now: Moment, name: Name, reason: Note) {
 
 spec fn running(step: Step, user: Text, now: Moment) -> Step {
   Step { ..step, status: :running(Attempt { by: user, since: now }) }
+}
+
+spec fn is_started_at(steps: [Step], next: [Step], at: Int, now: Moment) -> Bool {
+  0 <= at < steps.size
+    and at < next.size
+    and next[at].status is :running(attempt)
+    and attempt.since == now
+    and next == steps.with_item_at(at, Step { ..steps[at], status: next[at].status })
 }
 
 spec fn has_times(step: Step, work_time: Int, undo_time: Int) -> Bool {
@@ -336,8 +363,15 @@ spec fn is_unapproved_start(overrides: Map<Name, Decision>, now: Moment, action:
   action is :start(name) and not is_overridden(overrides, name, now)
 }
 
+// The proofs about a job need only the answer, and not how it's worked out.
+spec fn undo_micros(plan: Plan, crew: Crew?) -> Int {
+  opaque
+
+  time_to_reverse(plan, crew)
+}
+
 spec fn takes_longer_to_reverse(job: Job, was: Job) -> Bool {
-  time_to_reverse(job.plan, job.crew) > time_to_reverse(was.plan, was.crew)
+  undo_micros(job.plan, job.crew) > undo_micros(was.plan, was.crew)
 }
 
 spec fn is_ready(steps: [Step], step: Step) -> Bool {
@@ -348,11 +382,11 @@ spec fn is_ready(steps: [Step], step: Step) -> Bool {
 
 spec fn leaves_time_to_back_out(
   steps: [Step],
-  undo_micros: Int,
+  to_reverse: Int,
   closes: Moment,
   now: Moment,
 ) -> Bool {
-  last_chance = closes.micros() - undo_micros
+  last_chance = closes.micros() - to_reverse
   now.micros() <= last_chance and every step in steps {
     if step.status is :running(attempt) {
       attempt.since.micros() + 1_000_000 * step.work_time <= last_chance

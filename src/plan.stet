@@ -8,7 +8,7 @@ import ./refusal { Refusal }
 import ./values { Estimate, Name, Note }
 
 // These keep a job small enough to save and to send whole at every change.
-const max_steps = 500
+pub const max_steps = 500
 const max_needs = 50
 
 // Who is working on a step, and since when.
@@ -82,12 +82,16 @@ fn Plan.position(self, name: Name) -> Size {
 pub fn Plan.need_positions(self) -> List<List<Size>> {
   claim result.size == @steps.size
   claim every at in 0..@steps.size { locates_needs(@steps, at, result[at]) }
+  claim terminates
+  claim never panics
 
   var positions = Map<Name, Size>(), found = List<List<Size>>()
   for at, step in @steps {
     invariant every name, place in positions { place < at and @steps[place].name == name }
     invariant found.size == at and every i in 0..at { locates_needs(@steps, i, found[i]) }
+    invariant positions.size <= at and every i in 0..at { positions.has(@steps[i].name) }
 
+    prove every need in step.needs { positions.has(need) }
     found.push(step.needs.map(need => {
       positions.get(need) else panic("a plan lists a step after its prerequisites")
     }))

@@ -3,27 +3,34 @@
 part proofs/timetable
 
 import ./lineup { Lineup }
-import ./values { Crew }
+import ./values { Crew, max_estimate }
 
-pub const week = 7 * 24 * 3_600 * 1_000_000
+const week = 1_000_000 * max_estimate
+
+// No two moments are this far apart, even with a week added.
+const max_gap = 1 << 61
 
 pub type Length = Int where 0 <= it <= week
+pub type Gap = Int where it <= max_gap
 
 pub type Task =
   | to_do(takes: Length)
-  | under_way(ends: Int)  // That's below zero if it has overrun.
+  | under_way(ends: Gap)  // That's below zero if it has overrun.
   | nothing               // It needs nobody, but passes on the wait for those before it.
 
 // When each task will have ended, along with all that it waits for.
 pub fn ends(lineup: Lineup, tasks: [Task], crew: Crew) -> List<Int> {
   require tasks.size == lineup.order.size
   claim result.size == tasks.size and is_timetable(lineup, tasks, crew, result)
+  claim terminates
+  claim never panics
 
   var free_from = once_under_way_ends(lineup, tasks, crew), found = List.filled(tasks.size, 0)
   proof only_under_way_at_first(lineup, tasks, found)
   for turn, at in lineup.order {
     invariant found.size == tasks.size and free_from.size == crew
-    invariant (every free in free_from { free >= 0 }) and every end in found { end >= 0 }
+    invariant every free in free_from { 0 <= free <= max_gap + turn * week }
+    invariant every end in found { 0 <= end <= max_gap + turn * week }
     invariant every earlier in 0..turn { is_soonest(lineup, tasks, crew, found, earlier) }
     invariant every time: Int {
       if time >= 0 {
@@ -32,7 +39,7 @@ pub fn ends(lineup: Lineup, tasks: [Task], crew: Crew) -> List<Int> {
     }
 
     spec before = found
-    ready = latest(lineup.waits_for[at].map(other => found[other]))
+    ready = latest_among(found, lineup.waits_for[at])
     end = match tasks[at] {
       :to_do(takes) => max(ready, free_from[first_free(free_from)]) + takes
       :under_way(planned) => max(ready, planned)
@@ -52,6 +59,9 @@ pub fn ends(lineup: Lineup, tasks: [Task], crew: Crew) -> List<Int> {
 }
 
 pub fn length(lineup: Lineup, tasks: [Task], crew: Crew) -> Int {
+  require tasks.size == lineup.order.size
+  claim terminates
+  claim never panics
   claim result >= 0
   claim tasks.any(task => task is :under_way(_)) or result <= tasks.size * week
 
@@ -64,10 +74,21 @@ pub fn length(lineup: Lineup, tasks: [Task], crew: Crew) -> Int {
 // The latest of these times, or now if there are none.
 fn latest(times: [Int]) -> Int { times.max() else 0 }
 
+fn latest_among(times: [Int], positions: [Size]) -> Int {
+  proved require every at in positions { at < times.size }
+  claim result >= 0 and every at in positions { times[at] <= result }
+  claim result == 0 or any at in positions { times[at] == result }
+
+  var found = 0
+  for at in positions { found = max(found, times[at]) }
+  found
+}
+
 // When each person is free of what's under way.
 fn once_under_way_ends(lineup: Lineup, tasks: [Task], crew: Crew) -> List<Int> {
   require tasks.size == lineup.order.size
-  claim result.size == crew and every free in result { free >= 0 }
+  claim result.size == crew and every free in result { 0 <= free <= max_gap }
+  claim never panics
   claim every time: Int {
     if time >= 0 {
       held(result, time) == min(crew, under_way(lineup, tasks, tasks.size, time))
@@ -76,7 +97,7 @@ fn once_under_way_ends(lineup: Lineup, tasks: [Task], crew: Crew) -> List<Int> {
 
   var free_from = List.filled(crew, 0)
   for turn, at in lineup.order {
-    invariant free_from.size == crew and every free in free_from { free >= 0 }
+    invariant free_from.size == crew and every free in free_from { 0 <= free <= max_gap }
     invariant every time: Int {
       if time >= 0 {
         held(free_from, time) == min(crew, under_way(lineup, tasks, turn, time))
@@ -101,7 +122,10 @@ fn first_free(free_from: [Int]) -> Size {
 // If more tasks are under way than there are people, this keeps those that end last.
 fn hold_first_free(edit free_from: List<Int>, until: Int) {
   claim free_from.size == old free_from.size
-  claim every person, free in free_from { free >= (old free_from)[person] }
+  claim every person, free in free_from {
+    (old free_from)[person] <= free <= max((old free_from)[person], until)
+  }
+
   claim every time: Int {
     held(free_from, time) == min(free_from.size, held(old free_from, time) + Int(until > time))
   }

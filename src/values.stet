@@ -18,6 +18,8 @@ fn is_note(text: Str) -> Bool {
 // How long something is expected to take, in seconds. It's a week at most.
 pub type Estimate = Int where 0 <= it <= 7 * 24 * 3_600
 
+pub const max_estimate: Estimate = 7 * 24 * 3_600
+
 // How many people are working on a job.
 pub type Crew = Int where 1 <= it <= 50
 

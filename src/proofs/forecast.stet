@@ -23,3 +23,51 @@ proof fn dependents_go_first(plan: Plan, lineup: Lineup) {
 
   holds_along_chains(plan.steps, turns)
 }
+
+proof fn lineups_ignore_status(plan: Plan, next: Plan) {
+  require differ_only_in_status(plan.steps, next.steps)
+  claim undo_lineup(next) == undo_lineup(plan)
+  claim work_lineup(next) == work_lineup(plan)
+
+  (needs, next_needs) = (plan.need_positions(), next.need_positions())
+  prove every at in 0..needs.size { next_needs[at] == needs[at] } by {
+    prove every i in 0..needs[at].size { next_needs[at][i] == needs[at][i] }
+  }
+
+  prove next_needs == needs
+  prove next.steps.map(step => step.undo_time) == plan.steps.map(step => step.undo_time)
+  prove next.steps.map(step => step.work_time) == plan.steps.map(step => step.work_time)
+}
+
+pub proof fn same_work_to_reverse(plan: Plan, next: Plan, crew: Crew?) {
+  require differ_only_in_status(plan.steps, next.steps)
+  require every at, step in plan.steps { next.steps[at].has_started() == step.has_started() }
+  claim time_to_reverse(next, crew) == time_to_reverse(plan, crew)
+
+  lineups_ignore_status(plan, next)
+  prove next.steps.map(undo_if_started) == plan.steps.map(undo_if_started)
+}
+
+pub proof fn one_more_to_reverse(plan: Plan, next: Plan, crew: Crew?, at: Size) {
+  require at < plan.steps.size and at < next.steps.size and next.steps[at].has_started()
+  require next.steps
+    == plan.steps.with_item_at(at, Step { ..plan.steps[at], status: next.steps[at].status })
+  claim time_to_reverse(next, crew) == time_to_reverse_with(plan, Pace(plan, crew), at)
+
+  lineups_ignore_status(plan, next)
+  prove next.steps.map(undo_if_started)
+    == plan.steps.map(undo_if_started).with_item_at(at, whole_undo(plan.steps[at]))
+  if crew is some(size) {
+    prove Pace(plan, crew) == :shared_out(size, undo_lineup(plan))
+    length = timetable.length(undo_lineup(plan), next.steps.map(undo_if_started), size)
+    prove time_to_reverse(next, crew) == length
+    prove time_to_reverse_with(plan, Pace(plan, crew), at) == length
+  } else {
+    prove Pace(plan, crew) == :one_at_a_time
+  }
+}
+
+pub spec fn differ_only_in_status(steps: [Step], next: [Step]) -> Bool {
+  next.size == steps.size
+    and every at, step in steps { next[at] == Step { ..step, status: next[at].status } }
+}
