@@ -40,8 +40,9 @@ A request is one line. Its reply ends with a line that begins `OK`, or is `ERR c
 |-|-|
 | `hello TOKEN` | Signs in. It has to come first. |
 | `open JOB CLOSES` | Opens a job, which you lead. Its window closes after a duration, or at a time such as `2030-01-31T06:00:00+01:00`, whose offset the screens then use. |
-| `add JOB STEP TAKES UNDO [after=A,B] [before=C,D] [-- TITLE]` | Adds a step. `before` makes it a prerequisite of steps that are waiting or have failed. |
+| `add JOB STEP TAKES UNDO [after=A,B] [before=C,D] [-- TITLE]` | Adds a step. `before` makes it a prerequisite of steps that are waiting or have failed. With a crew, that can move `turn_back_by` earlier, and then all of the job's unused overrides lapse. |
 | `estimate JOB STEP TAKES UNDO` | The lead corrects a step's times. |
+| `crew JOB N` | The lead says how many people are working, from 1 to 50, at any time, even after abandoning. The job then has a timetable. Overrides are left alone. |
 | `start JOB STEP`, `finish JOB STEP`, `fail JOB STEP REASON` | Reports the work. A failed step can be started again. |
 | `override JOB STEP REASON` | The lead lets a ready step start once in the next 15 minutes, even if it leaves too little time to back out. When any step starts or is retried with no override of its own in force, all of the job's unused overrides lapse, and the lead may give them again. |
 | `abandon JOB [--] REASON` | Turns back the whole job, for good. Without the `--`, a reason whose first word is exactly the name of one of the job's steps gets `ERR names_a_step`. A misspelled step name isn't caught, and abandons the job. After `--`, which isn't part of it, the reason can begin with anything. |
@@ -59,11 +60,37 @@ log shows who gave the times.
 ## Screens
 | Line | What it says |
 |-|-|
+| `JOB` | The lead, the window's end, and any `crew`. |
 | `STEP` | `waiting`, `ready`, `running`, `finished` or `failed`. `start_by` is the last moment that it can start without an override, or is `override` if it needs one whenever it starts. |
 | `OVERRIDE` | An override that hasn't been used, and when it lapses. |
-| `ABANDONED`, `UNDO` | The reversal plan, which replaces the lines above. Work from the top. A step is `running` (finish or fail it first), `waiting`, `ready`, `undoing` or `undone`. |
+| `ABANDONED`, `UNDO` | The reversal plan, which replaces the lines above. Work from the top, or with a crew, go by `due`. A step is `running` (finish or fail it first), `waiting`, `ready`, `undoing` or `undone`. |
 | `LAST` | The latest entry in the log. |
 | `STATUS` | `working`, `finished`, `reversing` or `reversed`. `finish` is the projected end of the work or the reversal, and `spare` or `late` compares that with the window. `back_out` is `safe` through `turn_back_by`, and then `too_late`. |
+
+## The timetable
+With no crew, the projected finish supposes endless people, and backing out supposes one. After
+`crew`, both come from a timetable, in which each step or undo takes one person. Starting from now:
+
+1. Whatever is under way holds a person until its planned end, or now if it has overrun. If there
+   are more of those than people, the ones that end last count. On backing out, a running step stops
+   at once, and holds nobody.
+2. The rest are taken by longest chain first. For the work, a step's chain is its TAKES plus the
+   longest chain of any step that depends on it. For the reversal, it's its UNDO plus the longest
+   chain of any of its prerequisites. Chains count every step, whatever its status. Ties go in the
+   order of the STEP lines, or for the reversal, the opposite order.
+3. Each goes to the person who's free first. It's due once that person is free and all that it waits
+   for has ended, and they do nothing else until it ends.
+
+The timetable needn't be the shortest possible, and anyone is taken to be able to do any step. It's
+advice: no `start` or `undo` is refused for being out of turn, or because everyone is busy.
+
+| With a crew | What it is |
+|-|-|
+| `due` | When to begin a step or an undo that's still to do. It's as of the last whole screen, so if something is running late, `show` gives new times. |
+| `finish` | The end of the work's timetable, or the reversal's once the job is abandoned. |
+| `turn_back_by` | The window's end, less the length of the reversal's timetable for the started steps. `start_by` uses that length with the step counted as started. |
+| `margin`, or below zero `short` | It ends a `working` status. It's the window's end, less the projected finish, less the length of the reversal's timetable if every step had started. `short` warns that later steps may need overrides. |
+| The reversal plan | It's listed by longest chain first, undone steps included. |
 
 NOTES.md has the finer rules.
 
@@ -78,19 +105,19 @@ These hold for the plan and the job, whatever is done to them.
   finished or failed from running, to undoing from finished or failed, and to undone or failed from
   undoing. A running step can always be finished or failed, and an undo can always be failed.
 - An accepted command does what it says, and a refused one leaves the job as it was.
-- The projected finish is the earliest time at which all the work can be done, given the
-  prerequisites, the estimates and the assumptions in NOTES.md.
+- With no crew, the projected finish is the earliest time at which all the work can be done, given
+  the prerequisites, the estimates and the assumptions in NOTES.md.
 
 **The override**
 - Without an override from the last 15 minutes, a step starts only if all running work can reach
   its planned end with time left to reverse everything started. A ready step that leaves that time,
   or has such an override, is never refused, unless the job is abandoned.
 - Only the lead's own command makes an override, and the step's start uses it up. A start with no
-  override in force takes all of them away, as `abandon` does, and no other command takes any. So
-  while an override stands, the time to reverse grows only by the lead's `estimate`, or by a start
-  that the lead has also overridden.
-- Once a step is in the plan, only the lead's `estimate` changes its times. The lead and the window
-  never change.
+  override in force takes all of them away, as do `abandon` and an `add` that lengthens the time to
+  reverse, and no other command takes any. So while an override stands, that time grows only by the
+  lead's `estimate` or `crew`, or by a start that the lead has also overridden.
+- Once a step is in the plan, only the lead's `estimate` changes its times. Only the lead's `crew`
+  changes the crew. The lead and the window never change.
 
 **Backing out**
 - A job that isn't abandoned can always be. That's final, no step starts after it, and no step is
@@ -100,12 +127,18 @@ These hold for the plan and the job, whatever is done to them.
   once those are undone, and no sooner.
 - When an undo fails, no other step changes or moves. The step is still in the reversal plan, once,
   with its whole undo time left, and nothing that it depends on can be undone until it has been.
-- The time to turn back is the window's end, less the undo time of every step that has started. The
-  reversal's projected finish is now, plus the undo time that's left.
-- From any state, a team that works down the reversal plan from the top is never refused, undoes
-  everything, and is done by that projected finish. If it abandons by the time to turn back, it's
-  done within the window. Both times suppose that no undo overruns or fails, that a running step
-  stops at once, and that no time is lost between steps.
+- With no crew, the time to turn back is the window's end, less the undo time of every step that has
+  started. The reversal's projected finish is now, plus the undo time that's left.
+- From any state with no crew, a team that works down the reversal plan from the top is never
+  refused, undoes everything, and is done by that projected finish. If it abandons by the time to
+  turn back, it's done within the window. Both times suppose that no undo overruns or fails, that a
+  running step stops at once, and that no time is lost between steps.
+
+**The timetable**
+- Given the order in which they're taken, each step or undo is due as soon as all that it waits for
+  has ended, and what's under way or ahead of it leaves someone free.
+- Nothing is due before what it waits for has ended, or while the whole crew is busy. Something that
+  takes no time may be due along with the next thing that its person does.
 
 **What's saved**
 - A job is saved with no steps at first, and is never removed. Each later change adds one entry to
@@ -118,8 +151,9 @@ log, or change a job without adding to its log.
 ## What's only tested
 The proofs begin once a line has been parsed and its sender is known, and end before a screen is
 written or the disk is touched. They leave out a command that panics, except in working out the
-projected finish and in working down the reversal plan. A command that the rules never refuse can
-still fail if the server can't save it. These are only tested:
+time to reverse or the projected finish with no crew, and in working down the reversal plan. A
+command that the rules never refuse can still fail if the server can't save it. These are only
+tested:
 - Parsing, sign-in, and that a command is carried out as the person who sent it, at the time that it
   arrives. A token is never sent back, logged or saved, unless someone gives it as a name, a title
   or a reason.
@@ -130,6 +164,12 @@ still fail if the server can't save it. These are only tested:
 - The text of screens, including the switch to the reversal plan, and when they're pushed. On random
   nights, each screen's `start_by`, `ready` and `waiting` are compared with what the job accepts,
   and its times with the proved ones.
+- That the timetable's order is the longest chain first, that each step is given to it with the
+  right time and status, and that its answers become the right times of day. Random nights are
+  compared with a slow model.
+- That a crew which turns back in time and keeps to its screens is done within the window, and that
+  one which keeps to them while they show `margin` needs no override.
+- That at 500 steps, with a crew of 50, a change or a screen takes under a second.
 - That people who act at the same time are dealt with one by one.
 - That confirmed changes survive a crash, a power loss or a bad disk.
 - That a small job can be abandoned and reversed on a full disk. NOTES.md has the limits.

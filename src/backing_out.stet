@@ -1,5 +1,5 @@
-// Proves that a team which turns back in time is done in time, and that an undo which fails isn't
-// lost. The server runs none of this.
+// Proves that with no crew, a team which turns back in time is done in time, and that an undo which
+// fails isn't lost. The server runs none of this.
 import ./forecast { reversal_finish, turn_back_by, undo_micros_left }
 import ./job { is_free_to_undo, Job }
 import ./plan { depends_on, Plan, Step }
