@@ -62,7 +62,8 @@ pub fn length(lineup: Lineup, tasks: [Task], crew: Crew) -> Int {
   require tasks.size == lineup.order.size
   claim terminates
   claim never panics
-  claim result >= 0
+  claim result >= 0 and every end in ends(lineup, tasks, crew) { end <= result }
+  claim result == 0 or ends(lineup, tasks, crew).has(result)
   claim tasks.any(task => task is :under_way(_)) or result <= tasks.size * week
 
   times = ends(lineup, tasks, crew)
@@ -197,7 +198,51 @@ pub proof fn someone_is_free(lineup: Lineup, tasks: [Task], crew: Crew, times: [
   }
 }
 
+// If the crew keeps to a timetable for a while, the next one ends no later.
+pub proof fn never_gets_longer(
+  lineup: Lineup,
+  tasks: [Task],
+  next: [Task],
+  crew: Crew,
+  elapsed: Int,
+  begun: Int,
+) {
+  require tasks.size == lineup.order.size and 0 <= elapsed <= max_gap
+  require is_kept_to(tasks, ends(lineup, tasks, crew), next, elapsed, begun)
+  claim length(lineup, next, crew) <= max(length(lineup, tasks, crew) - elapsed, 0)
+
+  times = ends(lineup, tasks, crew)
+  shifted = times.map(time => time - elapsed)
+  limit = max(length(lineup, tasks, crew) - elapsed, 0)
+  prove every turn in 0..tasks.size { is_workable(lineup, next, crew, shifted, turn) } by {
+    stays_workable(lineup, tasks, next, crew, times, shifted, elapsed, begun, turn)
+  }
+
+  ends_as_soon(lineup, next, crew, ends(lineup, next, crew), shifted, limit)
+}
+
 // ## Terms for the claims
+
+// Whether `next` is what's left after `elapsed`, if nothing has been left past its due time. Any
+// tasks may have ended early or been dropped, and the one at `begun` may have begun, if it's due.
+pub spec fn is_kept_to(
+  tasks: [Task],
+  times: [Int],
+  next: [Task],
+  elapsed: Int,
+  begun: Int,
+) -> Bool {
+  times.size == tasks.size and next.size == tasks.size and every at in 0..tasks.size {
+    match (tasks[at], next[at]) {
+      (_, :nothing) => true
+      (:under_way(end), :under_way(left)) => left == end - elapsed
+      (:to_do(takes), :to_do(left)) => left == takes and due(tasks, times, at) >= elapsed
+      (:to_do(takes), :under_way(left)) =>
+        at == begun and left == takes and due(tasks, times, at) == elapsed
+      else => false
+    }
+  }
+}
 
 // Whether the task with the `other` turn has begun, and hasn't ended, when this turn's is due.
 // Those that are due together begin in the lineup's order.

@@ -199,3 +199,125 @@ proof fn a_week_each_at_most(lineup: Lineup, tasks: [Task], crew: Crew, times: [
     is_due_by(lineup, tasks, crew, times, turn, time)
   }
 }
+
+// Whether `times` is a possible time for this turn's task, though perhaps not the soonest. A task
+// that takes no time needs nobody here. The timetable may put that one off, but never the finish.
+spec fn is_workable(lineup: Lineup, tasks: [Task], crew: Int, times: [Int], turn: Int) -> Bool {
+  opaque
+
+  require fit(lineup, tasks, times) and 0 <= turn < tasks.size
+
+  at = lineup.order[turn]
+  start = due(tasks, times, at)
+  (every other in lineup.waits_for[at] { times[other] <= start }) and match tasks[at] {
+    :to_do(takes) => takes == 0 or (start >= 0 and busy(lineup, tasks, times, turn, start) < crew)
+    :under_way(end) => end <= start
+    :nothing => true
+  }
+}
+
+proof fn stays_workable(
+  lineup: Lineup,
+  tasks: [Task],
+  next: [Task],
+  crew: Int,
+  times: [Int],
+  shifted: [Int],
+  elapsed: Int,
+  begun: Int,
+  turn: Int,
+) {
+  require is_timetable(lineup, tasks, crew, times)
+    and is_kept_to(tasks, times, next, elapsed, begun)
+  require shifted.size == times.size
+    and every at in 0..times.size { shifted[at] == times[at] - elapsed }
+  require 0 <= turn < tasks.size
+  claim is_workable(lineup, next, crew, shifted, turn)
+
+  can_begin_when_due(lineup, tasks, crew, times, turn)
+  start = due(tasks, times, lineup.order[turn])
+  if next[lineup.order[turn]] is :to_do(takes) and takes > 0 {
+    begun_turn = lineup.order.find_where(at => at == begun) else 0
+    if begun_turn > turn and tasks[begun] is :to_do(_) and next[begun] is :under_way(_) {
+      // The task that has begun is now ahead of this one, but it was due with this one counted.
+      can_begin_when_due(lineup, tasks, crew, times, begun_turn)
+      count_at_most_but(
+        tasks.size,
+        other => holds_up(lineup, next, shifted, other, turn, start - elapsed),
+        other => holds_up(lineup, tasks, times, other, begun_turn, elapsed),
+        begun_turn,
+        turn,
+      )
+      prove busy(lineup, next, shifted, turn, start - elapsed) < crew
+    } else {
+      count_at_most(
+        tasks.size,
+        other => holds_up(lineup, next, shifted, other, turn, start - elapsed),
+        other => holds_up(lineup, tasks, times, other, turn, start),
+      )
+      prove busy(lineup, next, shifted, turn, start - elapsed) < crew
+    }
+  }
+}
+
+// Whenever a workable rival has someone free, the timetable has got at least as far.
+proof fn keeps_up(
+  lineup: Lineup,
+  tasks: [Task],
+  crew: Int,
+  times: [Int],
+  rival: [Int],
+  turns: Int,
+  time: Int,
+) {
+  require is_timetable(lineup, tasks, crew, times) and rival.size == tasks.size
+  require every turn in 0..tasks.size { is_workable(lineup, tasks, crew, rival, turn) }
+  require 0 <= turns <= tasks.size and time >= 0
+  require turns == 0 or busy(lineup, tasks, rival, turns - 1, time) < crew
+  decreases turns
+  claim every turn in 0..turns {
+    if rival[lineup.order[turn]] <= time { times[lineup.order[turn]] <= time }
+  }
+
+  if turns == 0 { return }
+  (turn, at) = (turns - 1, lineup.order[turns - 1])
+  if turn > 0 { busy_after_turn(lineup, tasks, rival, turn - 1, time) }
+  keeps_up(lineup, tasks, crew, times, rival, turn, time)
+  if rival[at] <= time {
+    prove is_workable(lineup, tasks, crew, rival, turn)
+    start = if tasks[at].takes() > 0 { due(tasks, rival, at) } else { time }
+    prove start >= 0 and busy(lineup, tasks, rival, turn, start) < crew
+    if turn > 0 { busy_after_turn(lineup, tasks, rival, turn - 1, start) }
+    keeps_up(lineup, tasks, crew, times, rival, turn, start)
+    count_at_most(
+      tasks.size,
+      other => holds_up(lineup, tasks, times, other, turn, start),
+      other => holds_up(lineup, tasks, rival, other, turn, start),
+    )
+    prove busy(lineup, tasks, times, turn, start) < crew
+    prove every other in lineup.waits_for[at] { rival[other] <= start }
+    prove every other in lineup.waits_for[at] { times[other] <= start }
+    is_due_by(lineup, tasks, crew, times, turn, start)
+  }
+}
+
+proof fn ends_as_soon(
+  lineup: Lineup,
+  tasks: [Task],
+  crew: Crew,
+  times: [Int],
+  rival: [Int],
+  limit: Int,
+) {
+  require is_timetable(lineup, tasks, crew, times) and rival.size == tasks.size
+  require every turn in 0..tasks.size { is_workable(lineup, tasks, crew, rival, turn) }
+  require limit >= 0 and every end in rival { end <= limit }
+  claim every at in 0..times.size { times[at] <= limit } by { prove lineup.order.has(at) }
+
+  count_range(
+    range_list(0, tasks.size),
+    other => holds_up(lineup, tasks, rival, other, tasks.size - 1, limit),
+  )
+  prove busy(lineup, tasks, rival, tasks.size - 1, limit) == 0
+  keeps_up(lineup, tasks, crew, times, rival, tasks.size, limit)
+}
