@@ -139,6 +139,12 @@ These hold for the plan and the job, whatever is done to them.
   has ended, and what's under way or ahead of it leaves someone free.
 - Nothing is due before what it waits for has ended, or while the whole crew is busy. Something that
   takes no time may be due along with the next thing that its person does.
+- The time to turn back is the last at which the reversal's timetable ends within the window. That
+  finish then gets no later when time passes with nothing overdue, a running step stops, an undo
+  begins when it's due, or one ends, however early.
+- While there's a margin, no step is due after the last moment that it can start without an override.
+  The margin doesn't shrink when time passes with nothing overdue, a step starts when it's due, or
+  one finishes, however early.
 
 **What's saved**
 - A job is saved with no steps at first, and is never removed. Each later change adds one entry to
@@ -164,11 +170,10 @@ tested:
 - The text of screens, including the switch to the reversal plan, and when they're pushed. On random
   nights, each screen's `start_by`, `ready` and `waiting` are compared with what the job accepts,
   and its times with the proved ones.
-- That the timetable's order is the longest chain first, that each step is given to it with the
-  right time and status, and that its answers become the right times of day. Random nights are
-  compared with a slow model.
-- That a crew which turns back in time and keeps to its screens is done within the window, and that
-  one which keeps to them while they show `margin` needs no override.
+- That the timetable's order is the longest chain first, and that each step is given to it with the
+  right time and status. Random nights are compared with a slow model.
+- That a crew which keeps to its screens is never refused, and gets to the end of the work or the
+  reversal. The proofs cover each move, and random nights are played from end to end.
 - That at 500 steps, with a crew of 50, a change or a screen takes under a second.
 - That people who act at the same time are dealt with one by one.
 - That confirmed changes survive a crash, a power loss or a bad disk.

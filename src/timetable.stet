@@ -3,7 +3,7 @@
 part proofs/timetable
 
 import ./lineup { Lineup }
-import ./values { Crew, max_estimate }
+import ./values { Crew, last_moment, max_estimate }
 
 const week = 1_000_000 * max_estimate
 
@@ -139,7 +139,21 @@ fn hold_first_free(edit free_from: List<Int>, until: Int) {
 pub data Timetable { due: List<Moment?>, finish: Moment }
 
 pub fn Timetable.new(lineup: Lineup, tasks: [Task], crew: Crew, now: Moment) -> Timetable {
+  require tasks.size == lineup.order.size
+  claim is_later_by(result.finish, now, length(lineup, tasks, crew))
+  claim result.due.size == tasks.size and every at in 0..tasks.size {
+    match result.due[at] {
+      some(moment) => tasks[at] is :to_do(_)
+        and is_later_by(moment, now, due(tasks, ends(lineup, tasks, crew), at))
+      none => tasks[at] is not :to_do(_)
+    }
+  }
+
+  claim terminates
+  claim never panics
+
   times = ends(lineup, tasks, crew)
+  proof nothing_is_due_early(lineup, tasks, crew, times)
   Timetable {
     due: List.filled_by(tasks.size, at => {
       if tasks[at] is :to_do(takes) { some(now + 1us * (times[at] - takes)) } else { none }
@@ -222,6 +236,10 @@ pub proof fn never_gets_longer(
 }
 
 // ## Terms for the claims
+
+spec fn is_later_by(moment: Moment, now: Moment, micros: Int) -> Bool {
+  micros >= 0 and moment.micros() == min(now.micros() + micros, last_moment)
+}
 
 // Whether `next` is what's left after `elapsed`, if nothing has been left past its due time. Any
 // tasks may have ended early or been dropped, and the one at `begun` may have begun, if it's due.

@@ -25,3 +25,6 @@ pub type Crew = Int where 1 <= it <= 50
 
 // The end of a maintenance window, in the years 1970 to 9999.
 pub type Deadline = Moment where 0 <= it.seconds() < 253_402_300_800
+
+// Arithmetic on moments stops at this many microseconds, near the year 20,000.
+pub const last_moment = 1 << 59
