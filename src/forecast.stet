@@ -300,8 +300,6 @@ pub proof fn work_keeps_its_margin(
     >= margin(plan, crew, closes, shown.finish)
 
   lineups_ignore_status(plan, next)
-  prove next.steps.map(whole_undo) == plan.steps.map(whole_undo)
-  prove shown.finish <= closes
   tasks = plan.steps.map(step => work_left(step, seen))
   left = next.steps.map(step => work_left(step, now))
   timetable.never_gets_longer(
@@ -312,7 +310,6 @@ pub proof fn work_keeps_its_margin(
     now.micros() - seen.micros(),
     begun,
   )
-  prove work_timetable(next, crew, now).finish <= shown.finish
 }
 
 // While there's a margin, no step is due later than it can start without an override.
@@ -335,8 +332,9 @@ pub proof fn margin_needs_no_override(
   started = plan.steps.map(undo_if_started).with_item_at(at, whole_undo(plan.steps[at]))
   timetable.nothing_is_due_early(lineup, all, crew, timetable.ends(lineup, all, crew))
   timetable.never_gets_longer(lineup, all, started, crew, 0, at)
+
+  // Reversing some of the steps takes no longer than reversing them all, which the margin allows.
   prove time_to_reverse_with(plan, Pace(plan, crew), at) <= timetable.length(lineup, all, crew)
-  prove shown.finish.micros() + timetable.length(lineup, all, crew) <= closes.micros()
 
   work = plan.steps.map(step => work_left(step, now))
   timetable.nothing_is_due_early(
@@ -345,6 +343,8 @@ pub proof fn margin_needs_no_override(
     crew,
     timetable.ends(work_lineup(plan), work, crew),
   )
+
+  // So the start cuts no running step short, since they all end by the projected finish.
   prove every i, step in plan.steps {
     if step.status is :running(attempt) { planned_end(step, attempt) <= shown.finish }
   } by {

@@ -37,20 +37,18 @@ pub fn Lineup.forward(take needs: List<List<Size>>, times: [Estimate]) -> Lineup
 
   var chains = List.filled(needs.size, 0)
   for at in reverse 0..needs.size {
-    invariant every chain in chains { 0 <= chain <= (needs.size - at) * max_estimate }
     invariant every later in at..needs.size {
       every need in needs[later] { chains[need] >= chains[later] }
     }
 
     chains[at] += times[at]
     spec before = chains
-    for done, need in needs[at] {
+    for need in needs[at] {
       invariant every i in 0..chains.size {
         chains[i] >= before[i] and (i < at or chains[i] == before[i])
       }
 
       invariant every i in 0..chains.size { chains[i] <= max(before[i], before[at]) }
-      invariant every raised in needs[at][..done] { chains[raised] >= chains[at] }
 
       chains[need] = max(chains[need], chains[at])
     }
@@ -89,11 +87,6 @@ fn Lineup.by_rank(take waits_for: List<List<Size>>, ranks: [(Int, Int)]) -> Line
   claim never panics
 
   order = sorted_positions(ranks)
-  prove every turn in 0..order.size {
-    every other in 0..order.size {
-      if ranks[order[other]] < ranks[order[turn]] { other < turn }
-    }
-  }
 
   prove every turn, at in order {
     every other in waits_for[at] {
@@ -101,8 +94,6 @@ fn Lineup.by_rank(take waits_for: List<List<Size>>, ranks: [(Int, Int)]) -> Line
     }
   } by {
     prove order.has(other)
-    spec earlier = order.find(other) else 0
-    prove order[earlier] == other and earlier < turn
   }
 
   Lineup { order, waits_for }
@@ -152,7 +143,7 @@ fn dependents_of(needs: [List<Size>], at: Size) -> List<Size> {
 
 fn positions(count: Size) -> List<Size> {
   claim result.size == count and every at in 0..count { result[at] == at }
-  claim every at in 0..count { result.has(at) } by { prove result[at] == at }
+  claim every at in 0..count { result.has(at) }
 
   List.filled_by(count, at => Size(at))
 }

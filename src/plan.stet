@@ -91,7 +91,6 @@ pub fn Plan.need_positions(self) -> List<List<Size>> {
     invariant found.size == at and every i in 0..at { locates_needs(@steps, i, found[i]) }
     invariant positions.size <= at and every i in 0..at { positions.has(@steps[i].name) }
 
-    prove every need in step.needs { positions.has(need) }
     found.push(step.needs.map(need => {
       positions.get(need) else panic("a plan lists a step after its prerequisites")
     }))

@@ -26,11 +26,11 @@ pub fn ends(lineup: Lineup, tasks: [Task], crew: Crew) -> List<Int> {
   claim never panics
 
   var free_from = once_under_way_ends(lineup, tasks, crew), found = List.filled(tasks.size, 0)
-  proof only_under_way_at_first(lineup, tasks, found)
   for turn, at in lineup.order {
-    invariant found.size == tasks.size and free_from.size == crew
     invariant every free in free_from { 0 <= free <= max_gap + turn * week }
     invariant every end in found { 0 <= end <= max_gap + turn * week }
+
+    // The tasks so far keep the timetable's rule, and `free_from` says how many people they hold.
     invariant every earlier in 0..turn { is_soonest(lineup, tasks, crew, found, earlier) }
     invariant every time: Int {
       if time >= 0 {
@@ -44,10 +44,6 @@ pub fn ends(lineup: Lineup, tasks: [Task], crew: Crew) -> List<Int> {
       :to_do(takes) => max(ready, free_from[first_free(free_from)]) + takes
       :under_way(planned) => max(ready, planned)
       :nothing => ready
-    }
-
-    prove every time: Int {
-      can_begin(lineup, tasks, crew, found, turn, time) == (end - tasks[at].takes() <= time)
     }
 
     found[at] = end
@@ -68,7 +64,6 @@ pub fn length(lineup: Lineup, tasks: [Task], crew: Crew) -> Int {
 
   times = ends(lineup, tasks, crew)
   proof a_week_each_at_most(lineup, tasks, crew, times, tasks.size)
-  proof nothing_is_due_early(lineup, tasks, crew, times)
   latest(times)
 }
 
@@ -97,14 +92,7 @@ fn once_under_way_ends(lineup: Lineup, tasks: [Task], crew: Crew) -> List<Int> {
   }
 
   var free_from = List.filled(crew, 0)
-  for turn, at in lineup.order {
-    invariant free_from.size == crew and every free in free_from { 0 <= free <= max_gap }
-    invariant every time: Int {
-      if time >= 0 {
-        held(free_from, time) == min(crew, under_way(lineup, tasks, turn, time))
-      }
-    }
-
+  for at in lineup.order {
     if tasks[at] is :under_way(end) { hold_first_free(edit free_from, end) }
   }
 
@@ -175,7 +163,6 @@ pub proof fn nothing_is_due_early(lineup: Lineup, tasks: [Task], crew: Crew, tim
       and if task is :under_way(end) { end <= times[at] } else { true }
   } by {
     spec turn = lineup.order.find(at) else 0
-    prove lineup.order[turn] == at
     can_begin_when_due(lineup, tasks, crew, times, turn)
   }
 }
@@ -195,13 +182,7 @@ pub proof fn someone_is_free(lineup: Lineup, tasks: [Task], crew: Crew, times: [
 
   start = due(tasks, times, lineup.order[last])
   can_begin_when_due(lineup, tasks, crew, times, last)
-  if last == turn {
-    count_at_most(
-      tasks.size,
-      other => is_in_hand(lineup, tasks, times, other, turn),
-      other => holds_up(lineup, tasks, times, other, last, start),
-    )
-  } else {
+  if last != turn {
     count_at_most_but(
       tasks.size,
       other => is_in_hand(lineup, tasks, times, other, turn),

@@ -14,13 +14,6 @@ proof fn dependents_go_first(plan: Plan, lineup: Lineup) {
     0 <= turns[at] < turns.size and lineup.order[turns[at]] == at
   }
 
-  prove every turn, at in lineup.order { turns[at] == turn }
-  prove every i in 0..turns.size {
-    every j in 0..turns.size {
-      if plan.steps[j].needs.has(plan.steps[i].name) { turns[j] < turns[i] }
-    }
-  }
-
   holds_along_chains(plan.steps, turns)
 }
 
@@ -35,8 +28,6 @@ proof fn lineups_ignore_status(plan: Plan, next: Plan) {
   }
 
   prove next_needs == needs
-  prove next.steps.map(step => step.undo_time) == plan.steps.map(step => step.undo_time)
-  prove next.steps.map(step => step.work_time) == plan.steps.map(step => step.work_time)
 }
 
 pub proof fn same_work_to_reverse(plan: Plan, next: Plan, crew: Crew?) {
@@ -45,7 +36,6 @@ pub proof fn same_work_to_reverse(plan: Plan, next: Plan, crew: Crew?) {
   claim time_to_reverse(next, crew) == time_to_reverse(plan, crew)
 
   lineups_ignore_status(plan, next)
-  prove next.steps.map(undo_if_started) == plan.steps.map(undo_if_started)
 }
 
 pub proof fn one_more_to_reverse(plan: Plan, next: Plan, crew: Crew?, at: Size) {
@@ -55,16 +45,6 @@ pub proof fn one_more_to_reverse(plan: Plan, next: Plan, crew: Crew?, at: Size) 
   claim time_to_reverse(next, crew) == time_to_reverse_with(plan, Pace(plan, crew), at)
 
   lineups_ignore_status(plan, next)
-  prove next.steps.map(undo_if_started)
-    == plan.steps.map(undo_if_started).with_item_at(at, whole_undo(plan.steps[at]))
-  if crew is some(size) {
-    prove Pace(plan, crew) == :shared_out(size, undo_lineup(plan))
-    length = timetable.length(undo_lineup(plan), next.steps.map(undo_if_started), size)
-    prove time_to_reverse(next, crew) == length
-    prove time_to_reverse_with(plan, Pace(plan, crew), at) == length
-  } else {
-    prove Pace(plan, crew) == :one_at_a_time
-  }
 }
 
 pub spec fn differ_only_in_status(steps: [Step], next: [Step]) -> Bool {

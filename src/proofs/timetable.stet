@@ -17,24 +17,6 @@ spec fn under_way(lineup: Lineup, tasks: [Task], turns: Int, time: Int) -> Int {
     + Int(tasks[lineup.order[turns - 1]] is :under_way(end) and end > time)
 }
 
-proof fn only_under_way_at_first(lineup: Lineup, tasks: [Task], times: [Int]) {
-  require fit(lineup, tasks, times)
-  claim every time: Int {
-    busy(lineup, tasks, times, 0, time) == under_way(lineup, tasks, tasks.size, time)
-  } by {
-    counts_under_way(lineup, tasks, times, tasks.size, time)
-  }
-}
-
-proof fn counts_under_way(lineup: Lineup, tasks: [Task], times: [Int], turns: Int, time: Int) {
-  require fit(lineup, tasks, times) and 0 <= turns <= tasks.size
-  decreases turns
-  claim under_way(lineup, tasks, turns, time)
-    == range_list(0, turns).count(other => holds_up(lineup, tasks, times, other, 0, time))
-
-  if turns > 0 { counts_under_way(lineup, tasks, times, turns - 1, time) }
-}
-
 proof fn count_at_most(size: Int, f: fn(Int) -> Bool, g: fn(Int) -> Bool) {
   require every i in 0..size {
     if f(i) { g(i) }
@@ -66,42 +48,6 @@ proof fn count_at_most_but(
   if size > 0 { count_at_most_but(size - 1, f, g, gained, lost) }
 }
 
-proof fn busy_after_turn(lineup: Lineup, tasks: [Task], times: [Int], turn: Int, time: Int) {
-  require fit(lineup, tasks, times) and 0 <= turn < tasks.size
-  claim busy(lineup, tasks, times, turn + 1, time)
-    == busy(lineup, tasks, times, turn, time)
-      + Int(tasks[lineup.order[turn]] is :to_do(_) and times[lineup.order[turn]] > time)
-
-  count_differs_at(
-    range_list(0, tasks.size),
-    turn,
-    other => holds_up(lineup, tasks, times, other, turn + 1, time),
-    other => holds_up(lineup, tasks, times, other, turn, time),
-  )
-}
-
-proof fn busy_ignores_later(
-  lineup: Lineup,
-  tasks: [Task],
-  before: [Int],
-  after: [Int],
-  turn: Int,
-  time: Int,
-) {
-  require fit(lineup, tasks, before) and fit(lineup, tasks, after) and turn <= tasks.size
-  require every earlier in 0..turn {
-    after[lineup.order[earlier]] == before[lineup.order[earlier]]
-  }
-
-  claim busy(lineup, tasks, after, turn, time) == busy(lineup, tasks, before, turn, time)
-
-  count_same(
-    range_list(0, tasks.size),
-    other => holds_up(lineup, tasks, after, other, turn, time),
-    other => holds_up(lineup, tasks, before, other, turn, time),
-  )
-}
-
 proof fn can_begin_ignores_later(
   lineup: Lineup,
   tasks: [Task],
@@ -118,9 +64,6 @@ proof fn can_begin_ignores_later(
   claim every time: Int {
     can_begin(lineup, tasks, crew, after, turn, time)
       == can_begin(lineup, tasks, crew, before, turn, time)
-  } by {
-    prove every other in lineup.waits_for[lineup.order[turn]] { after[other] == before[other] }
-    busy_ignores_later(lineup, tasks, before, after, turn, time)
   }
 }
 
@@ -147,16 +90,12 @@ proof fn one_more_turn(
 
   claim every earlier in 0..=turn { is_soonest(lineup, tasks, crew, after, earlier) } by {
     can_begin_ignores_later(lineup, tasks, crew, before, after, earlier)
-    prove earlier == turn or is_soonest(lineup, tasks, crew, before, earlier)
   }
 
   claim every time: Int {
     busy(lineup, tasks, after, turn + 1, time)
       == busy(lineup, tasks, before, turn, time)
         + Int(tasks[lineup.order[turn]] is :to_do(_) and after[lineup.order[turn]] > time)
-  } by {
-    busy_after_turn(lineup, tasks, after, turn, time)
-    busy_ignores_later(lineup, tasks, before, after, turn, time)
   }
 }
 
@@ -170,7 +109,6 @@ proof fn can_begin_when_due(lineup: Lineup, tasks: [Task], crew: Int, times: [In
   claim if tasks[at] is :to_do(_) { busy(lineup, tasks, times, turn, start) < crew }
   claim if tasks[at] is :under_way(end) { end <= start }
 
-  prove is_soonest(lineup, tasks, crew, times, turn)
   prove can_begin(lineup, tasks, crew, times, turn, start)
 }
 
@@ -178,8 +116,6 @@ proof fn is_due_by(lineup: Lineup, tasks: [Task], crew: Int, times: [Int], turn:
   require is_timetable(lineup, tasks, crew, times) and 0 <= turn < tasks.size
   require can_begin(lineup, tasks, crew, times, turn, time)
   claim due(tasks, times, lineup.order[turn]) <= time
-
-  prove is_soonest(lineup, tasks, crew, times, turn)
 }
 
 proof fn a_week_each_at_most(lineup: Lineup, tasks: [Task], crew: Crew, times: [Int], turns: Int) {
@@ -191,11 +127,6 @@ proof fn a_week_each_at_most(lineup: Lineup, tasks: [Task], crew: Crew, times: [
   if turns > 0 and not tasks.any(task => task is :under_way(_)) {
     (turn, time) = (turns - 1, (turns - 1) * week)
     a_week_each_at_most(lineup, tasks, crew, times, turn)
-    count_range(
-      range_list(0, tasks.size),
-      other => holds_up(lineup, tasks, times, other, turn, time),
-    )
-    prove busy(lineup, tasks, times, turn, time) == 0
     is_due_by(lineup, tasks, crew, times, turn, time)
   }
 }
@@ -248,14 +179,12 @@ proof fn stays_workable(
         begun_turn,
         turn,
       )
-      prove busy(lineup, next, shifted, turn, start - elapsed) < crew
     } else {
       count_at_most(
         tasks.size,
         other => holds_up(lineup, next, shifted, other, turn, start - elapsed),
         other => holds_up(lineup, tasks, times, other, turn, start),
       )
-      prove busy(lineup, next, shifted, turn, start - elapsed) < crew
     }
   }
 }
@@ -281,22 +210,16 @@ proof fn keeps_up(
 
   if turns == 0 { return }
   (turn, at) = (turns - 1, lineup.order[turns - 1])
-  if turn > 0 { busy_after_turn(lineup, tasks, rival, turn - 1, time) }
   keeps_up(lineup, tasks, crew, times, rival, turn, time)
   if rival[at] <= time {
-    prove is_workable(lineup, tasks, crew, rival, turn)
     start = if tasks[at].takes() > 0 { due(tasks, rival, at) } else { time }
     prove start >= 0 and busy(lineup, tasks, rival, turn, start) < crew
-    if turn > 0 { busy_after_turn(lineup, tasks, rival, turn - 1, start) }
     keeps_up(lineup, tasks, crew, times, rival, turn, start)
     count_at_most(
       tasks.size,
       other => holds_up(lineup, tasks, times, other, turn, start),
       other => holds_up(lineup, tasks, rival, other, turn, start),
     )
-    prove busy(lineup, tasks, times, turn, start) < crew
-    prove every other in lineup.waits_for[at] { rival[other] <= start }
-    prove every other in lineup.waits_for[at] { times[other] <= start }
     is_due_by(lineup, tasks, crew, times, turn, start)
   }
 }
@@ -312,12 +235,11 @@ proof fn ends_as_soon(
   require is_timetable(lineup, tasks, crew, times) and rival.size == tasks.size
   require every turn in 0..tasks.size { is_workable(lineup, tasks, crew, rival, turn) }
   require limit >= 0 and every end in rival { end <= limit }
-  claim every at in 0..times.size { times[at] <= limit } by { prove lineup.order.has(at) }
+  claim every at in 0..times.size { times[at] <= limit }
 
   count_range(
     range_list(0, tasks.size),
     other => holds_up(lineup, tasks, rival, other, tasks.size - 1, limit),
   )
-  prove busy(lineup, tasks, rival, tasks.size - 1, limit) == 0
   keeps_up(lineup, tasks, crew, times, rival, tasks.size, limit)
 }
