@@ -174,7 +174,8 @@ tested:
   right time and status. Random nights are compared with a slow model.
 - That a crew which keeps to its screens is never refused, and gets to the end of the work or the
   reversal. The proofs cover each move, and random nights are played from end to end.
-- That at 500 steps, with a crew of 50, a change or a screen takes under a second.
+- That at 500 steps, with a crew of 50, a change or a screen takes under a second. Each watcher's
+  screen is worked out in turn, so with 50 watching such a job, the last can wait a few seconds.
 - That people who act at the same time are dealt with one by one.
 - That confirmed changes survive a crash, a power loss or a bad disk.
 - That a small job can be abandoned and reversed on a full disk. NOTES.md has the limits.
