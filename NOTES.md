@@ -1,7 +1,11 @@
 # Notes
 
 ## Open questions about the spec
-None.
+- **Should a finish be taken back while a step that depends on it is running or has finished?** The
+  ticket on failing a finished step makes no exception, but that step would then have started before
+  its prerequisite finished, against rule 1. So the `fail` gets `ERR relied_on`. The team can fail
+  those steps first, from the last one back, and then has to do them again. Until then, the screen
+  goes on saying `finished`.
 
 ## Rules that must always hold
 1. No step starts before its prerequisites finish. Not even the lead can override that.
@@ -20,6 +24,9 @@ None.
    can be undone before it is.
 10. While the screen shows `margin`, a team that keeps to the timetable needs no override.
 11. Nothing is due before what it waits for has ended, or while the whole crew is busy.
+12. The log keeps both a `finish` and the `fail` that took it back, with who sent each and when.
+13. Taking back a finish doesn't move the time to turn back, and the step is still in the reversal
+    plan, once.
 
 ## Other rules
 - With no crew, steps are taken to be reversed one at a time, so the time to back out is the sum of
@@ -33,7 +40,11 @@ None.
 - Anyone who is signed in may abandon a job. That can't be taken back and isn't confirmed first, and
   the reversal plan can't be seen beforehand.
 - Anyone may add a step with any times, and the lead doesn't approve them.
-- A `finish` or an `undone` stands, even if it was a mistake, and lets the next steps go ahead.
+- Until the job is abandoned, anyone may take back a `finish` with `fail`, and the step is then like
+  any other that has failed. After that, a `finish` stands, even if it was a mistake. An `undone`
+  always does, and lets the next undos go ahead.
+- Taking back a finish leaves overrides alone, even that of a step which is then `waiting` again.
+  That step still can't start until its prerequisites have finished.
 - Nobody can take over from the lead. A job whose lead is away, or has lost their token, gets no
   more overrides, corrected estimates or changes of crew, unless whoever runs the server gives that
   name a new token.
