@@ -126,11 +126,18 @@ fn Model.stop(edit self, name: Name, stage: Stage) -> Bool {
   true
 }
 
+// No step may be left running or finished that depends on this one, however indirectly.
+fn Model.take_back_finish(edit self, name: Name) -> Bool {
+  @tasks[name] = Task { ..@task(name), stage: :failed }
+  not @listed.any(other => @depends_on(other, name) and @is_in(other, [:running, :finished]))
+}
+
 fn Model.apply(edit self, user: Str, action: Action) -> Bool {
   match action {
     :add(step, before) => @add(step, before)
     :start(name) => @start(name)
     :finish(name) => @stop(name, :finished)
+    :report_failure(name, _) if @is_in(name, [:finished]) => @take_back_finish(name)
     :report_failure(name, _) => @stop(name, :failed)
     :override(name, _) => {
       @overridden_at[name] = @now

@@ -179,6 +179,8 @@ pub fn Job.apply(edit self, user: Str, now: Moment, action: Action) {
     }
     :start(name) => @start(user, now, name)
     :finish(name) => @plan.stop(name, has_worked: true)
+    :report_failure(name, _) if @abandoned is none and @plan.has_finished(name) =>
+      @plan.take_back_finish(name)
     :report_failure(name, _) => @plan.stop(name, has_worked: false)
     :override(name, reason) => @override(user, now, name, reason)
     :abandon(reason) => {

@@ -1184,3 +1184,158 @@ test "overrides outlast a change of crew, but not a new step that makes backing 
     expect due_at("00:00:00") == "app 00:00, db 00:30"
   })
 }
+
+// ## Taking back a finish
+
+// Each line takes a moment, so this sets the clock first.
+fn outcome_at(time_of_day: Str, connection: Str, line: Str) -> Text {
+  set_clock(time_of_day)
+  outcome(connection, line)
+}
+
+fn ann_does(step: Str, from: Str, until: Str) {
+  expect outcome_at(from, "ann", "start acme {step}") == "OK"
+  expect outcome_at(until, "ann", "finish acme {step}") == "OK"
+}
+
+// Ann has reported the backup as finished at 00:30, and the schema depends on it.
+fn with_backup_finished(scene: fn()) {
+  with_job(() => {
+    do_at("00:00:00", ["add acme backup 30m 10m", "add acme schema 1h 40m after=backup"])
+    ann_does("backup", "00:00:00", "00:30:00")
+    scene()
+  })
+}
+
+fn bo_fails_the_backup() {
+  expect outcome_at("00:35:00", "bo", "fail acme backup the file is empty") == "OK"
+}
+
+test "failing a finished step takes the finish back, and that's pushed, logged and saved" {
+  with_backup_finished(() => {
+    expect shown_at("00:35:00", "STEP schema ready ").size == 1
+    expect status_at("00:35:00")
+      == "working now=00:35:00Z finish=01:35:00Z spare=4h25m turn_back_by=05:50:00Z back_out=safe"
+    expect outcome("bo", "fail acme backup") == "bad_arguments"
+
+    watch("wall")
+    bo_fails_the_backup()
+    news = pushed("wall")
+    expect lines_with("", news) == [
+      "JOB acme lead=lea closes=06:00:00Z",
+      "STEP backup failed start_by=05:20:00Z takes=30m undo=10m",
+      "STEP schema waiting takes=1h undo=40m after=backup",
+      "LAST 00:35:00Z bo fail backup -- the file is empty",
+      "STATUS acme working now=00:35:00Z finish=02:05:00Z spare=3h55m turn_back_by=05:50:00Z back_out=safe",
+      "END",
+    ]
+
+    log = send("bo", "log acme 2")
+    expect lines_with("LOG", log) == [
+      "LOG 3 00:00:00Z ann start backup",
+      "LOG 4 00:30:00Z ann finish backup",
+      "LOG 5 00:35:00Z bo fail backup -- the file is empty",
+    ]
+
+    power_loss()
+    start([])
+    sign_in("later", "bo")
+    set_clock("00:35:00")
+    expect send("later", "show acme") == "{news}OK"
+    expect send("later", "log acme 2") == log
+  })
+}
+
+test "a step whose finish was taken back holds up its dependents until it's done again" {
+  with_backup_finished(() => {
+    bo_fails_the_backup()
+    expect outcome("bo", "fail acme backup again") == "not_running"
+    expect outcome("bo", "fail acme schema why") == "not_running"
+    expect outcome("bo", "fail acme other why") == "no_such_step"
+    expect outcome("ann", "start acme schema") == "not_ready"
+
+    ann_does("backup", "00:40:00", "01:10:00")
+    expect shown_at("01:10:00", "STEP schema")
+      == ["STEP schema ready start_by=04:10:00Z takes=1h undo=40m after=backup"]
+    expect status_at("01:10:00").contains(" finish=02:10:00Z spare=3h50m turn_back_by=05:50:00Z ")
+  })
+}
+
+test "a finished job is working again once a finish is taken back, and a late retry needs the lead" {
+  with_backup_finished(() => {
+    ann_does("schema", "00:30:00", "01:30:00")
+    expect status().starts_with("finished ")
+    expect outcome_at("04:11:00", "bo", "fail acme schema an index is missing") == "OK"
+    expect shown("STEP") == [
+      "STEP backup finished takes=30m undo=10m",
+      "STEP schema failed start_by=04:10:00Z takes=1h undo=40m after=backup",
+    ]
+    expect status_at("04:11:00")
+      == "working now=04:11:00Z finish=05:11:00Z spare=49m turn_back_by=05:10:00Z back_out=safe"
+
+    expect outcome("ann", "start acme schema") == "needs_override"
+    do_all("lea", ["override acme schema agreed"])
+    do_all("ann", ["start acme schema"])
+  })
+}
+
+test "the timetable and the margin count in full a step whose finish was taken back" {
+  with_backup_finished(() => {
+    do_at("00:35:00", ["add acme dns 20m 5m", "crew acme 2"])
+    expect status_at("00:35:00").ends_with(" margin=3h35m")
+    bo_fails_the_backup()
+    expect due_at("00:35:00") == "backup 00:35, schema 01:05, dns 01:05"
+    expect status_at("00:35:00").contains(" finish=02:05:00Z ")
+    expect status_at("00:35:00").ends_with(" margin=3h5m")
+  })
+}
+
+test "taking back a finish leaves overrides alone" {
+  with_backup_finished(() => {
+    do_at("00:30:00", ["add acme big 6h 0s", "override acme big agreed"])
+    bo_fails_the_backup()
+    expect shown("OVERRIDE") == ["OVERRIDE big by=lea until=00:45:00Z -- agreed"]
+    do_all("ann", ["start acme big"])
+  })
+}
+
+test "a step whose finish was taken back is still in the reversal plan, once" {
+  with_backup_finished(() => {
+    bo_fails_the_backup()
+    do_at("00:40:00", ["abandon acme enough"])
+    expect shown("UNDO") == ["UNDO backup ready takes=10m"]
+    expect status_at("00:40:00") == "reversing now=00:40:00Z finish=00:50:00Z spare=5h10m"
+  })
+}
+
+test "once the job is abandoned, a finish stands, and so does an undone" {
+  with_backup_finished(() => {
+    for lines in [["abandon acme enough"][..], ["undo acme backup", "undone acme backup"][..]] {
+      do_at("00:35:00", lines)
+      before = screen_and_log("bo")
+      expect outcome("bo", "fail acme backup the file is empty") == "not_running"
+      expect screen_and_log("bo") == before
+    }
+  })
+}
+
+test "a finish can't be taken from under a running or finished step, until that one is failed" {
+  with_backup_finished(() => {
+    do_all("ann", ["start acme schema", "finish acme schema"][..each(1, 2)])
+    before = screen_and_log("bo")
+    for user in ["bo", "lea"] {
+      expect outcome(user, "fail acme backup the file is empty") == "relied_on"
+    }
+
+    expect screen_and_log("bo") == before
+    do_all("bo", ["fail acme schema it had no backup", "fail acme backup the file is empty"])
+    expect shown("STEP") == [
+      "STEP backup failed start_by=04:40:00Z takes=30m undo=10m",
+      "STEP schema failed takes=1h undo=40m after=backup",
+    ]
+    expect outcome("ann", "start acme schema") == "not_ready"
+
+    do_all("bo", ["abandon acme enough"])
+    expect shown("UNDO") == ["UNDO schema ready takes=40m", "UNDO backup waiting takes=10m"]
+  })
+}

@@ -198,6 +198,22 @@ pub fn Plan.stop(edit self, name: Name, has_worked: Bool) {
   }
 }
 
+pub fn Plan.has_finished(self, name: Name) -> Bool {
+  @steps.any(step => step.name == name and step.status is :finished)
+}
+
+// Fails a finished step, unless that would leave a running or finished one without a prerequisite.
+pub fn Plan.take_back_finish(edit self, name: Name) {
+  proved require @has_finished(name)
+
+  if @steps.any(other => other.status is :running(_) | :finished and other.needs.has(name)) {
+    fail Refusal.relied_on
+  }
+
+  at = @position(name)
+  @steps[at].status = :failed
+}
+
 // ## Backing out
 
 // For claims: whether a chain of prerequisites leads from `step` to the one with this name, through

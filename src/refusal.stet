@@ -32,4 +32,5 @@ pub table Refusal | message: Str {
   bad_number      | "that isn't the number of a log entry"
   cycle           | "the step would have to come both before and after another"
   bad_crew        | "a crew is a whole number from 1 to 50"
+  relied_on       | "a step that depends on this one is running or has finished, so fail that one first"
 }
