@@ -75,3 +75,21 @@ test "an abandoned job takes no new work, even with an override, but running ste
 
   job.apply("ann", minute(2), each(Action.finish("a"), Action.report_failure("a", "stopped")))
 }
+
+test "an override doesn't start a step whose prerequisite's finish was taken back" {
+  var job = job_after([add("a", 1, 1), add("b", 90, 20, ["a"]), :start("a"), :finish("a")])
+  job.apply("lea", minute(1), :override("b", "agreed"))
+  job.apply("ann", minute(2), :report_failure("a", "oops"))
+  expect job.overrides.has("b")
+  expect job.apply("ann", minute(3), :start("b")) fails :not_ready
+
+  // Nor does it outlast a retry that has no override of its own.
+  for action in [Action.start("a"), :finish("a")] { job.apply("ann", minute(4), action) }
+  expect job.apply("ann", minute(5), :start("b")) fails :needs_override
+}
+
+test "once the job is abandoned, a finished step isn't running, whatever depends on it" {
+  var job = job_after([add("a", 1, 1), add("b", 1, 1, ["a"]), :start("a"), :finish("a")])
+  for action in [Action.start("b"), :abandon("enough")] { job.apply("ann", minute(1), action) }
+  expect job.apply("ann", minute(2), :report_failure("a", "oops")) fails :not_running
+}

@@ -1339,3 +1339,38 @@ test "a finish can't be taken from under a running or finished step, until that 
     expect shown("UNDO") == ["UNDO schema ready takes=40m", "UNDO backup waiting takes=10m"]
   })
 }
+
+test "when a finish is taken back as its dependent starts, just one of the two is accepted" {
+  with_backup_finished(() => {
+    outcomes = simulate(
+      only: [],
+      () => tasks.all(
+        () => outcome("ann", "start acme schema"),
+        () => outcome("bo", "fail acme backup the file is empty"),
+      ),
+    )
+    expect outcomes is ("OK", "relied_on") | ("not_ready", "OK")
+  })
+}
+
+test "when two people take back a finish as the job is abandoned, at most one of them does" {
+  with_backup_finished(() => {
+    (first, second, abandoned) = simulate(
+      only: [],
+      () => tasks.all(
+        () => outcome("ann", "fail acme backup it's empty"),
+        () => outcome("bo", "fail acme backup it's empty"),
+        () => outcome("lea", "abandon acme enough"),
+      ),
+    )
+    expect abandoned == "OK" and shown("LAST")[0].ends_with(" lea abandon -- enough")
+    expect (first, second, send("bo", "log acme").count(" fail backup ")) is (
+      "OK",
+      "not_running",
+      1,
+    )
+      | ("not_running", "OK", 1)
+      | ("not_running", "not_running", 0)
+    expect shown("UNDO") == ["UNDO backup ready takes=10m"]
+  })
+}

@@ -54,11 +54,15 @@ for step in "${steps[@]:0:20}"; do
   send "start acme $step"
   send "finish acme $step"
 done
+send "fail acme ${steps[18]} $title" 'ERR relied_on *'
+send "fail acme ${steps[19]} $title"
 
 kill -9 "$pid"
 wait "$pid" 2> /dev/null || true
 start_server
 send 'watch acme'
+expect_line "STEP ${steps[18]} finished *"
+expect_line "STEP ${steps[19]} failed start_by=*"
 expect_line 'STATUS acme working * back_out=safe'
 send "abandon acme ${steps[499]}" 'ERR names_a_step *'
 send "abandon acme -- $title"
@@ -96,6 +100,11 @@ for fix in $(seq -f 'fix%g' 50); do
   send_quickly "start wide $fix"
   send "finish wide $fix"
 done
+
+# Taking back this finish holds up all 450 of them.
+send_quickly 'fail wide fix50 oops'
+send_quickly 'start wide fix50'
+send 'finish wide fix50'
 
 send_quickly 'show wide' 'JOB wide * crew=50'
 expect_line 'STEP 450 failed start_by=* due=*'
