@@ -161,6 +161,16 @@ pub fn Job.apply(edit self, user: Str, now: Moment, action: Action) {
 
   claim if action is not :abandon(_) { @abandoned == old @abandoned }
 
+  // Once the job is abandoned, a finish can't be taken back.
+  claim if action is :report_failure(name, _) and has_status(old @plan.steps, name, :finished) {
+    old @abandoned is none or fails
+  }
+
+  // No failure moves the time to turn back, even one that takes back a finish.
+  claim if action is :report_failure(_, _) {
+    undo_micros(@plan, @crew) == undo_micros(old @plan, old @crew)
+  }
+
   // Nothing is taken from under a started step that hasn't been undone.
   claim if succeeds and action is :begin_undo(name) { is_free_to_undo(old @plan.steps, name) }
 
@@ -294,7 +304,7 @@ spec fn may_move(was: Step, action: Action, status: Status) -> Bool {
     :waiting => false
     :running(_) => was.status is :waiting | :failed and action == :start(was.name)
     :finished => was.status is :running(_) and action == :finish(was.name)
-    :failed => was.status is :running(_) | :undoing(_)
+    :failed => was.status is :running(_) | :finished | :undoing(_)
       and action is :report_failure(name, _)
       and name == was.name
     :undoing(_) => was.status is :finished | :failed and action == :begin_undo(was.name)
@@ -332,8 +342,9 @@ spec fn must_accept(job: Job, user: Text, now: Moment, action: Action) -> Bool {
   match action {
     :estimate(name, _, _) => user == job.lead and steps.any(step => step.name == name)
     :finish(name) => steps.any(step => step.name == name and step.status is :running(_))
-    :report_failure(name, _) =>
-      steps.any(step => step.name == name and step.status is :running(_) | :undoing(_))
+    :report_failure(name, _) => steps.any(
+      step => step.name == name and step.status is :running(_) | :undoing(_)
+    ) or can_take_back(job, name)
     :override(name, _) => user == job.lead and can_start(job, name)
     :start(name) => is_overridden(job.overrides, name, now) and can_start(job, name)
     :abandon(_) => job.abandoned is none
@@ -349,6 +360,13 @@ spec fn must_accept(job: Job, user: Text, now: Moment, action: Action) -> Bool {
 spec fn can_start(job: Job, name: Name) -> Bool {
   job.abandoned is none
     and job.plan.steps.any(step => step.name == name and is_ready(job.plan.steps, step))
+}
+
+pub spec fn can_take_back(job: Job, name: Name) -> Bool {
+  steps = job.plan.steps
+  job.abandoned is none and has_status(steps, name, :finished) and every other in steps {
+    if other.needs.has(name) { other.status is :waiting | :failed }
+  }
 }
 
 pub spec fn is_free_to_undo(steps: [Step], name: Name) -> Bool {
