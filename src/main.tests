@@ -1364,13 +1364,8 @@ test "when two people take back a finish as the job is abandoned, at most one of
       ),
     )
     expect abandoned == "OK" and shown("LAST")[0].ends_with(" lea abandon -- enough")
-    expect (first, second, send("bo", "log acme").count(" fail backup ")) is (
-      "OK",
-      "not_running",
-      1,
-    )
-      | ("not_running", "OK", 1)
-      | ("not_running", "not_running", 0)
+    expect (first, second) is ("OK" | "not_running", "not_running") | ("not_running", "OK")
+    expect send("bo", "log acme").count(" fail backup ") == [first, second].count(it => it == "OK")
     expect shown("UNDO") == ["UNDO backup ready takes=10m"]
   })
 }
