@@ -44,6 +44,7 @@ A request is one line. Its reply ends with a line that begins `OK`, or is `ERR c
 | `estimate JOB STEP TAKES UNDO` | The lead corrects a step's times. |
 | `crew JOB N` | The lead says how many people are working, from 1 to 50, at any time, even after abandoning. The job then has a timetable. Overrides are left alone. |
 | `start JOB STEP`, `finish JOB STEP`, `fail JOB STEP REASON` | Reports the work. A failed step can be started again. |
+| `fail JOB STEP REASON`, after a finish | Takes the finish back, until the job is abandoned. Anyone may do this. The step is then like any other that has failed, and those that were `ready` after it are `waiting` again. The log keeps both reports, and overrides and `turn_back_by` stay as they were. If a step that depends on it is running or has finished, it gets `ERR relied_on`, so fail that one first. |
 | `override JOB STEP REASON` | The lead lets a ready step start once in the next 15 minutes, even if it leaves too little time to back out. When any step starts or is retried with no override of its own in force, all of the job's unused overrides lapse, and the lead may give them again. |
 | `abandon JOB [--] REASON` | Turns back the whole job, for good. Without the `--`, a reason whose first word is exactly the name of one of the job's steps gets `ERR names_a_step`. A misspelled step name isn't caught, and abandons the job. After `--`, which isn't part of it, the reason can begin with anything. |
 | `undo JOB STEP`, `undone JOB STEP` | Reports that reversing a step has begun, or is done. |
@@ -102,8 +103,12 @@ These hold for the plan and the job, whatever is done to them.
   loses a prerequisite, and a step that has started is never forgotten. A step keeps its title, and
   gains a prerequisite only from an `add` that names it in `before`.
 - A step's status changes only by a command about that step: to running from waiting or failed, to
-  finished or failed from running, to undoing from finished or failed, and to undone or failed from
-  undoing. A running step can always be finished or failed, and an undo can always be failed.
+  finished or failed from running, to failed from finished, to undoing from finished or failed, and
+  to undone or failed from undoing. A running step can always be finished or failed, and an undo can
+  always be failed.
+- A finished step can be failed, by anyone, exactly when the job isn't abandoned and no running or
+  finished step has it as a prerequisite. That changes no other step and no override, and doesn't
+  move the time to turn back. The step is still in the reversal plan, once.
 - An accepted command does what it says, and a refused one leaves the job as it was.
 - With no crew, the projected finish is the earliest time at which all the work can be done, given
   the prerequisites, the estimates and the assumptions in NOTES.md.
