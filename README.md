@@ -117,10 +117,11 @@ These hold for the plan and the job, whatever is done to them.
 - Without an override from the last 15 minutes, a step starts only if all running work can reach
   its planned end with time left to reverse everything started. A ready step that leaves that time,
   or has such an override, is never refused, unless the job is abandoned.
-- Only the lead's own command makes an override, and the step's start uses it up. A start with no
-  override in force takes all of them away, as do `abandon` and an `add` that lengthens the time to
-  reverse, and no other command takes any. So while an override stands, that time grows only by the
-  lead's `estimate` or `crew`, or by a start that the lead has also overridden.
+- Only the lead's own command makes an override, and the step's start uses it up.
+- All overrides lapse when a step starts with none of its own in force, or an `add` lengthens the
+  time to reverse. No other command takes one away, except `abandon`.
+- While an override stands, the time to reverse grows only by the lead's `estimate` or `crew`, or by
+  a start that the lead has also overridden.
 - Once a step is in the plan, only the lead's `estimate` changes its times. Only the lead's `crew`
   changes the crew. The lead and the window never change.
 
@@ -140,16 +141,23 @@ These hold for the plan and the job, whatever is done to them.
   running step stops at once, and that no time is lost between steps.
 
 **The timetable**
-- Given the order in which they're taken, each step or undo is due as soon as all that it waits for
-  has ended, and what's under way or ahead of it leaves someone free.
+
+These are proved of the timetable as it's set up. Setting it up is only tested: that it has the
+job's crew size and each step's time and status, and takes the longest chain first. So with a crew,
+the times on the screen and the need for an override rest partly on tests.
+- Each step or undo is due as soon as all that it waits for has ended, and someone is free of what's
+  under way or ahead of it in the order.
 - Nothing is due before what it waits for has ended, or while the whole crew is busy. Something that
   takes no time may be due along with the next thing that its person does.
-- The time to turn back is the last at which the reversal's timetable ends within the window. That
-  finish then gets no later when time passes with nothing overdue, a running step stops, an undo
-  begins when it's due, or one ends, however early.
+- The time to turn back is the last at which the reversal's timetable ends within the window.
+- If the reversal is projected to end within the window, its finish gets no later while the crew
+  begins each undo when it's due, and none overruns or fails. Running steps may stop, and undos may
+  end early.
 - While there's a margin, no step is due after the last moment that it can start without an override.
-  The margin doesn't shrink when time passes with nothing overdue, a step starts when it's due, or
-  one finishes, however early.
+  The margin doesn't shrink while the crew starts each step when it's due, and none overruns or
+  fails. Steps may finish early.
+- Those promises about the finish and the margin are proved one move at a time. They suppose that
+  nobody adds a step, corrects an estimate, takes back a finish or changes the crew.
 
 **What's saved**
 - A job is saved with no steps at first, and is never removed. Each later change adds one entry to
@@ -161,10 +169,10 @@ log, or change a job without adding to its log.
 
 ## What's only tested
 The proofs begin once a line has been parsed and its sender is known, and end before a screen is
-written or the disk is touched. They leave out a command that panics, except in working out the
-time to reverse or the projected finish with no crew, and in working down the reversal plan. A
-command that the rules never refuse can still fail if the server can't save it. These are only
-tested:
+written or the disk is touched. So a command that the rules never refuse can still fail if the
+server can't save it. It could also fail by a panic, which is ruled out only for working out the
+time to reverse, for the projected finish with no crew, and for working down the reversal plan.
+These are only tested:
 - Parsing, sign-in, and that a command is carried out as the person who sent it, at the time that it
   arrives. A token is never sent back, logged or saved, unless someone gives it as a name, a title
   or a reason.
@@ -175,12 +183,13 @@ tested:
 - The text of screens, including the switch to the reversal plan, and when they're pushed. On random
   nights, each screen's `start_by`, `ready` and `waiting` are compared with what the job accepts,
   and its times with the proved ones.
-- That the timetable's order is the longest chain first, and that each step is given to it with the
-  right time and status. Random nights are compared with a slow model.
+- How a timetable is set up, and the size of `margin` or `short`. Random nights are compared with a
+  slow model.
 - That a crew which keeps to its screens is never refused, and gets to the end of the work or the
   reversal. The proofs cover each move, and random nights are played from end to end.
 - That at 500 steps, with a crew of 50, a change or a screen takes under a second. Each watcher's
   screen is worked out in turn, so with 50 watching such a job, the last can wait a few seconds.
 - That people who act at the same time are dealt with one by one.
-- That confirmed changes survive a crash, a power loss or a bad disk.
+- That confirmed changes survive a crash, a power loss or a failed write. A data file that's
+  cut short or replaced can lose them, as REVIEWS.md describes.
 - That a small job can be abandoned and reversed on a full disk. NOTES.md has the limits.
