@@ -51,3 +51,65 @@ These named gaps are as README.md describes them, and the owner has already acce
   to turn back leaves out its 30m.
 - `abandon acme shcema`, with the step's name misspelled, abandons the whole job for good.
 - A mistaken `undone` can't be taken back, and the screen says `reversed`.
+
+## 2027-01-07, of 0a7cfc0: two bugs, with memory full and with the clock set back
+
+### What was tried
+This looked where the review above didn't. Setting the clock and filling the disk were done in
+scenes, which run the real `main` in a simulation. The rest was on the built server, over TCP.
+- Memory filled with jobs, at `STET_MEMORY` of 64M, 256M and 512M, and a restart while it's full.
+- A full disk with two jobs on it, a power loss while it's full, and freeing it again.
+- The clock set back an hour around an override, and set 400 days ahead and back across a restart.
+- Waiting 15 minutes for an override, with a `kill -9` on the way. It worked in its last second, and
+  not in the next. A quiet watcher got a status each minute.
+- Upgrades from three earlier versions (cf26056, c5822a4 and ec249c2), each alone and all in turn,
+  on random jobs, after a clean stop and after `kill -9`. The steps, overrides and logs were the
+  same. Going back to a version from before crews is refused, and loses nothing.
+- Pasted plans, with CRLF, a half-closed connection, or SIGTERM partway. No confirmed line was lost.
+  Pasting 500 steps took 0.7 s with no watchers and 55 s with 50, and a change to another job waited
+  0.6 s at most.
+- A log of 200,000 entries, 5,000 watchers that hung up, odd `TOKENS`, and reasons in other scripts.
+  With 3,000 connections open that never signed in, a sign-in took 12 s.
+
+Not tried: a real disk filling up, setting a real clock, and backups.
+
+### Bugs
+1. **With memory full, a large job can't be abandoned.**
+   - Input: run with `STET_MEMORY=256M`. Open `acme`, and add 500 steps, each with a name of 32
+     bytes, a title of 200, and the 50 steps before it, or as many as there are, in `after=`. Start
+     the first. Add other jobs, each like its first 60 steps, until a change gets `ERR try_later`
+     (about 790 jobs, in a minute). Then send `abandon acme -- full`.
+   - Right answer: `OK`, and the reversal plan. Rule 8 in NOTES.md says that anyone can turn back a
+     job. NOTES.md also says that abandoning isn't refused when memory is full, and warns only that
+     a connection which asks for a very large screen may be dropped.
+   - What it did: it reset the connection with no reply, and the job wasn't abandoned. That happened
+     at each of three tries, and again after a restart. `show acme` was reset too, so the team has
+     neither screen. Before memory filled, the same `abandon` of an identical job got `OK`, and so
+     did this one after a restart with no limit.
+   - At 64M, a job of 150 such steps failed in the same way. At 512M, the largest job was abandoned,
+     and a job of 20 steps was at all three limits.
+2. **An override that has lapsed comes back after the clock is set back.** Both inputs have a window
+   that closes at 06:00, `add acme a 7h 1m`, and lea's `override acme a agreed` at 01:00.
+   - Input: set the clock back to 00:00, and ann's `start acme a` gets `ERR needs_override`. Wait 65
+     minutes, and she sends it again.
+   - Or: wait 65 minutes, and her `start acme a` gets `ERR needs_override`. Set the clock back an
+     hour, and she sends it again.
+   - Right answer: `ERR needs_override` again. NOTES.md says that an override lapses if the clock is
+     set back by over a minute, to before it was given. README.md gives it "the next 15 minutes".
+   - What it did: `OK`, both times. So a step that leaves no time to back out started on an override
+     that was 65 minutes old, and that the server had already turned down.
+
+### For the owner to decide
+Each was seen, and follows from a gap that README.md or NOTES.md names.
+
+1. **On a full disk, one job's reversal can stop another job from being abandoned.** `other` has 100
+   finished steps with one-line titles, and `acme` has four steps, with one running. The disk fills,
+   and `other` is abandoned. Only 46 of its steps can be ticked off. Then `abandon acme -- full` gets
+   `ERR try_later`, until space is freed. With 60 steps in `other`, all of it worked. NOTES.md warns
+   only about the large job's own reversal, and README.md says that a small job can be abandoned on
+   a full disk. Should some of the reserve be kept for `abandon`?
+2. **A step's name with punctuation or a capital gets past `ERR names_a_step`.** With a step called
+   `schema`, each of these abandons the whole job for good: `abandon acme schema: it is stuck`,
+   `abandon acme schema, stuck`, `abandon acme Schema is stuck`, and `abandon acme schema stuck`
+   with a no-break space after `schema`. README.md does say "exactly", but these aren't
+   misspellings, and the first is a natural way to write it. Should they be refused too?
