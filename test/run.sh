@@ -1,53 +1,9 @@
 #!/bin/bash
 # Runs the built server on real sockets and a real disk, and kills it partway through the largest job.
-# The test runner sets PROGRAM and PORT.
-set -e
-trap 'kill "$pid" 2> /dev/null || true' EXIT
-export TOKENS=lea:lea-0123456789abcdef
-
-# Opens a connection as file descriptor 3.
-connect() { exec 3<> "/dev/tcp/127.0.0.1/$PORT"; }
-
-# Reads lines until one matches the pattern $1, and fails at an error or at silence.
-expect_line() {
-  while read -r -t 30 line <&3; do
-    case $line in
-      $1) return ;;
-      ERR*) break ;;
-    esac
-  done
-  echo "expected $1, but got: $line"
-  exit 1
-}
-
-# Sends the request $1, and expects the line $2, or else OK.
-send() {
-  printf '%s\n' "$1" >&3
-  expect_line "${2:-OK}"
-}
-
-start_server() {
-  "$PROGRAM" --listen "127.0.0.1:$PORT" &
-  pid=$!
-  for _ in $(seq 600); do
-    (connect) 2> /dev/null && break
-    sleep 0.1
-  done
-  connect
-  send 'hello lea-0123456789abcdef' 'OK lea'
-}
+source "$(dirname "$0")/client.bash"
 
 start_server
-send 'open acme 12h'
-
-# The largest plan: 500 steps with the longest names and titles, and up to 50 prerequisites each.
-title=$(printf '%0200d' 0)
-steps=($(seq -f '%032g' 500))
-for n in "${!steps[@]}"; do
-  first=$((n > 50 ? n - 50 : 0))
-  needs=$(IFS=,; echo "${steps[*]:first:n-first}")
-  send "add acme ${steps[n]} 1m 10s ${needs:+after=$needs} -- $title"
-done
+open_large_job acme 500
 send 'add acme extra 1m 1m' 'ERR plan_full *'
 
 for step in "${steps[@]:0:20}"; do
@@ -117,5 +73,4 @@ expect_line 'UNDO 450 ready due=*'
 expect_line 'UNDO fix1 waiting due=*'
 expect_line OK
 
-kill "$pid"
-wait "$pid" || { echo "the server didn't exit cleanly on SIGTERM"; exit 1; }
+stop_server
