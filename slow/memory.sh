@@ -1,12 +1,12 @@
 #!/bin/bash
-# Runs test/memory.sh at other sizes, which takes a few minutes. After `stet build`, run it from the
-# project's top.
+# Runs the scripts on full memory at other sizes, which takes a few minutes. After `stet build`, run
+# it from the project's top.
 set -e
 export PROGRAM=$PWD/tmp/main PORT=${PORT:-7000}
-script=$PWD/test/memory.sh
+scripts=$PWD/test
 folder=$(mktemp -d)
 trap 'rm -r "$folder"' EXIT
-for size in '64M 150' '256M 500'; do
-  mkdir "$folder/$size"
-  (cd "$folder/$size" && "$script" $size)
+for run in 'memory.sh 64M 150' 'memory.sh 256M 500' 'crowded.sh 64M 500 7' 'crowded.sh 256M 500 31'; do
+  mkdir "$folder/$run"
+  (cd "$folder/$run" && "$scripts"/$run)
 done

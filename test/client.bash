@@ -25,6 +25,11 @@ send() {
   expect_line "${2:-OK}"
 }
 
+sign_in() {
+  connect
+  send 'hello lea-0123456789abcdef' 'OK lea'
+}
+
 start_server() {
   "$PROGRAM" --listen "127.0.0.1:$PORT" &
   pid=$!
@@ -32,8 +37,7 @@ start_server() {
     (connect) 2> /dev/null && break
     sleep 0.1
   done
-  connect
-  send 'hello lea-0123456789abcdef' 'OK lea'
+  sign_in
 }
 
 stop_server() {

@@ -41,8 +41,7 @@ send_quickly() {
 
 # The costliest screen: 450 started steps, each with 50 prerequisites and a timetable
 # for its start_by.
-connect
-send 'hello lea-0123456789abcdef' 'OK lea'
+sign_in
 send 'open wide 12h'
 send 'crew wide 50'
 for n in $(seq 450); do
