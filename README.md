@@ -93,6 +93,14 @@ advice: no `start` or `undo` is refused for being out of turn, or because everyo
 | `margin`, or below zero `short` | It ends a `working` status. It's the window's end, less the projected finish, less the length of the reversal's timetable if every step had started. `short` warns that later steps may need overrides. |
 | The reversal plan | It's listed by longest chain first, undone steps included. |
 
+## When memory or the disk is full
+Abandoning comes first, then other changes to abandoned jobs, and then new work. A change that there's
+no room for gets `ERR try_later`.
+
+**Memory** is limited by `STET_MEMORY`, as in `STET_MEMORY=256M`, or else by the machine. It's full
+once the jobs and logs come within 8 MB of 70% of that. New work is then refused, and abandoned jobs
+can have 5,000 more changes between them. Abandons count toward those, but don't stop there.
+
 NOTES.md has the finer rules.
 
 ## What's proved

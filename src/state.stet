@@ -3,6 +3,7 @@ import server/saved_state
 import server/store
 import ./job { Action, Job }
 import ./refusal { Refusal }
+import ./room { Purpose }
 import ./values { Name }
 
 const log_page_size = 200
@@ -13,6 +14,7 @@ pub data Entry { at: Moment, by: Text, action: Action }
 pub type State {
   jobs: store.Table<Name, Job> = store.Table(),
   log: store.Table<(Name, Int), Entry> = store.Table(),  // Each job's entries count from 1.
+  changes_while_full: Int = 0,  // How many changes there have been since memory filled.
 }
 
 pub State is store.Tables
@@ -72,6 +74,10 @@ pub fn State.new() -> State { State {} }
 
 pub fn State.job(self, name: Name) -> Job { @jobs.get(name) else fail Refusal.no_such_job }
 
+pub fn State.is_abandoned(self, name: Name) -> Bool {
+  @jobs.read(name, job => job.abandoned is not none) == true
+}
+
 pub fn State.log_size(self, name: Name) -> Int { @log.count_under(name) }
 
 // Returns a page of the entries that follow the one numbered `after`.
@@ -90,6 +96,15 @@ pub fn State.latest_entry(self, name: Name) -> Entry? { @log.get((name, @log_siz
 pub fn State.open_job(edit self, name: Name, take job: Job) {
   if @jobs.has(name) { fail Refusal.job_exists }
   @jobs.insert(name, job)
+}
+
+// Counts a change against the memory that's kept for backing out, or refuses it.
+pub fn State.use_memory(edit self, purpose: Purpose, is_full: Bool) {
+  if is_full and not room.fits_in_full_memory(purpose, @changes_while_full) {
+    fail Refusal.try_later
+  }
+
+  @changes_while_full = if is_full { @changes_while_full + 1 } else { 0 }
 }
 
 pub fn State.act(edit self, name: Name, user: Str, now: Moment, action: Action) {

@@ -9,6 +9,7 @@ import server/rules
 import ./job { Job }
 import ./protocol { Request }
 import ./refusal { Refusal }
+import ./room { Purpose }
 import ./screen
 import ./state { database, State }
 import ./values { Name }
@@ -97,11 +98,15 @@ fn respond(user: Str, request: Request, edit watcher: Watcher?) -> Text fails Re
 // Makes one change to a job, at the current time, and returns the reply once it's on disk.
 fn change(name: Name, apply: pure fn(edit State, Moment) fails Refusal uses nothing) -> Text
     fails Refusal {
+  is_memory_full = not room.has_memory_for_new_work()
   database.change(rules.no_caller(), (state, tx) => {
+    was_abandoned = state.is_abandoned(name)
     apply(edit state, whole_seconds(tx.now))
+    purpose = room.purpose(was_abandoned, state.is_abandoned(name))
+    state.use_memory(purpose, is_memory_full)
 
     // When the disk or memory is full, the store's small reserve is kept for backing out.
-    if state.job(name).abandoned is not none { tx.allow_when_full() }
+    if purpose is not :new_work { tx.allow_when_full() }
   }) catch error.Error(failure) {
     Log.line("can't save a change: {failure}")
     fail if failure.had_no_effect() { Refusal.try_later } else { Refusal.maybe_saved }
