@@ -881,6 +881,38 @@ test "whenever the disk fills, a team that works down the reversal plan is never
   })
 }
 
+fn free_disk() {
+  scenarios.main_host().edit_disk(disk => { disk.free_bytes = 1_000_000_000 })
+}
+
+test "on a full disk, ticking off a large job's reversal doesn't stop another being abandoned" {
+  with_plan(() => {
+    do_all("ann", ["start acme backup", "open other 6h"])
+    var reversal = List<Text>()
+
+    // Whether a few bytes are left over depends on the size of each change.
+    for n in 0..each(100, 101, 102) {
+      title = "Upgrade the database client on application server number {n}"
+      do_all("ann", ["add other step{n} 1m 1m -- {title}"])
+      do_all("ann", ["start other step{n}", "finish other step{n}"])
+      reversal.extend(["undo other step{n}", "undone other step{n}"])
+    }
+
+    fill_disk()
+    do_all("ann", ["abandon other -- full"])
+    refused = reversal.find_where(line => outcome("ann", line) != "OK") else panic("it all fit")
+    expect outcome("ann", reversal[refused]) == "try_later"
+
+    do_all("ann", ["abandon acme -- full"])
+    expect shown("UNDO")
+      == ["UNDO backup running by=ann since=00:00:00Z takes=0s -- Back up the database"]
+
+    free_disk()
+    do_all("ann", reversal[refused..])
+    expect send("ann", "show other").contains("\nSTATUS other reversed ")
+  })
+}
+
 test "a change that was written but couldn't be synced isn't said to have changed nothing" {
   with_plan(() => {
     set_disk_fault(:error)
