@@ -2,8 +2,8 @@
 import tasks
 import time
 import server/scenarios {
-  checkpoint, count_writes_containing, move_clock, power_loss, send_sigterm, set_disk_fault, start,
-  wait, write_bytes,
+  checkpoint, close, count_writes_containing, move_clock, power_loss, send_sigterm, set_disk_fault,
+  start, wait, write_bytes,
 }
 
 with scenarios
@@ -911,6 +911,72 @@ test "on a full disk, ticking off a large job's reversal doesn't stop another be
     do_all("ann", reversal[refused..])
     expect send("ann", "show other").contains("\nSTATUS other reversed ")
   })
+}
+
+// Its steps have the longest names and titles, and up to 50 prerequisites. The first is running.
+fn open_large_job(job: Str, size: Int) {
+  steps = List.filled_by(size, n => n.zero_pad(32))
+  do_all("lea", ["open {job} 6h"])
+  for at, step in steps {
+    after = if at == 0 { "" } else { "after={steps[..at].last_items(50).join(",")}" }
+    do_all("lea", ["add {job} {step} 1m 1m {after} -- {"x".repeat(200)}"])
+  }
+
+  do_all("lea", ["start {job} {steps[0]}"])
+}
+
+// What else happens while the disk is full.
+type Upset = nothing | restarts | another_writer
+
+test "whatever is done on a full disk, jobs of any size can still be abandoned, as README.md says" {
+  (size, upset) = (each(10, 70), each(Upset.all))
+  team = List.filled_by(6, n => "team{n}")
+  reason = "x".repeat(200)
+  jobs =
+    ["large"] + List.filled_by(if upset is :another_writer { 6 } else { 99 }, n => n.zero_pad(32))
+  with_job(() => {
+    open_large_job("large", 100)
+    open_large_job("other", size)
+    for job in jobs[1..] { do_all("lea", ["open {job} 6h"]) }
+    do_all("lea", ["abandon other enough", "abandon acme enough"])
+    for connection in team { sign_in(connection, "lea") }
+    fill_disk()
+
+    // The whole team changes a job at once until it's refused, and then does so to a tiny one.
+    for job in ["other", "acme"] {
+      loop {
+        outcomes = tasks.map(team, connection => {
+          if upset is :another_writer { fill_disk() }
+          outcome(connection, "crew {job} 2")
+        })
+
+        expect outcomes.all(it => it is "OK" | "try_later")
+        if not outcomes.has("OK") { break }
+      }
+
+      if upset is :restarts { restart_for(team) }
+    }
+
+    for job in jobs {
+      if upset is :another_writer { fill_disk() }
+      do_all(team[0], ["abandon {job} -- {reason}"])
+    }
+
+    restart_for(team)
+    expect send(team[0], "show large").contains("\nUNDO {0.zero_pad(32)} running ")
+    for job in jobs {
+      expect send(team[0], "show {job}").contains("\nABANDONED by=lea ")
+    }
+  })
+}
+
+// Restarts the server, and signs Lea in again on these connections.
+fn restart_for(connections: [Str]) {
+  start([])
+  for connection in connections {
+    close(connection)
+    sign_in(connection, "lea")
+  }
 }
 
 test "a change that was written but couldn't be synced isn't said to have changed nothing" {
