@@ -193,10 +193,7 @@ pub fn Job.apply(edit self, user: Str, now: Moment, action: Action) {
       @plan.take_back_finish(name)
     :report_failure(name, _) => @plan.stop(name, has_worked: false)
     :override(name, reason) => @override(user, now, name, reason)
-    :abandon(reason) => {
-      @abandoned = Decision { by: user, at: now, reason }
-      @overrides.clear()
-    }
+    :abandon(reason) => @abandon(Decision { by: user, at: now, reason })
     :begin_undo(name) => @plan.begin_undo(name, Attempt { by: user, since: now })
     :finish_undo(name) => @plan.finish_undo(name)
     :set_crew(size) => {
@@ -210,6 +207,11 @@ pub fn Job.apply(edit self, user: Str, now: Moment, action: Action) {
   } by {
     forecast.same_work_to_reverse(old @plan, @plan, @crew)
   }
+}
+
+pub fn Job.abandon(edit self, take decision: Decision) {
+  @abandoned = decision
+  @overrides.clear()
 }
 
 // An abandon whose reason begins with a step's name may have been meant for just that step. If the

@@ -1,7 +1,7 @@
 // The stored data, and the rules that every change to it has to follow.
 import server/saved_state
 import server/store
-import ./job { Action, Job }
+import ./job { Action, Decision, Job }
 import ./refusal { Refusal }
 import ./room { Purpose }
 import ./values { Name }
@@ -13,6 +13,9 @@ pub data Entry { at: Moment, by: Text, action: Action }
 
 pub type State {
   jobs: store.Table<Name, Job> = store.Table(),
+  // An abandon is saved apart from its job, so that it needs little room however large the job is.
+  // `State.job` puts the two together.
+  abandons: store.Table<Name, Decision> = store.Table(),
   log: store.Table<(Name, Int), Entry> = store.Table(),  // Each job's entries count from 1.
   changes_while_full: Int = 0,  // How many changes there have been since memory filled.
 }
@@ -32,6 +35,9 @@ pub State is saved_state.Stored {
     is_recorded = after.jobs.all_changes(before.jobs, (name, old_job, _) => {
       old_job is none or after.log_size(name) > before.log_size(name)
     })
+      and after.abandons.all_changes(before.abandons, (name, _, _) => {
+        after.log_size(name) > before.log_size(name)
+      })
 
     kept_record = tx.keeps_rule("every change to a job is in its log", is_recorded)
     proved require kept_record
@@ -51,8 +57,8 @@ pub State is saved_state.Stored {
 // what that says.
 spec fn follows_its_log(before: State, after: State, name: Name) -> Bool {
   added = after.log.count_in(:under(name)) - before.log.count_in(:under(name))
-  job = after.jobs.row(name) else return added == 0
-  was = before.jobs.row(name)
+  job = whole_job(after, name) else return added == 0
+  was = whole_job(before, name)
     else return added == 0
       and job.plan.steps.is_empty()
       and job.overrides.is_empty()
@@ -64,6 +70,16 @@ spec fn follows_its_log(before: State, after: State, name: Name) -> Bool {
   added == 1 and identical(replayed(was, entry), some(job))
 }
 
+spec fn whole_job(state: State, name: Name) -> Job? {
+  job = try state.jobs.row(name)
+  with_abandon(job, state.abandons.row(name))
+}
+
+fn with_abandon(take job: Job, decision: Decision?) -> Job {
+  if decision is some(it) { job.abandon(it) }
+  job
+}
+
 fn replayed(job: Job, entry: Entry) -> Job? {
   var next = copy job
   next.apply(entry.by, entry.at, entry.action) catch _ { return none }
@@ -72,10 +88,12 @@ fn replayed(job: Job, entry: Entry) -> Job? {
 
 pub fn State.new() -> State { State {} }
 
-pub fn State.job(self, name: Name) -> Job { @jobs.get(name) else fail Refusal.no_such_job }
+pub fn State.job(self, name: Name) -> Job {
+  with_abandon(@jobs.get(name) else fail Refusal.no_such_job, @abandons.get(name))
+}
 
 pub fn State.is_abandoned(self, name: Name) -> Bool {
-  @jobs.read(name, job => job.abandoned is not none) == true
+  @abandons.has(name) or @jobs.read(name, job => job.abandoned is not none) == true
 }
 
 pub fn State.log_size(self, name: Name) -> Int { @log.count_under(name) }
@@ -94,7 +112,7 @@ pub fn State.log_page(self, name: Name, after: Int) -> List<(Int, Entry)> {
 pub fn State.latest_entry(self, name: Name) -> Entry? { @log.get((name, @log_size(name))) }
 
 pub fn State.open_job(edit self, name: Name, take job: Job) {
-  if @jobs.has(name) { fail Refusal.job_exists }
+  if @jobs.has(name) or @abandons.has(name) { fail Refusal.job_exists }
   @jobs.insert(name, job)
 }
 
@@ -108,6 +126,13 @@ pub fn State.use_memory(edit self, purpose: Purpose, is_full: Bool) {
 }
 
 pub fn State.act(edit self, name: Name, user: Str, now: Moment, action: Action) {
-  if not @jobs.update(name, job => job.apply(user, now, action)) { fail Refusal.no_such_job }
+  var job = @job(name)
+  job.apply(user, now, action)
+  if action is :abandon(reason) {
+    @abandons.insert(name, Decision { by: user, at: now, reason })
+  } else {
+    @jobs.put(name, job)
+  }
+
   @log.insert((name, @log_size(name) + 1), Entry { at: now, by: user, action })
 }

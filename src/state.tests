@@ -27,6 +27,20 @@ test "a job can't change without an entry in its log" {
   })
 }
 
+test "a job can't be abandoned without an entry in its log" {
+  expect is_allowed(state => state.act("acme", "ann", Moment.epoch(), :abandon("enough")))
+  expect not is_allowed(state => {
+    state.abandons.insert("acme", Decision { by: "ann", at: Moment.epoch(), reason: "enough" })
+  })
+}
+
+test "a job that an earlier version saved as abandoned still is" {
+  var state = state_with_a_step()
+  _ = state.jobs.update("acme", job => job.apply("ann", Moment.epoch(), :abandon("enough")))
+  expect state.is_abandoned("acme") and state.job("acme").abandoned?.by == "ann"
+  expect state.act("acme", "bo", Moment.epoch(), :abandon("again")) fails :abandoned
+}
+
 test "an entry in the log can't be changed or removed" {
   expect not is_allowed(state => {
     _ = state.log.update(("acme", 1), entry => { entry.by = "bo" })
