@@ -71,9 +71,6 @@
 - A refused command changes nothing. After `ERR maybe_saved` or no reply, look at the job's log.
 - A line is checked before the job is looked at. So an `abandon` whose reason is empty, too long or
   unprintable gets `ERR bad_note`, even if it names a step or the job is abandoned already.
-- When the disk is full, changes are refused, except for abandoning a job and changes to one that's
-  abandoned. Those use a reserve, of about 1 MB, and each takes up the size of the whole job. So a
-  large job can get its reversal plan, and then be unable to tick it all off.
 - A bad `hello`, or a line over 4,096 bytes, ends the connection. Other mistakes don't.
 - A job has at most 500 steps, with 50 prerequisites each. A name is at most 32 bytes, a title or a
   reason 200, and a duration a week.

@@ -101,6 +101,18 @@ no room for gets `ERR try_later`.
 once the jobs and logs come within 8 MB of 70% of that. New work is then refused, and abandoned jobs
 can have 5,000 more changes between them. Abandons count toward those, but don't stop there.
 
+**The disk** has a reserve of about 650 KB, which new work can't use, and which is filled again once
+space is freed.
+- The last 100 KB is kept for abandoning. An abandon takes under 1 KB, however large the job, so
+  that's room for at least 100. If another program keeps taking whatever space comes free, each takes
+  about 12 KB, and there's room for at least 7.
+- Any other change to an abandoned job takes the size of its whole plan. So one of 50 steps with
+  one-line titles can be wholly reversed, if it's alone. A larger one gets its reversal plan, and may
+  have to wait for space to tick it all off.
+- Avoid restarting while the disk is full. After a crash or a power loss, and sometimes after a clean
+  stop, the store has to copy its data before it takes any change, even an abandon. Its log then says
+  how much space to free. Screens and logs can still be read.
+
 NOTES.md has the finer rules.
 
 ## What's proved

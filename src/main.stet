@@ -17,13 +17,13 @@ data Options is cli.Cli {
   data: cli.File?,      // the folder that holds the jobs (data by default)
 }
 
-fn serve(address: net.Address, tokens: config.Tokens) {
+fn serve(address: net.Address, tokens: config.Tokens, data: Path) {
   has_listened = listener.serve(
     address.host,
     address.port,
     talk.options,
     port => Console.line("listening on {address.line_with_port(port)}"),
-    connection => talk.handle_connection(edit connection, tokens),
+    connection => talk.handle_connection(edit connection, tokens, data),
     talk.send_goodbye,
   )
   if not has_listened { tasks.quit(1) }
@@ -37,6 +37,6 @@ fn main() {
   tokens = config.tokens_from_env("TOKENS")
   data: Path = options.data?.path() else "data"
   with saved_state.Store = database.open_in(data) {
-    database.upkeep().run(() => serve(options.listen, tokens))
+    database.upkeep().run(() => serve(options.listen, tokens, data))
   }
 }

@@ -885,24 +885,57 @@ fn free_disk() {
   scenarios.main_host().edit_disk(disk => { disk.free_bytes = 1_000_000_000 })
 }
 
+test "an abandon is accepted even as other changes find that the disk is full" {
+  with_plan(() => {
+    do_all("lea", ["open other 6h", "abandon other enough"])
+    fill_disk()
+    outcomes = simulate(only: [], () => {
+      tasks.all(
+        () => outcome("bo", "start acme backup"),
+        () => outcome("lea", "crew other 2"),
+        () => outcome("ann", "abandon acme -- full"),
+      )
+    })
+
+    expect outcomes is ("try_later" | "abandoned", "OK", "OK")
+  })
+}
+
+// Opens the job "other", and finishes all its steps. Returns the lines that would reverse them.
+fn do_other_job(size: Int) -> List<Text> {
+  do_all("ann", ["open other 6h"])
+  var reversal = List<Text>()
+  for n in 0..size {
+    title = "Upgrade the database client on application server number {n}"
+    do_all("ann", ["add other step{n} 1m 1m -- {title}"])
+    do_all("ann", ["start other step{n}", "finish other step{n}"])
+    reversal.extend(["undo other step{n}", "undone other step{n}"])
+  }
+
+  reversal
+}
+
+test "a job of 50 steps that's alone on a full disk can be abandoned and wholly reversed" {
+  with_job(() => {
+    reversal = do_other_job(50)
+    fill_disk()
+    do_all("ann", ["abandon other -- full"] + reversal)
+    expect send("ann", "show other").contains("\nSTATUS other reversed ")
+  })
+}
+
 test "on a full disk, ticking off a large job's reversal doesn't stop another being abandoned" {
   with_plan(() => {
-    do_all("ann", ["start acme backup", "open other 6h"])
-    var reversal = List<Text>()
+    do_all("ann", ["start acme backup"])
 
     // Whether a few bytes are left over depends on the size of each change.
-    for n in 0..each(100, 101, 102) {
-      title = "Upgrade the database client on application server number {n}"
-      do_all("ann", ["add other step{n} 1m 1m -- {title}"])
-      do_all("ann", ["start other step{n}", "finish other step{n}"])
-      reversal.extend(["undo other step{n}", "undone other step{n}"])
-    }
-
+    reversal = do_other_job(each(100, 101, 102))
     fill_disk()
     do_all("ann", ["abandon other -- full"])
     refused = reversal.find_where(line => outcome("ann", line) != "OK") else panic("it all fit")
     expect outcome("ann", reversal[refused]) == "try_later"
 
+    if each(false, true) { restart() }
     do_all("ann", ["abandon acme -- full"])
     expect shown("UNDO")
       == ["UNDO backup running by=ann since=00:00:00Z takes=0s -- Back up the database"]
@@ -925,15 +958,12 @@ fn open_large_job(job: Str, size: Int) {
   do_all("lea", ["start {job} {steps[0]}"])
 }
 
-// What else happens while the disk is full.
-type Upset = nothing | restarts | another_writer
-
 test "whatever is done on a full disk, jobs of any size can still be abandoned, as README.md says" {
-  (size, upset) = (each(10, 70), each(Upset.all))
+  size = each(10, 70)
+  has_rival = each(false, true)  // Another program takes whatever space comes free.
   team = List.filled_by(6, n => "team{n}")
   reason = "x".repeat(200)
-  jobs =
-    ["large"] + List.filled_by(if upset is :another_writer { 6 } else { 99 }, n => n.zero_pad(32))
+  jobs = ["large"] + List.filled_by(if has_rival { 6 } else { 99 }, n => n.zero_pad(32))
   with_job(() => {
     open_large_job("large", 100)
     open_large_job("other", size)
@@ -946,36 +976,34 @@ test "whatever is done on a full disk, jobs of any size can still be abandoned, 
     for job in ["other", "acme"] {
       loop {
         outcomes = tasks.map(team, connection => {
-          if upset is :another_writer { fill_disk() }
+          if has_rival { fill_disk() }
           outcome(connection, "crew {job} 2")
         })
 
         expect outcomes.all(it => it is "OK" | "try_later")
         if not outcomes.has("OK") { break }
       }
-
-      if upset is :restarts { restart_for(team) }
     }
 
     for job in jobs {
-      if upset is :another_writer { fill_disk() }
-      do_all(team[0], ["abandon {job} -- {reason}"])
+      if has_rival { fill_disk() }
+      do_all("lea", ["abandon {job} -- {reason}"])
     }
 
-    restart_for(team)
-    expect send(team[0], "show large").contains("\nUNDO {0.zero_pad(32)} running ")
+    restart()
+    expect send("bo", "show large").contains("\nUNDO {0.zero_pad(32)} running ")
     for job in jobs {
-      expect send(team[0], "show {job}").contains("\nABANDONED by=lea ")
+      expect send("bo", "show {job}").contains("\nABANDONED by=lea ")
     }
   })
 }
 
-// Restarts the server, and signs Lea in again on these connections.
-fn restart_for(connections: [Str]) {
+// Starts the server again, after a clean stop if it's running. Lea, Ann and Bo then sign in again.
+fn restart() {
   start([])
-  for connection in connections {
-    close(connection)
-    sign_in(connection, "lea")
+  for user in ["lea", "ann", "bo"] {
+    close(user)
+    sign_in(user, user)
   }
 }
 

@@ -6,6 +6,7 @@ import server/auth_throttle
 import server/config
 import server/listener
 import server/rules
+import server/slots
 import ./job { Job }
 import ./protocol { Request }
 import ./refusal { Refusal }
@@ -24,14 +25,17 @@ pub const options: listener.Options = listener.Options {
   memory_per_connection: 4 << 20,  // The largest screen is about 1 MB, and is copied to be sent.
 }
 
-pub fn handle_connection(edit connection: listener.Connection, tokens: config.Tokens) {
+pub fn handle_connection(edit connection: listener.Connection, tokens: config.Tokens, data: Path) {
   user = sign_in(edit connection, tokens) else return
   connection.idle_timeout = forever  // A step can take hours. TCP keepalive drops a dead client.
   var watcher: Watcher? = none
   loop {
     line = next_line(edit connection, edit watcher)
     if line.trim().is_empty() { continue }
-    reply = respond(user, protocol.parse(line), edit watcher) catch refusal { error_line(refusal) }
+    reply = respond(data, user, protocol.parse(line), edit watcher) catch refusal {
+      error_line(refusal)
+    }
+
     connection.send(reply)
   }
 }
@@ -71,9 +75,9 @@ fn sign_in(edit connection: listener.Connection, tokens: config.Tokens) -> Text?
   none
 }
 
-fn respond(user: Str, request: Request, edit watcher: Watcher?) -> Text fails Refusal {
+fn respond(data: Path, user: Str, request: Request, edit watcher: Watcher?) -> Text fails Refusal {
   match request {
-    :open(name, closing) => change(name, (state, now) => {
+    :open(name, closing) => change(data, name, (state, now) => {
       job = match closing {
         :at(moment, utc_offset) => Job(user, moment, utc_offset, now)
         :after(length) => Job(user, now + length, 0, now)
@@ -81,8 +85,8 @@ fn respond(user: Str, request: Request, edit watcher: Watcher?) -> Text fails Re
 
       state.open_job(name, job)
     })
-    :act(name, action) => change(name, (state, now) => state.act(name, user, now, action))
-    :abandon_unless_step(name, first_word, reason) => change(name, (state, now) => {
+    :act(name, action) => change(data, name, (state, now) => state.act(name, user, now, action))
+    :abandon_unless_step(name, first_word, reason) => change(data, name, (state, now) => {
       state.job(name).check_not_meant_for_a_step(first_word)
       state.act(name, user, now, :abandon(reason))
     })
@@ -96,23 +100,42 @@ fn respond(user: Str, request: Request, edit watcher: Watcher?) -> Text fails Re
 }
 
 // Makes one change to a job, at the current time, and returns the reply once it's on disk.
-fn change(name: Name, apply: pure fn(edit State, Moment) fails Refusal uses nothing) -> Text
-    fails Refusal {
+fn change(
+  data: Path,
+  name: Name,
+  apply: pure fn(edit State, Moment) fails Refusal uses nothing,
+) -> Text fails Refusal {
+  {
+    save(name, may_use_reserve: false, apply) catch error.Error(failure) {
+      if failure.status != 507 or not database.state().is_abandoned(name) { fail failure }
+
+      // These go one at a time, so that each sees what the last has left.
+      slots.run_when_free("reserve", () => 1, forever, () => {
+        if not room.fits_in_reserve(data, database.state().job(name)) { fail failure }
+        save(name, may_use_reserve: true, apply)
+      }) else fail Refusal.try_later
+    }
+  } catch error.Error(failure) {
+    Log.line("can't save a change: {failure}")
+    fail if failure.had_no_effect() { Refusal.try_later } else { Refusal.maybe_saved }
+  }
+
+  "OK\n"
+}
+
+fn save(
+  name: Name,
+  may_use_reserve: Bool,
+  apply: pure fn(edit State, Moment) fails Refusal uses nothing,
+) {
   is_memory_full = not room.has_memory_for_new_work()
   database.change(rules.no_caller(), (state, tx) => {
     was_abandoned = state.is_abandoned(name)
     apply(edit state, whole_seconds(tx.now))
     purpose = room.purpose(was_abandoned, state.is_abandoned(name))
     state.use_memory(purpose, is_memory_full)
-
-    // When the disk or memory is full, the store's small reserve is kept for backing out.
-    if purpose is not :new_work { tx.allow_when_full() }
-  }) catch error.Error(failure) {
-    Log.line("can't save a change: {failure}")
-    fail if failure.had_no_effect() { Refusal.try_later } else { Refusal.maybe_saved }
-  }
-
-  "OK\n"
+    if purpose is :abandoning or may_use_reserve { tx.allow_when_full() }
+  })
 }
 
 fn whole_seconds(moment: Moment) -> Moment { moment.round_down(1s) }
