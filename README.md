@@ -100,6 +100,12 @@ no room for gets `ERR try_later`.
 **Memory** is limited by `STET_MEMORY`, as in `STET_MEMORY=256M`, or else by the machine. It's full
 once the jobs and logs come within 8 MB of 70% of that. New work is then refused, and abandoned jobs
 can have 5,000 more changes between them. Abandons count toward those, but don't stop there.
+- Give it at least 64M. The largest job can then be abandoned and shown with memory full, and so can
+  a few thousand others, since an abandon keeps under 1 KB.
+- Connections use that room too. One that's slow to read the largest job's screen holds about 2 MB,
+  so with several of those, a connection that asks for a very large screen may be dropped.
+- If the data is already past that mark, as when an earlier version filled it or the limit was
+  lowered, there may be too little room. Restart with a higher limit.
 
 **The disk** has a reserve of about 650 KB, which new work can't use, and which is filled again once
 space is freed.

@@ -32,16 +32,17 @@ fn Watcher.is_status_due(self) -> Bool { not (@shown_at <= Clock.now() < @status
 pub fn Watcher.take_news(edit self, state: State) -> Text {
   if not @is_behind(state) and not @is_status_due() { return "" }
   now = Clock.now().round_down(1s)
-  job = state.job(@job)
+
+  // `state.job` makes a copy, so this holds only one at a time.
+  @status_due = now + time_until_status(state.job(@job), now)
   news = if @is_behind(state) {
     screen.screen(state, @job, now)
   } else {
-    screen.status(@job, job, now)
+    screen.status(@job, state.job(@job), now)
   }
 
   @shown_log_size = state.log_size(@job)
   @shown_at = now
-  @status_due = now + time_until_status(job, now)
   news
 }
 

@@ -1,13 +1,13 @@
 #!/bin/bash
 # However memory was used up, every job can be abandoned, and each of its screens switches. $1 is the
-# memory limit, $2 is the number of steps in the costliest job, and $3 is how many watch it.
+# memory limit. The costliest job has $2 steps, $3 watchers, and a crew of $4 if that's given.
 source "$(dirname "$0")/client.bash"
 export STET_MEMORY=${1:-32M}
 size=${2:-150}
 
 start_server
 open_large_job acme "$size"
-send 'crew acme 50'
+[[ -z $4 ]] || send "crew acme $4"
 for step in "${steps[@]:0:size}"; do
   send "start acme $step"
   send "finish acme $step"
@@ -34,11 +34,12 @@ repeat_until_refused "fail live ${steps[0]} $title" "override live ${steps[0]} $
 send "fail back ${steps[0]} $title"
 repeat_until_refused "undo back ${steps[0]}" "fail back ${steps[0]} $title"
 
-# These read nothing after their first line, so the server is left holding their screens.
+# The first doesn't read its screen, so the server is left holding that.
 watchers=()
-for _ in $(seq "${3:-3}"); do
+for n in $(seq "${3:-3}"); do
   sign_in
   send 'watch acme'
+  ((n == 1)) || timeout 30 grep -q '^END' <&3
   exec {watcher}<&3
   watchers+=("$watcher")
 done
