@@ -10,11 +10,14 @@ with scenarios
 
 const tokens = "TOKENS=lea:lea-0123456789abcdef,ann:ann-0123456789abcdef,bo:bo-0123456789abcdef"
 
-// Sets the clock to a time of day in UTC, such as "01:30:00", on the night of these tests.
-fn set_clock(time_of_day: Str) {
-  moment = time.parse("2030-01-31T{time_of_day}Z") else panic("not a time of day")
-  move_clock(moment - Clock.now())
+// How long it is until a time of day in UTC, such as "01:30:00", on the night of these tests.
+fn time_until(time_of_day: Str) -> Duration {
+  (time.parse("2030-01-31T{time_of_day}Z") else panic("not a time of day")) - Clock.now()
 }
+
+fn set_clock(time_of_day: Str) { move_clock(time_until(time_of_day)) }
+
+fn wait_until(time_of_day: Str) { wait(time_until(time_of_day)) }
 
 // Sends a line on the named connection, which stays open, and returns what arrives.
 fn send(connection: Str, line: Str) -> Text {
@@ -1493,5 +1496,58 @@ test "when two people take back a finish as the job is abandoned, at most one of
     expect (first, second) is ("OK" | "not_running", "not_running") | ("not_running", "OK")
     expect send("bo", "log acme").count(" fail backup ") == [first, second].count(it => it == "OK")
     expect shown("UNDO") == ["UNDO backup ready takes=10m"]
+  })
+}
+
+// ## Overrides and the clock
+
+// Lea overrides each of these steps at 01:00. None of them could start without that.
+fn with_overrides(steps: [Str], scene: fn()) {
+  with_job(() => {
+    for step in steps { do_all("ann", ["add acme {step} 7h 1m"]) }
+    for step in steps { do_at("01:00:00", ["override acme {step} agreed"]) }
+    scene()
+  })
+}
+
+test "an override that lapsed when the clock was set back stays lapsed when the clock catches up" {
+  with_overrides(["a"], () => {
+    set_clock("00:00:00")
+    if each(true, false) { expect outcome("ann", "start acme a") == "needs_override" }
+    wait(65m)
+    expect status().contains(" now=01:05:00Z ")
+    expect outcome("ann", "start acme a") == "needs_override"
+    expect shown("OVERRIDE").is_empty()
+
+    do_all("lea", ["override acme a even so"])
+    do_all("ann", ["start acme a"])
+    expect send("bo", "log acme").count(" lea override a ") == 2
+  })
+}
+
+test "an override that has run out stays lapsed when the clock is set back" {
+  with_overrides(["a"], () => {
+    wait(65m)
+    expect outcome("ann", "start acme a") == "needs_override"
+    first_screen = shown("OVERRIDE")
+    move_clock(-1h)
+    expect outcome("ann", "start acme a") == "needs_override"
+    expect first_screen.is_empty() and shown("OVERRIDE").is_empty()
+  })
+}
+
+test "a restart keeps an override for the rest of its 15 minutes" {
+  with_overrides(["a", "b"], () => {
+    wait(5m)
+    if each(false, true) { power_loss() }
+    restart()
+    expect shown("OVERRIDE") == [
+      "OVERRIDE a by=lea until=01:15:00Z -- agreed",
+      "OVERRIDE b by=lea until=01:15:00Z -- agreed",
+    ]
+    wait_until("01:14:00")
+    do_all("ann", ["start acme a"])
+    wait_until("01:15:01")
+    expect outcome("ann", "start acme b") == "needs_override"
   })
 }
