@@ -1,4 +1,5 @@
 // These tests run the real main on a simulated network, disk and clock.
+import sim
 import tasks
 import time
 import server/scenarios {
@@ -1549,5 +1550,66 @@ test "a restart keeps an override for the rest of its 15 minutes" {
     do_all("ann", ["start acme a"])
     wait_until("01:15:01")
     expect outcome("ann", "start acme b") == "needs_override"
+  })
+}
+
+// Something that happens while a step waits on an override. Times are in even minutes, so none
+// falls on a limit.
+type Happening = time_passes(minutes: Int) | clock_is_set(minutes: Int) | restart | override_again
+
+fn random_happening() -> Happening {
+  match Sim.below(8) {
+    0..=2 => :time_passes(sim.one_of([2, 6, 8]))
+    3..=5 => :clock_is_set(sim.one_of([-60, -6, -2, 2, 6, 60]))
+    6 => :restart
+    else => :override_again
+  }
+}
+
+// An override, going by the words of README.md.
+type Approval { clock_age: Int = 0, real_age: Int = 0, has_lapsed: Bool = false }
+
+fn Approval.follow(edit self, happening: Happening) {
+  match happening {
+    :time_passes(minutes) => {
+      @clock_age += minutes
+      @real_age += minutes
+    }
+    :clock_is_set(minutes) => @clock_age += minutes
+    :restart => @real_age = @clock_age
+    :override_again => self = Approval {}
+  }
+
+  if @real_age > 15 or not (0 <= @clock_age <= 15) { @has_lapsed = true }
+}
+
+test "however the clock is set, an override can be used until it first lapses, and never after" (
+  _night: u8,
+) {
+  with_overrides(["a"], () => {
+    var approval = Approval {}
+    for _ in 0..6 {
+      happening = random_happening()
+      approval.follow(happening)
+      match happening {
+        :time_passes(minutes) => wait(1m * minutes)
+        :clock_is_set(minutes) => move_clock(1m * minutes)
+        :restart => {
+          if Sim.below(2) == 0 { power_loss() }
+          restart()
+        }
+        :override_again => do_all("lea", ["override acme a again"])
+      }
+
+      // The server has to notice, whether or not anyone asks.
+      match Sim.below(3) {
+        0 => expect shown("OVERRIDE").is_empty() == approval.has_lapsed
+        1 if approval.has_lapsed => expect outcome("ann", "start acme a") == "needs_override"
+        else => wait(1100ms)
+      }
+    }
+
+    expect outcome("ann", "start acme a")
+      == if approval.has_lapsed { "needs_override" } else { "OK" }
   })
 }
