@@ -29,6 +29,8 @@
     plan, once.
 14. With memory or the disk full, anyone who is signed in can still abandon a job and see its
     reversal plan, within the limits that README.md gives.
+15. However the clock is set while the server runs, no step starts on an override that has lapsed, or
+    that's really more than 15 minutes old.
 
 ## Other rules
 - With no crew, steps are taken to be reversed one at a time, so the time to back out is the sum of
@@ -64,7 +66,6 @@
 - Times are whole seconds by the server's clock, when it gets the command. If that's set back by up
   to a minute, a command's time stands still until it catches up, so a start can be refused that
   much before its `start_by`.
-- An override also lapses if the clock is set back by over a minute, to before it was given.
 - An upgrade keeps the overrides that are saved. So one that a version from before rule 7 had kept
   past another step's start is usable for what's left of its 15 minutes.
 - A connection watches one job, the last that it asked for. A slow one skips to the latest screen.

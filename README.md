@@ -58,12 +58,23 @@ work. So someone who is refused a start could add the same work again with short
 that with no override. The time to turn back is then too late by the difference in undo times. The
 log shows who gave the times.
 
+### When an override runs out
+An override lapses once 15 minutes have really passed, or sooner if the clock says that they have. It
+also lapses if the clock is set back to before it was given, and over a minute before the server's
+last change. It then stays lapsed until the lead gives it again, even after a restart. That isn't
+logged or pushed. The server looks at the clock each second, and at each command and screen.
+
+**A restart goes by the clock.** An override that hadn't lapsed gets what the clock says is left of its
+15 minutes, or none if it's dated later than now. So if the clock was set back since it was given, a
+restart can lengthen it by that much. That can even bring back one that ran out while the server was
+stopped or couldn't save.
+
 ## Screens
 | Line | What it says |
 |-|-|
 | `JOB` | The lead, the window's end, and any `crew`. |
 | `STEP` | `waiting`, `ready`, `running`, `finished` or `failed`. `start_by` is the last moment that it can start without an override, or is `override` if it needs one whenever it starts. |
-| `OVERRIDE` | An override that hasn't been used, and when it lapses. |
+| `OVERRIDE` | An override that hasn't been used, and when it lapses. One that has lapsed isn't listed. |
 | `ABANDONED`, `UNDO` | The reversal plan, which replaces the lines above. Work from the top, or with a crew, go by `due`. A step is `running` (finish or fail it first), `waiting`, `ready`, `undoing` or `undone`. |
 | `LAST` | The latest entry in the log. |
 | `STATUS` | `working`, `finished`, `reversing` or `reversed`. `finish` is the projected end of the work or the reversal, and `spare` or `late` compares that with the window. `back_out` is `safe` through `turn_back_by`, and then `too_late`. |
@@ -115,6 +126,7 @@ space is freed.
 - Any other change to an abandoned job takes the size of its whole plan. So one of 50 steps with
   one-line titles can be wholly reversed, if it's alone. A larger one gets its reversal plan, and may
   have to wait for space to tick it all off.
+- The server only sets the reserve aside if the disk has about 21 MB free.
 - Avoid restarting while the disk is full. After a crash or a power loss, and sometimes after a clean
   stop, the store has to copy its data before it takes any change, even an abandon. Its log then says
   how much space to free. Screens and logs can still be read.

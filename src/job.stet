@@ -214,6 +214,8 @@ pub fn Job.abandon(edit self, take decision: Decision) {
   @overrides.clear()
 }
 
+pub fn Job.drop_override(edit self, name: Name) { _ = @overrides.swap_remove(name) }
+
 // An abandon whose reason begins with a step's name may have been meant for just that step. If the
 // job is abandoned already, it's left to `apply` to say so.
 pub fn Job.check_not_meant_for_a_step(self, first_word: Str) {

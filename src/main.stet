@@ -9,6 +9,7 @@ import tasks
 import server/config
 import server/listener
 import server/saved_state
+import ./lapsing
 import ./state { database }
 import ./talk
 
@@ -18,6 +19,8 @@ data Options is cli.Cli {
 }
 
 fn serve(address: net.Address, tokens: config.Tokens, data: Path) {
+  started = lapsing.now()
+  has_resumed = lapsing.resume_overrides(started)
   has_listened = listener.serve(
     address.host,
     address.port,
@@ -25,6 +28,7 @@ fn serve(address: net.Address, tokens: config.Tokens, data: Path) {
     port => Console.line("listening on {address.line_with_port(port)}"),
     connection => talk.handle_connection(edit connection, tokens, data),
     talk.send_goodbye,
+    background: () => lapsing.check_each_second(started, has_resumed),
   )
   if not has_listened { tasks.quit(1) }
 }
@@ -36,7 +40,7 @@ fn main() {
   options = cli.read<Options>("runbook")
   tokens = config.tokens_from_env("TOKENS")
   data: Path = options.data?.path() else "data"
-  with saved_state.Store = database.open_in(data) {
+  with saved_state.Store = database.open_in(data), lapsing.UnsavedLapses = lapsing.Lapses {} {
     database.upkeep().run(() => serve(options.listen, tokens, data))
   }
 }

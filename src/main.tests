@@ -1,4 +1,5 @@
 // These tests run the real main on a simulated network, disk and clock.
+import runtime
 import sim
 import tasks
 import time
@@ -1550,6 +1551,120 @@ test "a restart keeps an override for the rest of its 15 minutes" {
     do_all("ann", ["start acme a"])
     wait_until("01:15:01")
     expect outcome("ann", "start acme b") == "needs_override"
+  })
+}
+
+test "an override's line says when it will really lapse, once the clock has been set" {
+  (step, until) = each((-10m, "01:05:00"), (2m, "01:15:00"))
+  with_overrides(["a"], () => {
+    wait(12m)
+    move_clock(step)
+    expect shown("OVERRIDE") == ["OVERRIDE a by=lea until={until}Z -- agreed"]
+    wait_until(until)
+    wait(1s)
+    expect shown("OVERRIDE").is_empty()
+  })
+}
+
+test "an override lapses once it's really 15 minutes old, even if the clock is set back to hide it" {
+  with_overrides(["a", "b"], () => {
+    wait(15m - 1s)
+    move_clock(-10m)
+    do_all("ann", ["start acme a"])
+    wait(1s)
+    expect outcome("ann", "start acme b") == "needs_override"
+  })
+}
+
+test "a start in time isn't approved by its own lapsed override, so the others lapse too" {
+  with_overrides(["a"], () => {
+    do_all("lea", ["add acme quick 1m 0s", "override acme quick fine"])
+    wait(10m)
+    do_all("lea", ["override acme a again"])
+    wait(6m)
+    move_clock(-4m)
+    do_all("ann", ["start acme quick"])
+    expect outcome("ann", "start acme a") == "needs_override"
+  })
+}
+
+test "a pushed screen leaves out an override that has just lapsed, which isn't news in itself" {
+  with_overrides(["a"], () => {
+    watch("wall")
+    move_clock(1h)
+    sign_in("new", "bo")
+    expect not send("new", "watch acme").contains("OVERRIDE")
+    move_clock(-1h)
+    expect not pushed("wall").contains("JOB ")
+    do_all("ann", ["add acme b 1m 1m"])
+    news = pushed("wall")
+    expect news.contains("\nSTEP b ") and not news.contains("OVERRIDE")
+  })
+}
+
+test "an override that lapses while nothing can be saved stays lapsed, and that's saved later" {
+  with_overrides(["a"], () => {
+    match each(0..3) {
+      0 => fill_disk()
+      1 => set_disk_fault(:full)
+      else => set_disk_fault(:error)
+    }
+
+    expect outcome("ann", "add acme b 1m 1m") is "try_later" | "maybe_saved"
+    move_clock(1h)
+    wait(2s)
+    move_clock(-1h)
+    expect shown("OVERRIDE").is_empty()
+    set_disk_fault(:ok)
+    free_disk()
+    wait(30s)
+    expect outcome("ann", "start acme a") == "needs_override"
+    restart()
+    expect outcome("ann", "start acme a") == "needs_override"
+  })
+}
+
+test "a restart on a full disk keeps an override" {
+  with_overrides(["a"], () => {
+    open_large_job("large", 80)  // The store then has too little room to copy its data.
+    fill_disk()
+    while outcome("lea", "crew large 2") == "OK" {}
+    do_all("ann", ["abandon large enough"])
+    if each(false, true) { power_loss() }
+    restart()
+    expect shown("OVERRIDE").size == 1
+    free_disk()
+    wait(1m)
+    do_all("ann", ["start acme a"])
+  })
+}
+
+test "if the store takes no changes at first, a restart's overrides can be used once it does" {
+  with_overrides(["a"], () => {
+    runtime.simulate_memory_shortage(true)
+    restart()
+    expect outcome("ann", "start acme a") == "needs_override"
+    runtime.simulate_memory_shortage(false)
+    wait(1s)
+    do_all("ann", ["start acme a"])
+  })
+}
+
+test "when an override is given again as its lapse is noticed, the new one stands" {
+  with_overrides(["a"], () => {
+    move_clock(20m)
+    (_, given, started) = simulate(only: [], () => {
+      tasks.all(
+        () => shown("OVERRIDE"),
+        () => outcome("lea", "override acme a again"),
+        () => outcome("ann", "start acme a"),
+      )
+    })
+
+    expect given == "OK" and started is "OK" | "needs_override"
+    restart()
+    expect shown("OVERRIDE")
+      == if started == "OK" { [] } else { ["OVERRIDE a by=lea until=01:35:00Z -- again"] }
   })
 }
 

@@ -1,24 +1,25 @@
 // Writes what clients are shown.
 import time
 import ./forecast
-import ./job { Decision, Job, override_lasts }
+import ./job { Decision, Job }
 import ./plan { Attempt, Step }
 import ./state { Entry, State }
+import ./timer { Now }
 import ./values { Name, Note }
 
 // Everything about a job, from a JOB line to an END line.
-pub fn screen(state: State, name: Name, now: Moment) -> Text {
+pub fn screen(state: State, name: Name, now: Now) -> Text {
   job = state.job(name)
   crew = if job.crew is some(size) { " crew={size}" } else { "" }
   heading = "JOB {name} lead={job.lead} closes={local(job, job.closes)}{crew}\n"
   body = if job.abandoned is some(decision) {
-    reversal_plan(job, decision, now)
+    reversal_plan(job, decision, now.second())
   } else {
-    work_plan(job, now)
+    work_plan(job, now.second()) + overrides(state, name, job, now)
   }
 
   last = if state.latest_entry(name) is some(entry) { "LAST {record(job, entry)}\n" } else { "" }
-  "{heading}{body}{last}{status(name, job, now)}END\n"
+  "{heading}{body}{last}{status(name, job, now.second())}END\n"
 }
 
 fn work_plan(job: Job, now: Moment) -> Text {
@@ -30,9 +31,15 @@ fn work_plan(job: Job, now: Moment) -> Text {
     text.add("STEP {step.name} {work_progress(job, pace, at)} {when}{definition(step)}\n")
   }
 
+  text
+}
+
+fn overrides(state: State, name: Name, job: Job, now: Now) -> Text {
+  var text = ""
   for step, given in job.overrides {
-    until = local(job, given.at + override_lasts)
-    text.add("OVERRIDE {step} by={given.by} until={until}{remark(given.reason)}\n")
+    timer = state.timer(name, step) else continue
+    until = timer.until(now) else continue
+    text.add("OVERRIDE {step} by={given.by} until={local(job, until)}{remark(given.reason)}\n")
   }
 
   text

@@ -4,6 +4,7 @@ import server/store
 import ./job { Action, Decision, Job }
 import ./refusal { Refusal }
 import ./room { Purpose }
+import ./timer { Now, Timer }
 import ./values { Name }
 
 const log_page_size = 200
@@ -17,6 +18,10 @@ pub type State {
   // `State.job` puts the two together.
   abandons: store.Table<Name, Decision> = store.Table(),
   log: store.Table<(Name, Int), Entry> = store.Table(),  // Each job's entries count from 1.
+  // An override in a job counts only while it has a timer that's in force. After that, it's in
+  // `lapses`, so that a restart doesn't resume it. Both are keyed by job and step.
+  timers: store.Table<(Name, Name), Timer, store.Unsaved> = store.Table(),
+  lapses: store.Table<(Name, Name), Bool> = store.Table(),
   changes_while_full: Int = 0,  // How many changes there have been since memory filled.
 }
 
@@ -54,7 +59,7 @@ pub State is saved_state.Stored {
 }
 
 // A job begins empty. A change either leaves it and its log alone, or adds one entry and does just
-// what that says.
+// what that says, though a start may find that its override has lapsed.
 spec fn follows_its_log(before: State, after: State, name: Name) -> Bool {
   added = after.log.count_in(:under(name)) - before.log.count_in(:under(name))
   job = whole_job(after, name) else return added == 0
@@ -67,7 +72,10 @@ spec fn follows_its_log(before: State, after: State, name: Name) -> Bool {
 
   if added == 0 { return identical(job, was) }
   entry = after.log.row((name, after.log.count_in(:under(name)))) else return false
-  added == 1 and identical(replayed(was, entry), some(job))
+  added == 1
+    and (identical(replayed(was, entry), some(job))
+      or (entry.action is :start(step)
+        and identical(replayed(without_override(was, step), entry), some(job))))
 }
 
 spec fn whole_job(state: State, name: Name) -> Job? {
@@ -77,6 +85,11 @@ spec fn whole_job(state: State, name: Name) -> Job? {
 
 fn with_abandon(take job: Job, decision: Decision?) -> Job {
   if decision is some(it) { job.abandon(it) }
+  job
+}
+
+fn without_override(take job: Job, step: Name) -> Job {
+  job.drop_override(step)
   job
 }
 
@@ -125,14 +138,53 @@ pub fn State.use_memory(edit self, purpose: Purpose, is_full: Bool) {
   @changes_while_full = if is_full { @changes_while_full + 1 } else { 0 }
 }
 
-pub fn State.act(edit self, name: Name, user: Str, now: Moment, action: Action) {
+pub fn State.act(edit self, name: Name, user: Str, now: Now, action: Action) {
+  at = now.second()
   var job = @job(name)
-  job.apply(user, now, action)
+  if action is :start(step) and not @is_in_force(name, step, now) { job.drop_override(step) }
+  job.apply(user, at, action)
   if action is :abandon(reason) {
-    @abandons.insert(name, Decision { by: user, at: now, reason })
+    @abandons.insert(name, Decision { by: user, at, reason })
   } else {
     @jobs.put(name, job)
   }
 
-  @log.insert((name, @log_size(name) + 1), Entry { at: now, by: user, action })
+  if action is :override(step, _) {
+    @timers.put((name, step), Timer.start(now))
+    @lapses.remove((name, step))
+  }
+
+  @log.insert((name, @log_size(name) + 1), Entry { at, by: user, action })
+}
+
+// ## Timing overrides
+
+pub fn State.timer(self, name: Name, step: Name) -> Timer? { @timers.get((name, step)) }
+
+fn State.is_in_force(self, name: Name, step: Name, now: Now) -> Bool {
+  @timer(name, step) is some(timer) and timer.is_in_force(now)
+}
+
+pub fn State.timers_of(self, name: Name) -> List<Timer> { @timers.all().under(name).values() }
+
+pub fn State.jobs_with_timers(self) -> Set<Name> { Set.of(@timers.all().map(row => row.key().0)) }
+
+pub fn State.save_lapses(edit self, name: Name, now: Now) {
+  for key in @timers.all().under(name).keys() {
+    if not @is_in_force(key.0, key.1, now) {
+      @timers.remove(key)
+      @lapses.put(key, true)
+    }
+  }
+}
+
+pub fn State.resume_timers(edit self, started: Now) {
+  for row in @jobs.all() {
+    for step, given in row.read(job => copy job.overrides) {
+      key = (row.key(), step)
+      if not @timers.has(key) and not @lapses.has(key) {
+        @timers.insert(key, Timer.resume(given.at, started))
+      }
+    }
+  }
 }

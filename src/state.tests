@@ -1,7 +1,8 @@
+import ./helpers { unset }
 import ./plan { Step }
 
 fn State.add_step(edit self, name: Name) {
-  @act("acme", "lea", Moment.epoch(), :add(Step { name, work_time: 60, undo_time: 60 }, []))
+  @act("acme", "lea", unset(Moment.epoch()), :add(Step { name, work_time: 60, undo_time: 60 }, []))
 }
 
 fn state_with_a_step() -> State {
@@ -28,7 +29,7 @@ test "a job can't change without an entry in its log" {
 }
 
 test "a job can't be abandoned without an entry in its log" {
-  expect is_allowed(state => state.act("acme", "ann", Moment.epoch(), :abandon("enough")))
+  expect is_allowed(state => state.act("acme", "ann", unset(Moment.epoch()), :abandon("enough")))
   expect not is_allowed(state => {
     state.abandons.insert("acme", Decision { by: "ann", at: Moment.epoch(), reason: "enough" })
   })
@@ -38,7 +39,7 @@ test "a job that an earlier version saved as abandoned still is" {
   var state = state_with_a_step()
   _ = state.jobs.update("acme", job => job.apply("ann", Moment.epoch(), :abandon("enough")))
   expect state.is_abandoned("acme") and state.job("acme").abandoned?.by == "ann"
-  expect state.act("acme", "bo", Moment.epoch(), :abandon("again")) fails :abandoned
+  expect state.act("acme", "bo", unset(Moment.epoch()), :abandon("again")) fails :abandoned
 }
 
 test "an entry in the log can't be changed or removed" {

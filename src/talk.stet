@@ -8,11 +8,13 @@ import server/listener
 import server/rules
 import server/slots
 import ./job { Job }
+import ./lapsing
 import ./protocol { Request }
 import ./refusal { Refusal }
 import ./room { Purpose }
 import ./screen
 import ./state { database, State }
+import ./timer { Now }
 import ./values { Name }
 import ./watching { Watcher }
 
@@ -48,7 +50,7 @@ fn next_line(edit connection: listener.Connection, edit watcher: Watcher?) -> Li
   }
 
   loop {
-    news = watching.take_news(database.state()) catch _ { panic("a job is never removed") }
+    news = watching.take_news() catch _ { panic("a job is never removed") }
     connection.send(news)
     connection.mark_idle()
     return watching.read_line_or_news(edit connection, max_line_size) else continue
@@ -79,8 +81,8 @@ fn respond(data: Path, user: Str, request: Request, edit watcher: Watcher?) -> T
   match request {
     :open(name, closing) => change(data, name, (state, now) => {
       job = match closing {
-        :at(moment, utc_offset) => Job(user, moment, utc_offset, now)
-        :after(length) => Job(user, now + length, 0, now)
+        :at(moment, utc_offset) => Job(user, moment, utc_offset, now.second())
+        :after(length) => Job(user, now.second() + length, 0, now.second())
       }
 
       state.open_job(name, job)
@@ -90,7 +92,10 @@ fn respond(data: Path, user: Str, request: Request, edit watcher: Watcher?) -> T
       state.job(name).check_not_meant_for_a_step(first_word)
       state.act(name, user, now, :abandon(reason))
     })
-    :show(name) => "{screen.screen(database.state(), name, whole_seconds(Clock.now()))}OK\n"
+    :show(name) => {
+      lapsing.check_overrides(name)
+      "{screen.screen(database.state(), name, lapsing.now())}OK\n"
+    }
     :watch(name) => {
       watcher = Watcher(database.state(), name)
       "OK\n"
@@ -103,8 +108,9 @@ fn respond(data: Path, user: Str, request: Request, edit watcher: Watcher?) -> T
 fn change(
   data: Path,
   name: Name,
-  apply: pure fn(edit State, Moment) fails Refusal uses nothing,
+  apply: pure fn(edit State, Now) fails Refusal uses nothing,
 ) -> Text fails Refusal {
+  lapsing.check_overrides(name)
   {
     save(name, may_use_reserve: false, apply) catch error.Error(failure) {
       if failure.status != 507 or not database.state().is_abandoned(name) { fail failure }
@@ -126,19 +132,18 @@ fn change(
 fn save(
   name: Name,
   may_use_reserve: Bool,
-  apply: pure fn(edit State, Moment) fails Refusal uses nothing,
+  apply: pure fn(edit State, Now) fails Refusal uses nothing,
 ) {
+  arrived = lapsing.now()
   is_memory_full = not room.has_memory_for_new_work()
   database.change(rules.no_caller(), (state, tx) => {
     was_abandoned = state.is_abandoned(name)
-    apply(edit state, whole_seconds(tx.now))
+    apply(edit state, lapsing.in_change(tx, arrived))
     purpose = room.purpose(was_abandoned, state.is_abandoned(name))
     state.use_memory(purpose, is_memory_full)
     if purpose is :abandoning or may_use_reserve { tx.allow_when_full() }
   })
 }
-
-fn whole_seconds(moment: Moment) -> Moment { moment.round_down(1s) }
 
 fn error_line(refusal: Refusal) -> Text { "ERR {refusal.name} {refusal.message}\n" }
 

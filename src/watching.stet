@@ -4,6 +4,7 @@ import tasks
 import server/listener
 import ./forecast
 import ./job { Job }
+import ./lapsing
 import ./screen
 import ./state { database, State }
 import ./values { Name }
@@ -29,20 +30,22 @@ fn Watcher.is_behind(self, state: State) -> Bool { @shown_log_size != state.log_
 fn Watcher.is_status_due(self) -> Bool { not (@shown_at <= Clock.now() < @status_due) }
 
 // Returns a whole screen if the job has changed, a STATUS line if one is due, or else nothing.
-pub fn Watcher.take_news(edit self, state: State) -> Text {
+pub fn Watcher.take_news(edit self) -> Text {
+  lapsing.check_overrides(@job)
+  state = database.state()
   if not @is_behind(state) and not @is_status_due() { return "" }
-  now = Clock.now().round_down(1s)
+  now = lapsing.now()
 
   // `state.job` makes a copy, so this holds only one at a time.
-  @status_due = now + time_until_status(state.job(@job), now)
+  @status_due = now.second() + time_until_status(state.job(@job), now.second())
   news = if @is_behind(state) {
     screen.screen(state, @job, now)
   } else {
-    screen.status(@job, state.job(@job), now)
+    screen.status(@job, state.job(@job), now.second())
   }
 
   @shown_log_size = state.log_size(@job)
-  @shown_at = now
+  @shown_at = now.second()
   news
 }
 
