@@ -154,10 +154,13 @@ These hold for the plan and the job, whatever is done to them.
 **The override**
 - Without an override from the last 15 minutes, a step starts only if all running work can reach
   its planned end with time left to reverse everything started. A ready step that leaves that time,
-  or has such an override, is never refused, unless the job is abandoned.
+  or has such an override that hasn't lapsed, is never refused, unless the job is abandoned.
+- However the clock is set, a step that's late starts only while its override's timer is running, by
+  a clock that can't be set. A timer runs for 15 minutes from the lead's `override`, or at most that
+  long from a restart, and a restart gives none to an override whose lapse was saved.
 - Only the lead's own command makes an override, and the step's start uses it up.
 - All overrides lapse when a step starts with none of its own in force, or an `add` lengthens the
-  time to reverse. No other command takes one away, except `abandon`.
+  time to reverse. No other command takes away one that's in force, except `abandon`.
 - While an override stands, the time to reverse grows only by the lead's `estimate` or `crew`, or by
   a start that the lead has also overridden.
 - Once a step is in the plan, only the lead's `estimate` changes its times. Only the lead's `crew`
@@ -199,8 +202,9 @@ the times on the screen and the need for an override rest partly on tests.
 
 **What's saved**
 - A job is saved with no steps at first, and is never removed. Each later change adds one entry to
-  its log, and does exactly what that entry says, as that person and at that time. The log is never
-  rewritten. This takes the store's word for how its tables work.
+  its log, and does exactly what that entry says, as that person and at that time, though a start may
+  find that its override has lapsed. The log is never rewritten. This takes the store's word for how
+  its tables work.
 
 The server also checks each change as it runs, and refuses one that would remove a job, rewrite a
 log, or change a job without adding to its log.
@@ -218,6 +222,9 @@ These are only tested:
   error a refusal gives.
 - That an `abandon` which names a step is refused, and that `abandon JOB -- REASON` isn't, whatever
   the steps are called.
+- That an override stays in force for its whole time, how much of that a restart leaves it, and that a
+  lapse is noticed, made final and left off the screens. Random nights, with the clock set and the
+  server restarted, are compared with a model.
 - The text of screens, including the switch to the reversal plan, and when they're pushed. On random
   nights, each screen's `start_by`, `ready` and `waiting` are compared with what the job accepts,
   and its times with the proved ones.
@@ -230,4 +237,5 @@ These are only tested:
 - That people who act at the same time are dealt with one by one.
 - That confirmed changes survive a crash, a power loss or a failed write. A data file that's
   cut short or replaced can lose them, as REVIEWS.md describes.
-- That a small job can be abandoned and reversed on a full disk. NOTES.md has the limits.
+- All that's said above about full memory and a full disk. The disk is simulated. Memory is filled in
+  the built server, and slow/memory.sh does so at the larger sizes.

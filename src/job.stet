@@ -404,6 +404,10 @@ spec fn is_ready(steps: [Step], step: Step) -> Bool {
   }
 }
 
+pub spec fn Job.has_time_to_back_out(self, now: Moment) -> Bool {
+  leaves_time_to_back_out(@plan.steps, undo_micros(@plan, @crew), @closes, now)
+}
+
 spec fn leaves_time_to_back_out(
   steps: [Step],
   to_reverse: Int,

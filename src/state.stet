@@ -84,7 +84,7 @@ spec fn whole_job(state: State, name: Name) -> Job? {
 }
 
 fn with_abandon(take job: Job, decision: Decision?) -> Job {
-  if decision is some(it) { job.abandon(it) }
+  if job.abandoned is none and decision is some(it) { job.abandon(it) }
   job
 }
 
@@ -139,6 +139,25 @@ pub fn State.use_memory(edit self, purpose: Purpose, is_full: Bool) {
 }
 
 pub fn State.act(edit self, name: Name, user: Str, now: Now, action: Action) {
+  // **A late start** needs a timer that's in force. So by the next claim, the override is really no
+  // more than 15 minutes old.
+  claim if succeeds and action is :start(step) {
+    (@jobs.row(name) is some(after) and after.has_time_to_back_out(now.second()))
+      or ((old @timers).row((name, step)) is some(timer)
+        and now.steady <= timer.ends
+        and not now.lapsed.has(timer))
+  }
+
+  // Only the lead's override of a step gives it a timer, or takes its lapse away.
+  claim every key: (Name, Name) {
+    (@timers.row(key) == (old @timers).row(key) and @lapses.row(key) == (old @lapses).row(key))
+      or (key.0 == name
+        and action is :override(step, _)
+        and key.1 == step
+        and (old @jobs).row(name)?.lead == user
+        and @timers.row(key)?.ends == now.steady + 15m)
+  }
+
   at = now.second()
   var job = @job(name)
   if action is :start(step) and not @is_in_force(name, step, now) { job.drop_override(step) }
@@ -170,6 +189,12 @@ pub fn State.timers_of(self, name: Name) -> List<Timer> { @timers.all().under(na
 pub fn State.jobs_with_timers(self) -> Set<Name> { Set.of(@timers.all().map(row => row.key().0)) }
 
 pub fn State.save_lapses(edit self, name: Name, now: Now) {
+  // A timer either stays as it was, or is replaced by a saved lapse.
+  claim every key: (Name, Name) {
+    (@timers.row(key) == (old @timers).row(key) and @lapses.row(key) == (old @lapses).row(key))
+      or (@timers.row(key) is none and @lapses.row(key) is not none)
+  }
+
   for key in @timers.all().under(name).keys() {
     if not @is_in_force(key.0, key.1, now) {
       @timers.remove(key)
@@ -179,6 +204,14 @@ pub fn State.save_lapses(edit self, name: Name, now: Now) {
 }
 
 pub fn State.resume_timers(edit self, started: Now) {
+  // No saved lapse is undone, and no override gets more than 15 minutes from the restart.
+  claim every key: (Name, Name) {
+    @timers.row(key) == (old @timers).row(key)
+      or (@lapses.row(key) is none
+        and @timers.row(key) is some(timer)
+        and timer.ends <= started.steady + 15m)
+  }
+
   for row in @jobs.all() {
     for step, given in row.read(job => copy job.overrides) {
       key = (row.key(), step)
