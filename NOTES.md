@@ -1,11 +1,7 @@
 # Notes
 
 ## Open questions about the spec
-- **Should a finish be taken back while a step that depends on it is running or has finished?** The
-  ticket on failing a finished step makes no exception, but that step would then have started before
-  its prerequisite finished, against rule 1. So the `fail` gets `ERR relied_on`. The team can fail
-  those steps first, from the last one back, and then has to do them again. Until then, the screen
-  goes on saying `finished`.
+None.
 
 ## Rules that must always hold
 1. No step starts before its prerequisites finish. Not even the lead can override that.
@@ -16,7 +12,8 @@
    reversed before the window closes. With a crew, that's if we keep the crew and begin each undo
    when the latest screen says it's due, and it holds even if some end early.
 5. Once the job is abandoned, no step starts, and every screen shows the reversal plan.
-6. What the server has confirmed is never lost, and the record of who did what is never rewritten.
+6. What the server has confirmed is never lost, unless someone cuts short or replaces the data. The
+   record of who did what is never rewritten.
 7. No step starts late on an override that was given before another step started without one.
 8. Anyone who is signed in can turn back a job with `abandon JOB -- REASON`, whatever its steps are
    called.
@@ -43,7 +40,8 @@
   interrupted, the team has to allow for that in its undo time.
 - Anyone who is signed in may abandon a job. That can't be taken back and isn't confirmed first, and
   the reversal plan can't be seen beforehand.
-- Anyone may add a step with any times, and the lead doesn't approve them.
+- Anyone may add a step with any times, and the lead doesn't approve them. With a crew, that may bring
+  `turn_back_by` forward, even to before a running step's end. The screen shows the plan as it is.
 - Until the job is abandoned, anyone may take back a `finish` with `fail`, and the step is then like
   any other that has failed. After that, a `finish` stands, even if it was a mistake. An `undone`
   always does, and lets the next undos go ahead.
@@ -69,6 +67,7 @@
 - An upgrade keeps the overrides that are saved. So one that a version from before rule 7 had kept
   past another step's start is usable for what's left of its 15 minutes.
 - A connection watches one job, the last that it asked for. A slow one skips to the latest screen.
+  One that stops reading may be dropped with no message, after a minute, and has to connect again.
 - A refused command changes nothing. After `ERR maybe_saved` or no reply, look at the job's log.
 - A line is checked before the job is looked at. So an `abandon` whose reason is empty, too long or
   unprintable gets `ERR bad_note`, even if it names a step or the job is abandoned already.

@@ -44,9 +44,9 @@ A request is one line. Its reply ends with a line that begins `OK`, or is `ERR c
 | `estimate JOB STEP TAKES UNDO` | The lead corrects a step's times. |
 | `crew JOB N` | The lead says how many people are working, from 1 to 50, at any time, even after abandoning. The job then has a timetable. Overrides are left alone. |
 | `start JOB STEP`, `finish JOB STEP`, `fail JOB STEP REASON` | Reports the work. A failed step can be started again. |
-| `fail JOB STEP REASON`, after a finish | Takes the finish back, until the job is abandoned. Anyone may do this. The step is then like any other that has failed, and those that were `ready` after it are `waiting` again. The log keeps both reports, and overrides and `turn_back_by` stay as they were. If a step that depends on it is running or has finished, it gets `ERR relied_on`, so fail that one first. |
+| `fail JOB STEP REASON`, after a finish | Takes the finish back, until the job is abandoned. Anyone may do this. The step is then like any other that has failed, and those that were `ready` after it are `waiting` again. The log keeps both reports, and overrides and `turn_back_by` stay as they were. If a step that depends on it is running or has finished, it gets `ERR relied_on`, so fail that one first, or hold back the others as shown below. |
 | `override JOB STEP REASON` | The lead lets a ready step start once in the next 15 minutes, even if it leaves too little time to back out. When any step starts or is retried with no override of its own in force, all of the job's unused overrides lapse, and the lead may give them again. |
-| `abandon JOB [--] REASON` | Turns back the whole job, for good. Without the `--`, a reason whose first word is exactly the name of one of the job's steps gets `ERR names_a_step`. A misspelled step name isn't caught, and abandons the job. After `--`, which isn't part of it, the reason can begin with anything. |
+| `abandon JOB [--] REASON` | Turns back the whole job, for good. Without the `--`, a reason whose first word is exactly the name of one of the job's steps gets `ERR names_a_step`. A name that's misspelled, or has a capital or punctuation added, isn't caught, and abandons the job. After `--`, which isn't part of it, the reason can begin with anything. |
 | `undo JOB STEP`, `undone JOB STEP` | Reports that reversing a step has begun, or is done. |
 | `fail JOB STEP REASON`, during an undo | Reports that the undo has failed. The step is `ready` again in the same place, its whole undo time counts again, and it needs a new `undo`. Anyone may do this, any number of times. |
 | `show JOB` | Sends the screen once. |
@@ -57,6 +57,15 @@ The server believes the times that a new step is given, and can't tell that two 
 work. So someone who is refused a start could add the same work again with shorter times, and start
 that with no override. The time to turn back is then too late by the difference in undo times. The
 log shows who gave the times.
+
+### Holding back steps after a bad finish
+Say that `backup` has finished but was bad, `schema` is running after it, and `purge` is ready after
+it. `fail acme backup` gets `ERR relied_on`, since no step starts before its prerequisites finish. To
+hold back the steps that haven't started, put a new step before them:
+
+    add acme backup2 30m 0s before=purge -- The first file was empty
+
+`purge` is then `waiting` until `backup2` has finished, even if it has an override.
 
 ### When an override runs out
 An override lapses once 15 minutes have really passed, or sooner if the clock says that they have. It
@@ -235,7 +244,7 @@ These are only tested:
 - That at 500 steps, with a crew of 50, a change or a screen takes under a second. Each watcher's
   screen is worked out in turn, so with 50 watching such a job, the last can wait a few seconds.
 - That people who act at the same time are dealt with one by one.
-- That confirmed changes survive a crash, a power loss or a failed write. A data file that's
-  cut short or replaced can lose them, as REVIEWS.md describes.
+- That confirmed changes survive a crash, a power loss or a failed write. They may be lost if
+  someone cuts short or replaces the data.
 - All that's said above about full memory and a full disk. The disk is simulated. Memory is filled in
   the built server, and slow/memory.sh does so at the larger sizes.

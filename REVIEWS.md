@@ -1,5 +1,8 @@
 # Reviews
 
+The bugs below have been fixed, and the owner has settled every other point. README.md and NOTES.md
+give the rules as they are now.
+
 ## 2027-01-07, of 91dd6ac: no bug found
 
 ### What was tried

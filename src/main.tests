@@ -1471,6 +1471,17 @@ test "a finish can't be taken from under a running or finished step, until that 
   })
 }
 
+test "when a finish can't be taken back, a new step holds back those that haven't started" {
+  with_backup_finished(() => {
+    do_all("ann", ["add acme purge 5m 5m after=backup", "start acme schema"])
+    expect outcome("ann", "fail acme backup the file is empty") == "relied_on"
+    if each(false, true) { do_all("lea", ["override acme purge agreed"]) }
+    do_all("ann", ["add acme backup2 30m 0s before=purge -- The first file was empty"])
+    expect shown("STEP purge") == ["STEP purge waiting takes=5m undo=5m after=backup,backup2"]
+    expect outcome("ann", "start acme purge") == "not_ready"
+  })
+}
+
 test "when a finish is taken back as its dependent starts, just one of the two is accepted" {
   with_backup_finished(() => {
     outcomes = simulate(
