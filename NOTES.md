@@ -26,8 +26,8 @@ None.
     plan, once.
 14. With memory or the disk full, anyone who is signed in can still abandon a job and see its
     reversal plan, within the limits that README.md gives.
-15. However the clock is set while the server runs, no step starts on an override that has lapsed, or
-    that's really more than 15 minutes old.
+15. However the clock is set while the server runs, no step starts on an override that has lapsed,
+    or that's really more than 15 minutes old.
 
 ## Other rules
 - With no crew, steps are taken to be reversed one at a time, so the time to back out is the sum of
@@ -40,8 +40,9 @@ None.
   interrupted, the team has to allow for that in its undo time.
 - Anyone who is signed in may abandon a job. That can't be taken back and isn't confirmed first, and
   the reversal plan can't be seen beforehand.
-- Anyone may add a step with any times, and the lead doesn't approve them. With a crew, that may bring
-  `turn_back_by` forward, even to before a running step's end. The screen shows the plan as it is.
+- Anyone may add a step with any times, and the lead doesn't approve them. With a crew, that may
+  bring `turn_back_by` forward, even to before a running step's end. The screen shows the plan as it
+  is.
 - Until the job is abandoned, anyone may take back a `finish` with `fail`, and the step is then like
   any other that has failed. After that, a `finish` stands, even if it was a mistake. An `undone`
   always does, and lets the next undos go ahead.

@@ -60,23 +60,23 @@ log shows who gave the times.
 
 ### Holding back steps after a bad finish
 Say that `backup` has finished but was bad, `schema` is running after it, and `purge` is ready after
-it. `fail acme backup` gets `ERR relied_on`, since no step starts before its prerequisites finish. To
-hold back the steps that haven't started, put a new step before them:
+it. `fail acme backup` gets `ERR relied_on`, since no step starts before its prerequisites finish.
+To hold back the steps that haven't started, put a new step before them:
 
     add acme backup2 30m 0s before=purge -- The first file was empty
 
 `purge` is then `waiting` until `backup2` has finished, even if it has an override.
 
 ### When an override runs out
-An override lapses once 15 minutes have really passed, or sooner if the clock says that they have. It
-also lapses if the clock is set back to before it was given, and over a minute before the server's
-last change. It then stays lapsed until the lead gives it again, even after a restart. That isn't
-logged or pushed. The server looks at the clock each second, and at each command and screen.
+An override lapses once 15 minutes have really passed, or sooner if the clock says that they have.
+It also lapses if the clock is set back to before it was given, and over a minute before the
+server's last change. It then stays lapsed until the lead gives it again, even after a restart. That
+isn't logged or pushed. The server looks at the clock each second, and at each command and screen.
 
-**A restart goes by the clock.** An override that hadn't lapsed gets what the clock says is left of its
-15 minutes, or none if it's dated later than now. So if the clock was set back since it was given, a
-restart can lengthen it by that much. That can even bring back one that ran out while the server was
-stopped or couldn't save.
+**A restart goes by the clock.** An override that hadn't lapsed gets what the clock says is left of
+its 15 minutes, or none if it's dated later than now. So if the clock was set back since it was
+given, a restart can lengthen it by that much. That can even bring back one that ran out while the
+server was stopped or couldn't save.
 
 ## Screens
 | Line | What it says |
@@ -114,8 +114,8 @@ advice: no `start` or `undo` is refused for being out of turn, or because everyo
 | The reversal plan | It's listed by longest chain first, undone steps included. |
 
 ## When memory or the disk is full
-Abandoning comes first, then other changes to abandoned jobs, and then new work. A change that there's
-no room for gets `ERR try_later`.
+Abandoning comes first, then other changes to abandoned jobs, and then new work. A change that
+there's no room for gets `ERR try_later`.
 
 **Memory** is limited by `STET_MEMORY`, as in `STET_MEMORY=256M`, or else by the machine. It's full
 once the jobs and logs come within 8 MB of 70% of that. New work is then refused, and abandoned jobs
@@ -130,15 +130,15 @@ can have 5,000 more changes between them. Abandons count toward those, but don't
 **The disk** has a reserve of about 650 KB, which new work can't use, and which is filled again once
 space is freed.
 - The last 100 KB is kept for abandoning. An abandon takes under 1 KB, however large the job, so
-  that's room for at least 100. If another program keeps taking whatever space comes free, each takes
-  about 12 KB, and there's room for at least 7.
+  that's room for at least 100. If another program keeps taking whatever space comes free, each
+  takes about 12 KB, and there's room for at least 7.
 - Any other change to an abandoned job takes the size of its whole plan. So one of 50 steps with
-  one-line titles can be wholly reversed, if it's alone. A larger one gets its reversal plan, and may
-  have to wait for space to tick it all off.
+  one-line titles can be wholly reversed, if it's alone. A larger one gets its reversal plan, and
+  may have to wait for space to tick it all off.
 - The server only sets the reserve aside if the disk has about 21 MB free.
-- Avoid restarting while the disk is full. After a crash or a power loss, and sometimes after a clean
-  stop, the store has to copy its data before it takes any change, even an abandon. Its log then says
-  how much space to free. Screens and logs can still be read.
+- Avoid restarting while the disk is full. Even after a clean stop, the store may have to copy its
+  data before it takes any change, including an abandon. Its log then says how much space to free.
+  Screens and logs can still be read.
 
 NOTES.md has the finer rules.
 
@@ -161,12 +161,15 @@ These hold for the plan and the job, whatever is done to them.
   the prerequisites, the estimates and the assumptions in NOTES.md.
 
 **The override**
+
+These are proved of the overrides that are left once any that have run out are dropped. Deciding
+which have is only tested, apart from the second point.
 - Without an override from the last 15 minutes, a step starts only if all running work can reach
   its planned end with time left to reverse everything started. A ready step that leaves that time,
   or has such an override that hasn't lapsed, is never refused, unless the job is abandoned.
 - However the clock is set, a step that's late starts only while its override's timer is running, by
-  a clock that can't be set. A timer runs for 15 minutes from the lead's `override`, or at most that
-  long from a restart, and a restart gives none to an override whose lapse was saved.
+  a clock that can't be set. A timer runs for at most 15 minutes from the lead's `override` or from
+  a restart, and a restart gives none to an override whose lapse was saved.
 - Only the lead's own command makes an override, and the step's start uses it up.
 - All overrides lapse when a step starts with none of its own in force, or an `add` lengthens the
   time to reverse. No other command takes away one that's in force, except `abandon`.
@@ -211,9 +214,9 @@ the times on the screen and the need for an override rest partly on tests.
 
 **What's saved**
 - A job is saved with no steps at first, and is never removed. Each later change adds one entry to
-  its log, and does exactly what that entry says, as that person and at that time, though a start may
-  find that its override has lapsed. The log is never rewritten. This takes the store's word for how
-  its tables work.
+  its log, and does exactly what that entry says, as that person and at that time, though a start
+  may find that its override has lapsed. The log is never rewritten. This takes the store's word for
+  how its tables work.
 
 The server also checks each change as it runs, and refuses one that would remove a job, rewrite a
 log, or change a job without adding to its log.
@@ -231,8 +234,8 @@ These are only tested:
   error a refusal gives.
 - That an `abandon` which names a step is refused, and that `abandon JOB -- REASON` isn't, whatever
   the steps are called.
-- That an override stays in force for its whole time, how much of that a restart leaves it, and that a
-  lapse is noticed, made final and left off the screens. Random nights, with the clock set and the
+- That an override stays in force for its whole time, how much of that a restart leaves it, and that
+  a lapse is noticed, made final and left off the screens. Random nights, with the clock set and the
   server restarted, are compared with a model.
 - The text of screens, including the switch to the reversal plan, and when they're pushed. On random
   nights, each screen's `start_by`, `ready` and `waiting` are compared with what the job accepts,
@@ -246,5 +249,5 @@ These are only tested:
 - That people who act at the same time are dealt with one by one.
 - That confirmed changes survive a crash, a power loss or a failed write. They may be lost if
   someone cuts short or replaces the data.
-- All that's said above about full memory and a full disk. The disk is simulated. Memory is filled in
-  the built server, and slow/memory.sh does so at the larger sizes.
+- All that's said above about full memory and a full disk. The disk is simulated. Memory is filled
+  in the built server, and slow/memory.sh does so at the larger sizes.

@@ -22,8 +22,7 @@ pub fn now() -> Now {
   Now { clock: Clock.now(), steady: Clock.monotonic(), lapsed: UnsavedLapses.all() }
 }
 
-// Brings `earlier` up to the time of a change, which stands still if the clock is set back a
-// little.
+// Moves `earlier` on to a change's time, which stands still if the clock is set back a little.
 pub fn in_change(tx: saved_state.Tx, earlier: Now) -> Now {
   Now { ..earlier, clock: tx.now, steady: Clock.monotonic() }
 }
@@ -34,12 +33,11 @@ pub fn check_overrides(name: Name) {
   seen = now()
   lapsed = database.state().timers_of(name).filter(timer => not timer.is_in_force(seen))
   if lapsed.is_empty() { return }
-  database.change(
-    rules.no_caller(),
-    (state, tx) => state.save_lapses(name, in_change(tx, seen)),
-  ) catch _ {
-    UnsavedLapses.add(lapsed, seen.steady)
-  }  // The next check tries to save them again.
+  database.change(rules.no_caller(), (state, tx) => {
+    state.save_lapses(name, in_change(tx, seen))
+  }) catch _ {
+    UnsavedLapses.add(lapsed, seen.steady)  // The next check tries to save them again.
+  }
 }
 
 // Gives a timer to each saved override that hasn't lapsed. Returns false if the store refuses.

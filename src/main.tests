@@ -388,6 +388,8 @@ test "a command's time stands still if the clock is set back a little, but follo
     set_clock("01:00:00")
     do_all("lea", ["override acme a agreed", "override acme b agreed"])
     set_clock("00:59:10")
+    wait(each(0s, 5s))
+    expect shown("OVERRIDE").size == 2
     do_all("ann", ["start acme a"])
     expect shown("LAST") == ["LAST 01:00:00Z ann start a"]
 

@@ -18,8 +18,7 @@ pub fn purpose(was_abandoned: Bool, is_abandoned: Bool) -> Purpose {
 // largest job and show it.
 const memory_kept = 8 << 20
 
-// That's enough to reverse the largest job three times over, and their log entries take up 2 MB at
-// most.
+// This many can reverse the largest job three times over, and add about 2 MB to the logs at most.
 const max_changes_while_full = 5_000
 
 pub fn has_memory_for_new_work() -> Bool { config.has_memory_for_growth(memory_kept) }

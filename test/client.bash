@@ -1,4 +1,4 @@
-# Starts the built server and talks to it, for the scripts here. The test runner sets PROGRAM and PORT.
+# Starts the built server and talks to it. The test runner sets PROGRAM and PORT.
 set -e
 trap 'kill "$pid" 2> /dev/null || true' EXIT
 export TOKENS=lea:lea-0123456789abcdef

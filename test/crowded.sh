@@ -1,5 +1,5 @@
 #!/bin/bash
-# However memory was used up, every job can be abandoned, and each of its screens switches. $1 is the
+# However memory was used up, every job can be abandoned, and its screens switch. $1 is the
 # memory limit. The costliest job has $2 steps, $3 watchers, and a crew of $4 if that's given.
 source "$(dirname "$0")/client.bash"
 export STET_MEMORY=${1:-32M}
