@@ -1715,6 +1715,7 @@ test "however the clock is set, an override can be used until it first lapses, a
   _night: u8,
 ) {
   with_overrides(["a"], () => {
+    do_all("lea", ["estimate acme a 24h 1m"])  // It's then late, however far back the clock goes.
     var approval = Approval {}
     for _ in 0..6 {
       happening = random_happening()
