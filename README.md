@@ -74,7 +74,7 @@ server's last change. It then stays lapsed until the lead gives it again, even a
 isn't logged or pushed. The server looks at the clock each second, and at each command and screen.
 
 **A restart goes by the clock.** An override that hadn't lapsed gets what the clock says is left of
-its 15 minutes, or none if it's dated later than now. So if the clock was set back since it was
+its 15 minutes, or none if it's dated over a minute ahead. So if the clock was set back since it was
 given, a restart can lengthen it by that much. That can even bring back one that ran out while the
 server was stopped or couldn't save.
 
@@ -206,9 +206,9 @@ the times on the screen and the need for an override rest partly on tests.
 - If the reversal is projected to end within the window, its finish gets no later while the crew
   begins each undo when it's due, and none overruns or fails. Running steps may stop, and undos may
   end early.
-- While there's a margin, no step is due after the last moment that it can start without an override.
-  The margin doesn't shrink while the crew starts each step when it's due, and none overruns or
-  fails. Steps may finish early.
+- While there's a margin, no step is due after the last moment that it can start without an
+  override. The margin doesn't shrink while the crew starts each step when it's due, and none
+  overruns or fails. Steps may finish early.
 - Those promises about the finish and the margin are proved one move at a time. They suppose that
   nobody adds a step, corrects an estimate, takes back a finish or changes the crew.
 

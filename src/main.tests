@@ -1567,6 +1567,28 @@ test "a restart keeps an override for the rest of its 15 minutes" {
   })
 }
 
+test "a restart keeps an override if the clock is up to a minute behind it, but not if it's more" {
+  (clock, answer) = each(("00:59:10", "OK"), ("00:58:50", "needs_override"))
+  with_overrides(["a"], () => {
+    scenarios.kill()
+    set_clock(clock)
+    restart()
+    wait(each(0s, 2m))
+    expect outcome("ann", "start acme a") == answer
+  })
+}
+
+test "an override that's given while a command's time stands still is kept by a restart" {
+  with_overrides(["a"], () => {
+    wait(16m)
+    move_clock(-2m)
+    do_all("lea", ["override acme a again"])
+    restart()
+    expect shown("OVERRIDE").size == 1
+    do_all("ann", ["start acme a"])
+  })
+}
+
 test "an override's line says when it will really lapse, once the clock has been set" {
   (step, until) = each((-10m, "01:05:00"), (2m, "01:15:00"))
   with_overrides(["a"], () => {

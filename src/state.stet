@@ -158,9 +158,15 @@ pub fn State.act(edit self, name: Name, user: Str, now: Now, action: Action) {
         and @timers.row(key)?.ends == now.steady + 15m)
   }
 
-  at = now.second()
-  var job = @job(name)
-  if action is :start(step) and not @is_in_force(name, step, now) { job.drop_override(step) }
+  var job = @job(name), at = now.second()
+  if action is :start(step) {
+    if @timer(name, step) is some(timer) and timer.is_in_force(now) {
+      at = max(at, timer.given_at)  // The clock may be a little behind after a restart.
+    } else {
+      job.drop_override(step)
+    }
+  }
+
   job.apply(user, at, action)
   if action is :abandon(reason) {
     @abandons.insert(name, Decision { by: user, at, reason })
@@ -180,10 +186,6 @@ pub fn State.act(edit self, name: Name, user: Str, now: Now, action: Action) {
 
 pub fn State.timer(self, name: Name, step: Name) -> Timer? { @timers.get((name, step)) }
 
-fn State.is_in_force(self, name: Name, step: Name, now: Now) -> Bool {
-  @timer(name, step) is some(timer) and timer.is_in_force(now)
-}
-
 pub fn State.timers_of(self, name: Name) -> List<Timer> { @timers.all().under(name).values() }
 
 pub fn State.jobs_with_timers(self) -> Set<Name> { Set.of(@timers.all().map(row => row.key().0)) }
@@ -196,7 +198,7 @@ pub fn State.save_lapses(edit self, name: Name, now: Now) {
   }
 
   for key in @timers.all().under(name).keys() {
-    if not @is_in_force(key.0, key.1, now) {
+    if @timers.get(key) is some(timer) and not timer.is_in_force(now) {
       @timers.remove(key)
       @lapses.put(key, true)
     }
