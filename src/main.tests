@@ -21,14 +21,16 @@ fn set_clock(time_of_day: Str) { move_clock(time_until(time_of_day)) }
 
 fn wait_until(time_of_day: Str) { wait(time_until(time_of_day)) }
 
-// Sends a line on the named connection, which stays open, and returns what arrives.
-fn send(connection: Str, line: Str) -> Text {
+// Sends a line on the named connection, which stays open, and returns what arrives. Each line takes
+// a moment, so where the exact time matters, `at` sets the clock to that time of day first.
+fn send(connection: Str, line: Str, at: Str? = none) -> Text {
+  if at is some(time_of_day) { set_clock(time_of_day) }
   write_bytes(connection, "{line}\n", 10s).bytes().utf8_lossy().trim_end()
 }
 
 // Returns "OK", or the word after "ERR".
-fn outcome(connection: Str, line: Str) -> Text {
-  reply = send(connection, line)
+fn outcome(connection: Str, line: Str, at: Str? = none) -> Text {
+  reply = send(connection, line, at)
   match reply.words().list() {
     ["ERR", word, ..] => word
     else => reply
@@ -52,8 +54,8 @@ fn with_job_until(closes: Str, scene: fn()) {
 
 fn with_job(scene: fn()) { with_job_until("06:00:00", scene) }
 
-fn do_all(connection: Str, lines: [Str]) {
-  for line in lines { expect (line, send(connection, line)) == (line, "OK") }
+fn do_all(connection: Str, lines: [Str], at: Str? = none) {
+  for line in lines { expect (line, send(connection, line, at)) == (line, "OK") }
 }
 
 // As `with_job`, with a plan that takes two hours, and one hour to reverse.
@@ -70,8 +72,8 @@ fn with_plan(scene: fn()) {
 }
 
 // Returns the lines of acme's screen that begin with `prefix`, without their dates.
-fn shown(prefix: Str, connection: Str = "bo") -> List<Text> {
-  lines_with(prefix, send(connection, "show acme"))
+fn shown(prefix: Str, connection: Str = "bo", at: Str? = none) -> List<Text> {
+  lines_with(prefix, send(connection, "show acme", at))
 }
 
 fn lines_with(prefix: Str, text: Str) -> List<Text> {
@@ -264,7 +266,9 @@ test "when there's time to back out of one step but not two, only one of three a
   })
 }
 
-fn status() -> Text { shown("STATUS").join("\n").trim_prefix("STATUS acme ") }
+fn status(at: Str? = none) -> Text {
+  shown("STATUS", at: at).join("\n").trim_prefix("STATUS acme ")
+}
 
 test "the projected finish follows the longest chain of what's left" {
   with_plan(() => {
@@ -1047,19 +1051,6 @@ test "whatever fails, a confirmed start is in the reversal plan, and its overrid
 
 // ## With a crew
 
-// Each line takes a moment, so these two set the clock before each.
-fn do_at(time_of_day: Str, lines: [Str]) {
-  for line in lines {
-    set_clock(time_of_day)
-    do_all("lea", [line])
-  }
-}
-
-fn shown_at(time_of_day: Str, prefix: Str) -> List<Text> {
-  set_clock(time_of_day)
-  shown(prefix)
-}
-
 // A database and three web servers, in a two-hour window.
 fn with_web_plan(scene: fn()) {
   with_job_until("02:00:00", () => {
@@ -1078,13 +1069,13 @@ test "only the lead says how many are working, and that's pushed, logged and sav
     for line in ["crew acme", "crew acme 2 3"] { expect outcome("lea", line) == "bad_arguments" }
     expect outcome("lea", "crew other 2") == "no_such_job"
     expect outcome("ann", "crew acme 2") == "not_lead"
-    expect shown_at("00:00:00", "STATUS")[0].contains(" finish=00:50:00Z ")
+    expect shown("STATUS", at: "00:00:00")[0].contains(" finish=00:50:00Z ")
     expect not ["crew", "due", "margin", "short"].any(
       word => send("bo", "show acme").contains(word)
     )
 
     watch("wall")
-    do_at("00:00:00", ["crew acme 2"])
+    do_all("lea", ["crew acme 2"], at: "00:00:00")
     news = pushed("wall")
     expect lines_with("JOB", news) == ["JOB acme lead=lea closes=02:00:00Z crew=2"]
     expect lines_with("LAST", news) == ["LAST 00:00:00Z lea crew 2"]
@@ -1120,8 +1111,8 @@ test "a crew's reversal plan has the longest chain first, counting steps that ne
 
 // The STEP or UNDO lines in order, each as its name and the hour and minute that it's due, if it
 // is.
-fn due_at(time_of_day: Str) -> Text {
-  lines = shown_at(time_of_day, "STEP") + shown_at(time_of_day, "UNDO")
+fn due_times(at: Str) -> Text {
+  lines = shown("STEP", at: at) + shown("UNDO", at: at)
   lines
     .map(line => {
       name = line.words().list()[1]
@@ -1131,81 +1122,84 @@ fn due_at(time_of_day: Str) -> Text {
     .join(", ")
 }
 
-fn status_at(time_of_day: Str) -> Text {
-  set_clock(time_of_day)
-  status()
-}
-
 test "a step is due once its prerequisites have ended and someone is free" {
   with_web_plan(() => {
-    do_at("00:00:00", ["crew acme 2"])
-    expect due_at("00:00:00") == "schema 00:00, web1 00:30, web2 00:30, web3 00:50"
-    expect status_at("00:00:00").contains(" finish=01:10:00Z spare=50m ")
-    do_at("00:05:00", ["start acme schema"])
-    expect due_at("00:10:00") == "schema, web1 00:35, web2 00:35, web3 00:55"
+    do_all("lea", ["crew acme 2"], at: "00:00:00")
+    expect due_times(at: "00:00:00") == "schema 00:00, web1 00:30, web2 00:30, web3 00:50"
+    expect status(at: "00:00:00").contains(" finish=01:10:00Z spare=50m ")
+    do_all("lea", ["start acme schema"], at: "00:05:00")
+    expect due_times(at: "00:10:00") == "schema, web1 00:35, web2 00:35, web3 00:55"
   })
 }
 
 test "the longest chain is due first, but steps may start out of turn, or with everyone busy" {
   with_job(() => {
-    do_at("00:00:00", [
-      "crew acme 2",
-      "add acme notify 10m 5m",
-      "add acme dns 10m 25m",
-      "add acme stop 5m 30m",
-      "add acme schema 40m 0s after=stop",
-    ])
-    expect due_at("00:00:00") == "notify 00:05, dns 00:15, stop 00:00, schema 00:05"
-    expect status_at("00:00:00").contains(" finish=00:45:00Z ")
-    expect status_at("00:00:00").ends_with(" margin=4h45m")
-    do_at("00:00:00", ["start acme stop", "start acme notify", "start acme dns"])
-    expect due_at("00:00:00") == "notify, dns, stop, schema 00:10"
-    expect status_at("00:00:00").contains(" finish=00:50:00Z ")
+    do_all(
+      "lea",
+      [
+        "crew acme 2",
+        "add acme notify 10m 5m",
+        "add acme dns 10m 25m",
+        "add acme stop 5m 30m",
+        "add acme schema 40m 0s after=stop",
+      ],
+      at: "00:00:00",
+    )
+    expect due_times(at: "00:00:00") == "notify 00:05, dns 00:15, stop 00:00, schema 00:05"
+    expect status(at: "00:00:00").contains(" finish=00:45:00Z ")
+    expect status(at: "00:00:00").ends_with(" margin=4h45m")
+    do_all("lea", ["start acme stop", "start acme notify", "start acme dns"], at: "00:00:00")
+    expect due_times(at: "00:00:00") == "notify, dns, stop, schema 00:10"
+    expect status(at: "00:00:00").contains(" finish=00:50:00Z ")
 
-    do_at("00:04:00", ["fail acme stop it won't"])
-    expect due_at("00:04:00") == "notify, dns, stop 00:10, schema 00:15"
+    do_all("lea", ["fail acme stop it won't"], at: "00:04:00")
+    expect due_times(at: "00:04:00") == "notify, dns, stop 00:10, schema 00:15"
   })
 }
 
 // A crew of two start three steps, all of which have overrun by 00:20.
 fn start_three_steps_with_two() {
-  do_at("00:00:00", [
-    "crew acme 2",
-    "add acme stop 5m 30m",
-    "add acme schema 40m 0s after=stop",
-    "add acme dns 10m 25m",
-    "add acme notify 15m 5m",
-    "start acme stop",
-    "start acme dns",
-    "start acme notify",
-  ])
+  do_all(
+    "lea",
+    [
+      "crew acme 2",
+      "add acme stop 5m 30m",
+      "add acme schema 40m 0s after=stop",
+      "add acme dns 10m 25m",
+      "add acme notify 15m 5m",
+      "start acme stop",
+      "start acme dns",
+      "start acme notify",
+    ],
+    at: "00:00:00",
+  )
 }
 
 test "a step that has overrun holds its person only until now" {
   with_job(() => {
     start_three_steps_with_two()
-    expect due_at("00:20:00") == "stop, schema 00:20, dns, notify"
-    expect status_at("00:20:00").contains(" finish=01:00:00Z ")
+    expect due_times(at: "00:20:00") == "stop, schema 00:20, dns, notify"
+    expect status(at: "00:20:00").contains(" finish=01:00:00Z ")
   })
 }
 
 test "on backing out, a running step holds nobody, and its undo is due like any other" {
   with_job(() => {
     start_three_steps_with_two()
-    do_at("00:20:00", ["finish acme stop", "start acme schema", "abandon acme enough"])
-    expect shown_at("00:20:00", "UNDO") == [
+    do_all("lea", ["finish acme stop", "start acme schema", "abandon acme enough"], at: "00:20:00")
+    expect shown("UNDO", at: "00:20:00") == [
       "UNDO schema running by=lea since=00:20:00Z due=00:20:00Z takes=0s",
       "UNDO stop waiting due=00:20:00Z takes=30m",
       "UNDO dns running by=lea since=00:00:00Z due=00:20:00Z takes=25m",
       "UNDO notify running by=lea since=00:00:00Z due=00:45:00Z takes=5m",
     ]
-    expect status_at("00:20:00") == "reversing now=00:20:00Z finish=00:50:00Z spare=5h10m"
+    expect status(at: "00:20:00") == "reversing now=00:20:00Z finish=00:50:00Z spare=5h10m"
   })
 }
 
 fn start_two_web_servers() {
-  do_at("00:00:00", ["start acme schema"])
-  do_at("00:30:00", ["finish acme schema", "start acme web1", "start acme web2"])
+  do_all("lea", ["start acme schema"], at: "00:00:00")
+  do_all("lea", ["finish acme schema", "start acme web1", "start acme web2"], at: "00:30:00")
 }
 
 test "with no crew, there's no time to back out of a third web server" {
@@ -1217,31 +1211,31 @@ test "with no crew, there's no time to back out of a third web server" {
 
 test "the time to back out follows the crew, all through the work and its reversal" {
   with_web_plan(() => {
-    do_at("00:00:00", ["crew acme 3"])
+    do_all("lea", ["crew acme 3"], at: "00:00:00")
     start_two_web_servers()
     expect status().contains(" turn_back_by=01:10:00Z ")
-    expect shown_at("00:30:00", "STEP web3")
+    expect shown("STEP web3", at: "00:30:00")
       == ["STEP web3 ready start_by=00:50:00Z due=00:30:00Z takes=20m undo=20m after=schema"]
-    do_at("00:30:00", ["start acme web3"])
+    do_all("lea", ["start acme web3"], at: "00:30:00")
 
     head = "working now=00:35:00Z finish=00:50:00Z spare=1h10m"
-    do_at("00:35:00", ["crew acme 1"])
-    expect status_at("00:35:00") == "{head} turn_back_by=00:30:00Z back_out=too_late short=20m"
-    do_at("00:35:00", ["crew acme 2"])
-    expect status_at("00:35:00") == "{head} turn_back_by=00:50:00Z back_out=safe margin=0s"
+    do_all("lea", ["crew acme 1"], at: "00:35:00")
+    expect status(at: "00:35:00") == "{head} turn_back_by=00:30:00Z back_out=too_late short=20m"
+    do_all("lea", ["crew acme 2"], at: "00:35:00")
+    expect status(at: "00:35:00") == "{head} turn_back_by=00:50:00Z back_out=safe margin=0s"
 
-    do_at("00:50:00", ["finish acme web1", "finish acme web2", "finish acme web3"])
-    expect status_at("00:50:00") == "finished now=00:50:00Z turn_back_by=00:50:00Z back_out=safe"
-    do_at("00:50:00", ["abandon acme enough"])
-    expect due_at("00:50:00") == "web3 00:50, web2 00:50, web1 01:10, schema 01:30"
-    expect status_at("00:50:00") == "reversing now=00:50:00Z finish=02:00:00Z spare=0s"
+    do_all("lea", ["finish acme web1", "finish acme web2", "finish acme web3"], at: "00:50:00")
+    expect status(at: "00:50:00") == "finished now=00:50:00Z turn_back_by=00:50:00Z back_out=safe"
+    do_all("lea", ["abandon acme enough"], at: "00:50:00")
+    expect due_times(at: "00:50:00") == "web3 00:50, web2 00:50, web1 01:10, schema 01:30"
+    expect status(at: "00:50:00") == "reversing now=00:50:00Z finish=02:00:00Z spare=0s"
 
-    do_at("00:50:00", ["undo acme web3", "undo acme web2"])
-    do_at("01:05:00", ["fail acme web3 it crashed"])
-    expect due_at("01:05:00") == "web3 01:05, web2, web1 01:10, schema 01:30"
-    do_at("01:05:00", ["crew acme 3"])
-    expect due_at("01:05:00") == "web3 01:05, web2, web1 01:05, schema 01:25"
-    expect status_at("01:05:00").ends_with(" spare=5m")
+    do_all("lea", ["undo acme web3", "undo acme web2"], at: "00:50:00")
+    do_all("lea", ["fail acme web3 it crashed"], at: "01:05:00")
+    expect due_times(at: "01:05:00") == "web3 01:05, web2, web1 01:10, schema 01:30"
+    do_all("lea", ["crew acme 3"], at: "01:05:00")
+    expect due_times(at: "01:05:00") == "web3 01:05, web2, web1 01:05, schema 01:25"
+    expect status(at: "01:05:00").ends_with(" spare=5m")
   })
 }
 
@@ -1278,8 +1272,8 @@ test "before any step starts, the status says whether there's time to do it all 
   )
 
   with_web_plan(() => {
-    do_at("00:00:00", ["crew acme {crew}"])
-    expect status_at("00:00:00")
+    do_all("lea", ["crew acme {crew}"], at: "00:00:00")
+    expect status(at: "00:00:00")
       == "working now=00:00:00Z finish={finish} turn_back_by=02:00:00Z back_out=safe {margin}"
   })
 }
@@ -1287,67 +1281,69 @@ test "before any step starts, the status says whether there's time to do it all 
 test "an empty job's margin is the rest of its window" {
   with_job(() => {
     do_all("lea", ["crew acme 2"])
-    expect status_at("01:00:00").ends_with(" margin=5h")
-    expect status_at("06:00:01").ends_with(" short=1s")
+    expect status(at: "01:00:00").ends_with(" margin=5h")
+    expect status(at: "06:00:01").ends_with(" short=1s")
   })
 }
 
 test "overrides outlast a change of crew, but not a new step that makes backing out take longer" {
   with_job_until("02:00:00", () => {
-    do_at("00:00:00", [
-      "crew acme 2",
-      "add acme db 10m 30m",
-      "add acme app 10m 30m",
-      "add acme big 100m 0s",
-      "start acme db",
-      "finish acme db",
-      "start acme app",
-      "fail acme app oops",
-    ])
+    do_all(
+      "lea",
+      [
+        "crew acme 2",
+        "add acme db 10m 30m",
+        "add acme app 10m 30m",
+        "add acme big 100m 0s",
+        "start acme db",
+        "finish acme db",
+        "start acme app",
+        "fail acme app oops",
+      ],
+      at: "00:00:00",
+    )
     expect status().contains(" turn_back_by=01:30:00Z ")
-    do_at("00:00:00", ["override acme big agreed", "crew acme 1", "crew acme 3"])
+    do_all("lea", ["override acme big agreed", "crew acme 1", "crew acme 3"], at: "00:00:00")
     do_all("ann", ["add acme note 1m 0s", "add acme look 1m 5m before=app"])
     expect shown("OVERRIDE") == ["OVERRIDE big by=lea until=00:15:00Z -- agreed"]
 
     do_all("ann", ["add acme fix 5m 5m after=db before=app"])
-    expect status_at("00:00:00").contains(" turn_back_by=01:00:00Z ")
+    expect status(at: "00:00:00").contains(" turn_back_by=01:00:00Z ")
     expect shown("OVERRIDE").is_empty()
     expect outcome("ann", "start acme big") == "needs_override"
-    do_at("00:00:00", ["abandon acme enough"])
-    expect due_at("00:00:00") == "app 00:00, db 00:30"
+    do_all("lea", ["abandon acme enough"], at: "00:00:00")
+    expect due_times(at: "00:00:00") == "app 00:00, db 00:30"
   })
 }
 
 // ## Taking back a finish
 
-// Each line takes a moment, so this sets the clock first.
-fn outcome_at(time_of_day: Str, connection: Str, line: Str) -> Text {
-  set_clock(time_of_day)
-  outcome(connection, line)
-}
-
 fn ann_does(step: Str, from: Str, until: Str) {
-  expect outcome_at(from, "ann", "start acme {step}") == "OK"
-  expect outcome_at(until, "ann", "finish acme {step}") == "OK"
+  expect outcome("ann", "start acme {step}", at: from) == "OK"
+  expect outcome("ann", "finish acme {step}", at: until) == "OK"
 }
 
 // Ann has reported the backup as finished at 00:30, and the schema depends on it.
 fn with_backup_finished(scene: fn()) {
   with_job(() => {
-    do_at("00:00:00", ["add acme backup 30m 10m", "add acme schema 1h 40m after=backup"])
+    do_all(
+      "lea",
+      ["add acme backup 30m 10m", "add acme schema 1h 40m after=backup"],
+      at: "00:00:00",
+    )
     ann_does("backup", "00:00:00", "00:30:00")
     scene()
   })
 }
 
 fn bo_fails_the_backup() {
-  expect outcome_at("00:35:00", "bo", "fail acme backup the file is empty") == "OK"
+  expect outcome("bo", "fail acme backup the file is empty", at: "00:35:00") == "OK"
 }
 
 test "failing a finished step takes the finish back, and that's pushed, logged and saved" {
   with_backup_finished(() => {
-    expect shown_at("00:35:00", "STEP schema ready ").size == 1
-    expect status_at("00:35:00")
+    expect shown("STEP schema ready ", at: "00:35:00").size == 1
+    expect status(at: "00:35:00")
       == "working now=00:35:00Z finish=01:35:00Z spare=4h25m turn_back_by=05:50:00Z back_out=safe"
     expect outcome("bo", "fail acme backup") == "bad_arguments"
 
@@ -1388,9 +1384,9 @@ test "a step whose finish was taken back holds up its dependents until it's done
     expect outcome("ann", "start acme schema") == "not_ready"
 
     ann_does("backup", "00:40:00", "01:10:00")
-    expect shown_at("01:10:00", "STEP schema")
+    expect shown("STEP schema", at: "01:10:00")
       == ["STEP schema ready start_by=04:10:00Z takes=1h undo=40m after=backup"]
-    expect status_at("01:10:00").contains(" finish=02:10:00Z spare=3h50m turn_back_by=05:50:00Z ")
+    expect status(at: "01:10:00").contains(" finish=02:10:00Z spare=3h50m turn_back_by=05:50:00Z ")
   })
 }
 
@@ -1398,12 +1394,12 @@ test "a finished job is working again once a finish is taken back, and a late re
   with_backup_finished(() => {
     ann_does("schema", "00:30:00", "01:30:00")
     expect status().starts_with("finished ")
-    expect outcome_at("04:11:00", "bo", "fail acme schema an index is missing") == "OK"
+    expect outcome("bo", "fail acme schema an index is missing", at: "04:11:00") == "OK"
     expect shown("STEP") == [
       "STEP backup finished takes=30m undo=10m",
       "STEP schema failed start_by=04:10:00Z takes=1h undo=40m after=backup",
     ]
-    expect status_at("04:11:00")
+    expect status(at: "04:11:00")
       == "working now=04:11:00Z finish=05:11:00Z spare=49m turn_back_by=05:10:00Z back_out=safe"
 
     expect outcome("ann", "start acme schema") == "needs_override"
@@ -1414,18 +1410,18 @@ test "a finished job is working again once a finish is taken back, and a late re
 
 test "the timetable and the margin count in full a step whose finish was taken back" {
   with_backup_finished(() => {
-    do_at("00:35:00", ["add acme dns 20m 5m", "crew acme 2"])
-    expect status_at("00:35:00").ends_with(" margin=3h35m")
+    do_all("lea", ["add acme dns 20m 5m", "crew acme 2"], at: "00:35:00")
+    expect status(at: "00:35:00").ends_with(" margin=3h35m")
     bo_fails_the_backup()
-    expect due_at("00:35:00") == "backup 00:35, schema 01:05, dns 01:05"
-    expect status_at("00:35:00").contains(" finish=02:05:00Z ")
-    expect status_at("00:35:00").ends_with(" margin=3h5m")
+    expect due_times(at: "00:35:00") == "backup 00:35, schema 01:05, dns 01:05"
+    expect status(at: "00:35:00").contains(" finish=02:05:00Z ")
+    expect status(at: "00:35:00").ends_with(" margin=3h5m")
   })
 }
 
 test "taking back a finish leaves overrides alone" {
   with_backup_finished(() => {
-    do_at("00:30:00", ["add acme big 6h 0s", "override acme big agreed"])
+    do_all("lea", ["add acme big 6h 0s", "override acme big agreed"], at: "00:30:00")
     bo_fails_the_backup()
     expect shown("OVERRIDE") == ["OVERRIDE big by=lea until=00:45:00Z -- agreed"]
     do_all("ann", ["start acme big"])
@@ -1435,16 +1431,16 @@ test "taking back a finish leaves overrides alone" {
 test "a step whose finish was taken back is still in the reversal plan, once" {
   with_backup_finished(() => {
     bo_fails_the_backup()
-    do_at("00:40:00", ["abandon acme enough"])
+    do_all("lea", ["abandon acme enough"], at: "00:40:00")
     expect shown("UNDO") == ["UNDO backup ready takes=10m"]
-    expect status_at("00:40:00") == "reversing now=00:40:00Z finish=00:50:00Z spare=5h10m"
+    expect status(at: "00:40:00") == "reversing now=00:40:00Z finish=00:50:00Z spare=5h10m"
   })
 }
 
 test "once the job is abandoned, a finish stands, and so does an undone" {
   with_backup_finished(() => {
     for lines in [["abandon acme enough"][..], ["undo acme backup", "undone acme backup"][..]] {
-      do_at("00:35:00", lines)
+      do_all("lea", lines, at: "00:35:00")
       before = screen_and_log("bo")
       expect outcome("bo", "fail acme backup the file is empty") == "not_running"
       expect screen_and_log("bo") == before
@@ -1520,7 +1516,10 @@ test "when two people take back a finish as the job is abandoned, at most one of
 fn with_overrides(steps: [Str], scene: fn()) {
   with_job(() => {
     for step in steps { do_all("ann", ["add acme {step} 7h 1m"]) }
-    for step in steps { do_at("01:00:00", ["override acme {step} agreed"]) }
+    for step in steps {
+      do_all("lea", ["override acme {step} agreed"], at: "01:00:00")
+    }
+
     scene()
   })
 }
