@@ -72,8 +72,8 @@ fn with_plan(scene: fn()) {
 }
 
 // Returns the lines of acme's screen that begin with `prefix`, without their dates.
-fn shown(prefix: Str, connection: Str = "bo", at: Str? = none) -> List<Text> {
-  lines_with(prefix, send(connection, "show acme", at))
+fn shown(prefix: Str, at: Str? = none) -> List<Text> {
+  lines_with(prefix, send("bo", "show acme", at))
 }
 
 fn lines_with(prefix: Str, text: Str) -> List<Text> {
@@ -167,16 +167,14 @@ test "a mistyped line is refused, and only one that's too long ends the connecti
 
 test "a job survives a power failure" {
   with_job(() => {
-    power_loss()
-    start([])
-    sign_in("later", "bo")
-    expect shown("JOB", "later") == ["JOB acme lead=lea closes=06:00:00Z"]
+    restart(after: :power_loss)
+    expect shown("JOB") == ["JOB acme lead=lea closes=06:00:00Z"]
   })
 }
 
 test "every kind of change is still on the screen and in the log after a power failure" {
   with_plan(() => {
-    for turn, line in [
+    for line in [
       "estimate acme backup 7h 1m",
       "override acme backup agreed",
       "start acme backup",
@@ -188,21 +186,18 @@ test "every kind of change is still on the screen and in the log after a power f
       "undo acme backup",
       "undone acme backup",
     ] {
-      sign_in("before{turn}", "lea")
-      do_all("before{turn}", [line])
-      saved = screen_and_log("before{turn}")
-      power_loss()
-      start([])
-      sign_in("after{turn}", "bo")
-      expect screen_and_log("after{turn}") == saved
+      do_all("lea", [line])
+      saved = screen_and_log()
+      restart(after: :power_loss)
+      expect screen_and_log() == saved
     }
   })
 }
 
 // Leaves out the STATUS line, which changes with the time.
-fn screen_and_log(connection: Str) -> List<Text> {
-  shown("", connection).filter(line => not line.starts_with("STATUS "))
-    + lines_with("LOG", send(connection, "log acme"))
+fn screen_and_log() -> List<Text> {
+  shown("").filter(line => not line.starts_with("STATUS "))
+    + lines_with("LOG", send("bo", "log acme"))
 }
 
 test "a shutdown doesn't wait for idle clients or watchers" {
@@ -343,12 +338,10 @@ test "an override lapses when another step starts without one, and the lead can 
     expect outcome("ann", "start acme schema") == "needs_override"
     expect shown("OVERRIDE").is_empty()
 
-    power_loss()
-    start([])
-    sign_in("later", "lea")
-    expect outcome("later", "start acme schema") == "needs_override"
-    do_all("later", ["override acme schema even so", "start acme schema"])
-    log = lines_with("LOG", send("later", "log acme"))
+    restart(after: :power_loss)
+    expect outcome("lea", "start acme schema") == "needs_override"
+    do_all("lea", ["override acme schema even so", "start acme schema"])
+    log = lines_with("LOG", send("lea", "log acme"))
     expect log.filter_map(line => line.cut_text(" lea override ").1)
       == ["schema -- close", "schema -- even so"]
   })
@@ -423,13 +416,13 @@ test "an abandoned job shows the reversal plan in place of the steps" {
 test "an abandon that names a step is refused, unless its reason follows --" {
   with_job(() => {
     do_all("ann", ["add acme schema 1h 40m", "start acme schema"])
-    before = screen_and_log("bo")
+    before = screen_and_log()
     expect outcome("ann", "abandon acme schema") == "names_a_step"
     reply = send("ann", "abandon acme schema took too long")
     expect reply.starts_with("ERR names_a_step ")
     expect reply.contains("the whole job") and reply.contains("abandon JOB -- REASON")
     expect outcome("ann", "abandon acme --") == "bad_note"
-    expect screen_and_log("bo") == before
+    expect screen_and_log() == before
 
     set_clock("01:10:00")
     do_all("bo", ["abandon acme -- schema took too long"])
@@ -457,14 +450,14 @@ test "no line about one step turns back the job, and -- always does, whatever th
     do_all("ann", ["add acme first 1m 1m"])
     for line in night {
       do_all("ann", [line])
-      before = screen_and_log("bo")
+      before = screen_and_log()
       for user in ["lea", "ann"] {
         for rest in [step, "{step} is stuck", "{step} -- is stuck", " \t{step} \r"] {
           expect (rest, outcome(user, "abandon acme {rest}")) == (rest, "names_a_step")
         }
       }
 
-      expect screen_and_log("bo") == before
+      expect screen_and_log() == before
     }
 
     set_clock("01:10:00")
@@ -567,16 +560,14 @@ test "an undo that fails is ready again, counts in full, and still holds up its 
       "END",
     ]
 
-    power_loss()
-    start([])
-    sign_in("later", "bo")
-    expect outcome("later", "undo acme stop") == "still_needed"
-    expect outcome("later", "undone acme schema") == "not_undoing"
-    expect outcome("later", "fail acme schema again") == "not_running"
-    do_all("later", ["undo acme schema", "undone acme schema"])
-    expect outcome("later", "fail acme schema again") == "not_running"
-    do_all("later", ["undo acme stop", "undone acme stop"])
-    expect shown("STATUS acme reversed ", "later").size == 1
+    restart(after: :power_loss)
+    expect outcome("bo", "undo acme stop") == "still_needed"
+    expect outcome("bo", "undone acme schema") == "not_undoing"
+    expect outcome("bo", "fail acme schema again") == "not_running"
+    do_all("bo", ["undo acme schema", "undone acme schema"])
+    expect outcome("bo", "fail acme schema again") == "not_running"
+    do_all("bo", ["undo acme stop", "undone acme stop"])
+    expect shown("STATUS acme reversed ").size == 1
   })
 }
 
@@ -885,10 +876,8 @@ test "whenever the disk fills, a team that works down the reversal plan is never
     }
 
     while next_in_reversal() is some(line) { do_all("ann", [line]) }
-    power_loss()
-    start([])
-    sign_in("later", "bo")
-    expect shown("STATUS acme reversed ", "later").size == 1
+    restart(after: :power_loss)
+    expect shown("STATUS acme reversed ").size == 1
   })
 }
 
@@ -1009,8 +998,11 @@ test "whatever is done on a full disk, jobs of any size can still be abandoned, 
   })
 }
 
-// Starts the server again, after a clean stop if it's running. Lea, Ann and Bo then sign in again.
-fn restart() {
+type Stop = clean_stop | power_loss
+
+// Stops the server if it's running, and starts it again. Lea, Ann and Bo then sign in again.
+fn restart(after: Stop = :clean_stop) {
+  if after is :power_loss { power_loss() }
   start([])
   for user in ["lea", "ann", "bo"] {
     close(user)
@@ -1033,16 +1025,14 @@ test "whatever fails, a confirmed start is in the reversal plan, and its overrid
       (outcome("lea", "override acme a agreed"), outcome("ann", "start acme a"))
     })
 
-    sign_in("later", "bo")
-    do_all("later", ["abandon acme the server restarted"])
-    power_loss()
-    start([])
+    sign_in("afterward", "bo")
+    do_all("afterward", ["abandon acme the server restarted"])
+    restart(after: :power_loss)
 
-    sign_in("last", "bo")
-    log = send("last", "log acme")
+    log = send("bo", "log acme")
     has_override = log.contains(" lea override a -- agreed\n")
     has_start = log.contains(" ann start a\n")
-    expect has_start == (shown("UNDO a ", "last").size == 1)
+    expect has_start == (shown("UNDO a ").size == 1)
     if overridden == "OK" or has_start { expect has_override }
     if started == "OK" { expect has_start }
     if started == "try_later" { expect not has_start }
@@ -1080,11 +1070,9 @@ test "only the lead says how many are working, and that's pushed, logged and sav
     expect lines_with("JOB", news) == ["JOB acme lead=lea closes=02:00:00Z crew=2"]
     expect lines_with("LAST", news) == ["LAST 00:00:00Z lea crew 2"]
 
-    power_loss()
-    start([])
-    sign_in("later", "bo")
+    restart(after: :power_loss)
     set_clock("00:00:00")
-    expect send("later", "show acme") == "{news}OK"
+    expect send("bo", "show acme") == "{news}OK"
   })
 }
 
@@ -1366,12 +1354,10 @@ test "failing a finished step takes the finish back, and that's pushed, logged a
       "LOG 5 00:35:00Z bo fail backup -- the file is empty",
     ]
 
-    power_loss()
-    start([])
-    sign_in("later", "bo")
+    restart(after: :power_loss)
     set_clock("00:35:00")
-    expect send("later", "show acme") == "{news}OK"
-    expect send("later", "log acme 2") == log
+    expect send("bo", "show acme") == "{news}OK"
+    expect send("bo", "log acme 2") == log
   })
 }
 
@@ -1441,9 +1427,9 @@ test "once the job is abandoned, a finish stands, and so does an undone" {
   with_backup_finished(() => {
     for lines in [["abandon acme enough"][..], ["undo acme backup", "undone acme backup"][..]] {
       do_all("lea", lines, at: "00:35:00")
-      before = screen_and_log("bo")
+      before = screen_and_log()
       expect outcome("bo", "fail acme backup the file is empty") == "not_running"
-      expect screen_and_log("bo") == before
+      expect screen_and_log() == before
     }
   })
 }
@@ -1451,12 +1437,12 @@ test "once the job is abandoned, a finish stands, and so does an undone" {
 test "a finish can't be taken from under a running or finished step, until that one is failed" {
   with_backup_finished(() => {
     do_all("ann", ["start acme schema", "finish acme schema"][..each(1, 2)])
-    before = screen_and_log("bo")
+    before = screen_and_log()
     for user in ["bo", "lea"] {
       expect outcome(user, "fail acme backup the file is empty") == "relied_on"
     }
 
-    expect screen_and_log("bo") == before
+    expect screen_and_log() == before
     do_all("bo", ["fail acme schema it had no backup", "fail acme backup the file is empty"])
     expect shown("STEP") == [
       "STEP backup failed start_by=04:40:00Z takes=30m undo=10m",
@@ -1553,8 +1539,7 @@ test "an override that has run out stays lapsed when the clock is set back" {
 test "a restart keeps an override for the rest of its 15 minutes" {
   with_overrides(["a", "b"], () => {
     wait(5m)
-    if each(false, true) { power_loss() }
-    restart()
+    restart(after: each(Stop.all))
     expect shown("OVERRIDE") == [
       "OVERRIDE a by=lea until=01:15:00Z -- agreed",
       "OVERRIDE b by=lea until=01:15:00Z -- agreed",
@@ -1664,8 +1649,7 @@ test "a restart on a full disk keeps an override" {
     fill_disk()
     while outcome("lea", "crew large 2") == "OK" {}
     do_all("ann", ["abandon large enough"])
-    if each(false, true) { power_loss() }
-    restart()
+    restart(after: each(Stop.all))
     expect shown("OVERRIDE").size == 1
     free_disk()
     wait(1m)
@@ -1744,10 +1728,7 @@ test "however the clock is set, an override can be used until it first lapses, a
       match happening {
         :time_passes(minutes) => wait(1m * minutes)
         :clock_is_set(minutes) => move_clock(1m * minutes)
-        :restart => {
-          if Sim.below(2) == 0 { power_loss() }
-          restart()
-        }
+        :restart => restart(after: sim.one_of(Stop.all))
         :override_again => do_all("lea", ["override acme a again"])
       }
 
