@@ -4,81 +4,15 @@ import sim
 import tasks
 import time
 import server/scenarios {
-  checkpoint, close, count_writes_containing, move_clock, power_loss, send_sigterm, set_disk_fault,
-  start, wait, write_bytes,
+  checkpoint, count_writes_containing, move_clock, send_sigterm, set_disk_fault, wait, write_bytes,
+}
+import ./scenes/helpers {
+  ann_does, bo_fails_the_backup, do_all, due_times, fill_disk, free_disk, lines_with,
+  open_large_job, outcome, pushed, restart, screen_and_log, send, set_clock, shown, sign_in, status,
+  Stop, wait_until, watch, with_backup_finished, with_job, with_job_until, with_plan, with_web_plan,
 }
 
 with scenarios
-
-const tokens = "TOKENS=lea:lea-0123456789abcdef,ann:ann-0123456789abcdef,bo:bo-0123456789abcdef"
-
-// How long it is until a time of day in UTC, such as "01:30:00", on the night of these tests.
-fn time_until(time_of_day: Str) -> Duration {
-  (time.parse("2030-01-31T{time_of_day}Z") else panic("not a time of day")) - Clock.now()
-}
-
-fn set_clock(time_of_day: Str) { move_clock(time_until(time_of_day)) }
-
-fn wait_until(time_of_day: Str) { wait(time_until(time_of_day)) }
-
-// Sends a line on the named connection, which stays open, and returns what arrives. Each line takes
-// a moment, so where the exact time matters, `at` sets the clock to that time of day first.
-fn send(connection: Str, line: Str, at: Str? = none) -> Text {
-  if at is some(time_of_day) { set_clock(time_of_day) }
-  write_bytes(connection, "{line}\n", 10s).bytes().utf8_lossy().trim_end()
-}
-
-// Returns "OK", or the word after "ERR".
-fn outcome(connection: Str, line: Str, at: Str? = none) -> Text {
-  reply = send(connection, line, at)
-  match reply.words().list() {
-    ["ERR", word, ..] => word
-    else => reply
-  }
-}
-
-fn sign_in(connection: Str, user: Str) {
-  expect send(connection, "hello {user}-0123456789abcdef") == "OK {user}"
-}
-
-// Runs `scene` at midnight. Lea, Ann and Bo each have a connection of that name, and Lea leads the
-// job acme, whose window closes at this time of day.
-fn with_job_until(closes: Str, scene: fn()) {
-  scenarios.run(main, settings: ["--listen", "127.0.0.1:8090", tokens], () => {
-    for user in ["lea", "ann", "bo"] { sign_in(user, user) }
-    set_clock("00:00:00")
-    expect send("lea", "open acme 2030-01-31T{closes}Z") == "OK"
-    scene()
-  })
-}
-
-fn with_job(scene: fn()) { with_job_until("06:00:00", scene) }
-
-fn do_all(connection: Str, lines: [Str], at: Str? = none) {
-  for line in lines { expect (line, send(connection, line, at)) == (line, "OK") }
-}
-
-// As `with_job`, with a plan that takes two hours, and one hour to reverse.
-fn with_plan(scene: fn()) {
-  with_job(() => {
-    do_all("lea", [
-      "add acme backup 30m 0s -- Back up the database",
-      "add acme schema 1h 40m after=backup",
-      "add acme app 20m 15m after=backup",
-      "add acme switch 30m 5m after=schema,app",
-    ])
-    scene()
-  })
-}
-
-// Returns the lines of acme's screen that begin with `prefix`, without their dates.
-fn shown(prefix: Str, at: Str? = none) -> List<Text> {
-  lines_with(prefix, send("bo", "show acme", at))
-}
-
-fn lines_with(prefix: Str, text: Str) -> List<Text> {
-  text.lines().filter(line => line.starts_with(prefix)).map(line => line.replace("2030-01-31T", ""))
-}
 
 test "a client that doesn't begin with a valid token is disconnected, and runs nothing" {
   with_job(() => {
@@ -194,12 +128,6 @@ test "every kind of change is still on the screen and in the log after a power f
   })
 }
 
-// Leaves out the STATUS line, which changes with the time.
-fn screen_and_log() -> List<Text> {
-  shown("").filter(line => not line.starts_with("STATUS "))
-    + lines_with("LOG", send("bo", "log acme"))
-}
-
 test "a shutdown doesn't wait for idle clients or watchers" {
   with_job(() => {
     watch("screen")
@@ -259,10 +187,6 @@ test "when there's time to back out of one step but not two, only one of three a
       simulate(only: [], () => tasks.map(users, user => outcome(user, "start acme {user}")))
     expect outcomes.sorted() == ["OK", "needs_override", "needs_override"]
   })
-}
-
-fn status(at: Str? = none) -> Text {
-  shown("STATUS", at: at).join("\n").trim_prefix("STATUS acme ")
 }
 
 test "the projected finish follows the longest chain of what's left" {
@@ -629,15 +553,6 @@ test "the log records who did what, and leaves out what was refused and other jo
   })
 }
 
-// Opens a connection that watches acme, and reads its first screen.
-fn watch(connection: Str) {
-  sign_in(connection, "bo")
-  expect send(connection, "watch acme").starts_with("OK\nJOB acme ")
-}
-
-// Returns what has been pushed to a connection, or is within a second.
-fn pushed(connection: Str) -> Text { write_bytes(connection, "", 1s).bytes().utf8_lossy() }
-
 test "each change is pushed to every watcher, and abandoning switches all of their screens" {
   with_plan(() => {
     screens = ["wall", "laptop"]
@@ -823,11 +738,6 @@ test "a change that can't be saved is refused, and no screen shows it" {
   })
 }
 
-// Unlike `set_disk_fault(:full)`, this lets the store use the room that it has kept in reserve.
-fn fill_disk() {
-  scenarios.main_host().edit_disk(disk => { disk.free_bytes = 0 })
-}
-
 test "a full disk stops new work, but the job can be abandoned, and its screens switch" {
   with_plan(() => {
     do_all("ann", ["start acme backup", "finish acme backup"])
@@ -879,10 +789,6 @@ test "whenever the disk fills, a team that works down the reversal plan is never
     restart(after: :power_loss)
     expect shown("STATUS acme reversed ").size == 1
   })
-}
-
-fn free_disk() {
-  scenarios.main_host().edit_disk(disk => { disk.free_bytes = 1_000_000_000 })
 }
 
 test "an abandon is accepted even as other changes find that the disk is full" {
@@ -946,18 +852,6 @@ test "on a full disk, ticking off a large job's reversal doesn't stop another be
   })
 }
 
-// Its steps have the longest names and titles, and up to 50 prerequisites. The first is running.
-fn open_large_job(job: Str, size: Int) {
-  steps = List.filled_by(size, n => n.zero_pad(32))
-  do_all("lea", ["open {job} 6h"])
-  for at, step in steps {
-    after = if at == 0 { "" } else { "after={steps[..at].last_items(50).join(",")}" }
-    do_all("lea", ["add {job} {step} 1m 1m {after} -- {"x".repeat(200)}"])
-  }
-
-  do_all("lea", ["start {job} {steps[0]}"])
-}
-
 test "whatever is done on a full disk, jobs of any size can still be abandoned, as README.md says" {
   size = each(10, 70)
   has_rival = each(false, true)  // Another program takes whatever space comes free.
@@ -998,18 +892,6 @@ test "whatever is done on a full disk, jobs of any size can still be abandoned, 
   })
 }
 
-type Stop = clean_stop | power_loss
-
-// Stops the server if it's running, and starts it again. Lea, Ann and Bo then sign in again.
-fn restart(after: Stop = :clean_stop) {
-  if after is :power_loss { power_loss() }
-  start([])
-  for user in ["lea", "ann", "bo"] {
-    close(user)
-    sign_in(user, user)
-  }
-}
-
 test "a change that was written but couldn't be synced isn't said to have changed nothing" {
   with_plan(() => {
     set_disk_fault(:error)
@@ -1040,15 +922,6 @@ test "whatever fails, a confirmed start is in the reversal plan, and its overrid
 }
 
 // ## With a crew
-
-// A database and three web servers, in a two-hour window.
-fn with_web_plan(scene: fn()) {
-  with_job_until("02:00:00", () => {
-    do_all("lea", ["add acme schema 30m 30m"])
-    for n in 1..=3 { do_all("lea", ["add acme web{n} 20m 20m after=schema"]) }
-    scene()
-  })
-}
 
 test "only the lead says how many are working, and that's pushed, logged and saved" {
   with_web_plan(() => {
@@ -1095,19 +968,6 @@ test "a crew's reversal plan has the longest chain first, counting steps that ne
     do_all("lea", ["crew acme 1"])
     expect shown("UNDO").map(line => line[..6]) == ["UNDO b", "UNDO a", "UNDO c"]
   })
-}
-
-// The STEP or UNDO lines in order, each as its name and the hour and minute that it's due, if it
-// is.
-fn due_times(at: Str) -> Text {
-  lines = shown("STEP", at: at) + shown("UNDO", at: at)
-  lines
-    .map(line => {
-      name = line.words().list()[1]
-      rest = line.cut_text(" due=").1 else return "{name}"
-      "{name} {rest.cut_text(":00Z takes=").0}"
-    })
-    .join(", ")
 }
 
 test "a step is due once its prerequisites have ended and someone is free" {
@@ -1305,28 +1165,6 @@ test "overrides outlast a change of crew, but not a new step that makes backing 
 }
 
 // ## Taking back a finish
-
-fn ann_does(step: Str, from: Str, until: Str) {
-  expect outcome("ann", "start acme {step}", at: from) == "OK"
-  expect outcome("ann", "finish acme {step}", at: until) == "OK"
-}
-
-// Ann has reported the backup as finished at 00:30, and the schema depends on it.
-fn with_backup_finished(scene: fn()) {
-  with_job(() => {
-    do_all(
-      "lea",
-      ["add acme backup 30m 10m", "add acme schema 1h 40m after=backup"],
-      at: "00:00:00",
-    )
-    ann_does("backup", "00:00:00", "00:30:00")
-    scene()
-  })
-}
-
-fn bo_fails_the_backup() {
-  expect outcome("bo", "fail acme backup the file is empty", at: "00:35:00") == "OK"
-}
 
 test "failing a finished step takes the finish back, and that's pushed, logged and saved" {
   with_backup_finished(() => {
