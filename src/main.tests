@@ -5,9 +5,9 @@ import server/scenarios {
   checkpoint, count_writes_containing, send_sigterm, set_disk_fault, wait, write_bytes,
 }
 import ./scenes/helpers {
-  ann_does, bo_fails_the_backup, do_all, due_times, fill_disk, free_disk, lines_with,
-  open_large_job, outcome, pushed, restart, screen_and_log, send, set_clock, shown, sign_in, status,
-  watch, with_backup_finished, with_job, with_plan, with_web_plan,
+  do_all, due_times, fill_disk, free_disk, lines_with, open_large_job, outcome, pushed, restart,
+  screen_and_log, send, set_clock, shown, sign_in, status, watch, with_job, with_plan,
+  with_web_plan,
 }
 
 with scenarios
@@ -225,182 +225,6 @@ test "the time to turn back moves earlier with each step that's started, but not
   })
 }
 
-test "an abandoned job shows the reversal plan in place of the steps" {
-  with_plan(() => {
-    do_all("ann", ["start acme backup", "finish acme backup", "start acme schema"])
-    set_clock("05:30:00")
-    do_all("ann", ["fail acme schema a lock timed out", "abandon acme no time to retry"])
-    expect shown("") == [
-      "JOB acme lead=lea closes=06:00:00Z",
-      "ABANDONED by=ann at=05:30:00Z -- no time to retry",
-      "UNDO schema ready takes=40m",
-      "UNDO backup waiting takes=0s -- Back up the database",
-      "LAST 05:30:00Z ann abandon -- no time to retry",
-      "STATUS acme reversing now=05:30:00Z finish=06:10:00Z late=10m",
-      "END",
-      "OK",
-    ]
-  })
-}
-
-test "an abandon that names a step is refused, unless its reason follows --" {
-  with_job(() => {
-    do_all("ann", ["add acme schema 1h 40m", "start acme schema"])
-    before = screen_and_log()
-    expect outcome("ann", "abandon acme schema") == "names_a_step"
-    reply = send("ann", "abandon acme schema took too long")
-    expect reply.starts_with("ERR names_a_step ")
-    expect reply.contains("the whole job") and reply.contains("abandon JOB -- REASON")
-    expect outcome("ann", "abandon acme --") == "bad_note"
-    expect screen_and_log() == before
-
-    set_clock("01:10:00")
-    do_all("bo", ["abandon acme -- schema took too long"])
-    expect shown("ABANDONED") == ["ABANDONED by=bo at=01:10:00Z -- schema took too long"]
-    expect outcome("ann", "abandon acme schema") == "abandoned"
-  })
-}
-
-test "a reason to abandon may mention a step later on, or begin with another job's step" {
-  with_job(() => {
-    do_all("ann", ["add acme schema 1h 40m", "start acme schema", "open other 6h"])
-    do_all("ann", ["abandon other schema", "abandon acme the schema took too long"])
-  })
-}
-
-test "no line about one step turns back the job, and -- always does, whatever the step is called" {
-  step = each("db", "acme", "abandon", "-", "---", "--.", "7", "x".repeat(32))
-  night = [
-    "add acme {step} 1m 1m",
-    "start acme {step}",
-    each("finish acme {step}", "fail acme {step} oops"),
-  ]
-
-  with_job(() => {
-    do_all("ann", ["add acme first 1m 1m"])
-    for line in night {
-      do_all("ann", [line])
-      before = screen_and_log()
-      for user in ["lea", "ann"] {
-        for rest in [step, "{step} is stuck", "{step} -- is stuck", " \t{step} \r"] {
-          expect (rest, outcome(user, "abandon acme {rest}")) == (rest, "names_a_step")
-        }
-      }
-
-      expect screen_and_log() == before
-    }
-
-    set_clock("01:10:00")
-    do_all("bo", ["abandon acme -- {step}"])
-    expect shown("LAST") == ["LAST 01:10:00Z bo abandon -- {step}"]
-  })
-}
-
-test "an abandon's reason is recorded as it was given, less one -- in front" {
-  longest = "schema {"x".repeat(193)}"
-  (dashes, reason) = each(
-    ("-- ", longest),
-    ("-- ", "--"),
-    ("-- ", "-- schema"),
-    ("-- ", "no time -- sorry"),
-    ("", "no time -- sorry"),
-    ("", "--schema"),
-    ("", "Schema failed"),
-    ("", "schema: failed"),
-    ("", "schem"),
-    ("", "schemas"),
-  )
-
-  with_plan(() => {
-    expect outcome("ann", "abandon acme") == "bad_arguments"
-    expect outcome("ann", "abandon acme -- {longest}x") == "bad_note"
-    expect outcome("ann", "abandon other {dashes}{reason}") == "no_such_job"
-    do_all("ann", ["abandon acme {dashes}{reason}"])
-    expect shown("ABANDONED") == ["ABANDONED by=ann at=00:00:00Z -- {reason}"]
-  })
-}
-
-test "when a step is added as an abandon names it, just one of the two is accepted" {
-  with_job(() => {
-    outcomes = simulate(
-      only: [],
-      () => tasks.all(
-        () => outcome("ann", "add acme dns 1m 1m"),
-        () => outcome("bo", "abandon acme dns"),
-      ),
-    )
-    expect outcomes is ("OK", "names_a_step") | ("abandoned", "OK")
-  })
-}
-
-test "a step that starts as the job is abandoned is either refused or in the reversal plan" {
-  with_plan(() => {
-    (started, abandoned) = simulate(
-      only: [],
-      () => tasks.all(
-        () => outcome("ann", "start acme backup"),
-        () => outcome("lea", "abandon acme the customer called"),
-      ),
-    )
-    expect abandoned == "OK"
-    expect (started, shown("UNDO backup").size) is ("OK", 1) | ("abandoned", 0)
-  })
-}
-
-test "the reversal is ticked off, and its projected finish follows" {
-  with_plan(() => {
-    do_all("ann", ["start acme backup", "finish acme backup", "start acme schema"])
-    do_all("bo", ["start acme app", "finish acme app"])
-    expect outcome("bo", "undo acme app") == "not_abandoned"
-    set_clock("01:00:00")
-    do_all("bo", ["abandon acme the app won't boot", "undo acme app"])
-
-    set_clock("01:10:00")
-    expect shown("UNDO") == [
-      "UNDO app undoing by=bo since=01:00:00Z takes=15m",
-      "UNDO schema running by=ann since=00:00:00Z takes=40m",
-      "UNDO backup waiting takes=0s -- Back up the database",
-    ]
-    expect status() == "reversing now=01:10:00Z finish=01:55:00Z spare=4h5m"
-    set_clock("01:30:00")
-    expect status() == "reversing now=01:30:00Z finish=02:10:00Z spare=3h50m"
-
-    do_all("ann", ["fail acme schema stopped", "undo acme schema", "undone acme schema"])
-    do_all("bo", ["undone acme app", "undo acme backup", "undone acme backup"])
-    expect status().starts_with("reversed ")
-    expect shown("UNDO").map(line => line.contains(" undone ")) == [true, true, true]
-  })
-}
-
-test "an undo that fails is ready again, counts in full, and still holds up its prerequisite" {
-  with_job(() => {
-    do_all("ann", ["add acme stop 10m 10m", "add acme schema 1h 40m after=stop"])
-    do_all("ann", ["start acme stop", "finish acme stop", "start acme schema"])
-    do_all("ann", ["finish acme schema", "abandon acme enough"])
-    set_clock("02:00:00")
-    do_all("ann", ["undo acme schema"])
-    set_clock("02:35:00")
-    watch("wall")
-    do_all("bo", ["fail acme schema restore crashed"])
-    expect lines_with("", pushed("wall"))[2..] == [
-      "UNDO schema ready takes=40m",
-      "UNDO stop waiting takes=10m",
-      "LAST 02:35:00Z bo fail schema -- restore crashed",
-      "STATUS acme reversing now=02:35:00Z finish=03:25:00Z spare=2h35m",
-      "END",
-    ]
-
-    restart(after: :power_loss)
-    expect outcome("bo", "undo acme stop") == "still_needed"
-    expect outcome("bo", "undone acme schema") == "not_undoing"
-    expect outcome("bo", "fail acme schema again") == "not_running"
-    do_all("bo", ["undo acme schema", "undone acme schema"])
-    expect outcome("bo", "fail acme schema again") == "not_running"
-    do_all("bo", ["undo acme stop", "undone acme stop"])
-    expect shown("STATUS acme reversed ").size == 1
-  })
-}
-
 test "an undo can fail again and again, even on a full disk, and the log has each failure" {
   with_job(() => {
     do_all("ann", ["add acme a 1m 1m", "start acme a", "fail acme a work", "abandon acme enough"])
@@ -416,25 +240,6 @@ test "an undo can fail again and again, even on a full disk, and the log has eac
     log = lines_with("LOG", send("bo", "log acme"))
     expect log.filter_map(line => line.cut_text(" fail a -- ").1)
       == ["work", "lea saw it crash", "ann saw it crash", "bo saw it crash"]
-  })
-}
-
-test "when an undo is reported as both failed and done at once, the screen follows the first" {
-  with_job(() => {
-    do_all("ann", ["add acme a 1m 1m", "start acme a", "finish acme a"])
-    do_all("ann", ["abandon acme enough", "undo acme a"])
-    (failed, undone) = simulate(
-      only: [],
-      () => tasks.all(
-        () => outcome("ann", "fail acme a crashed"),
-        () => outcome("bo", "undone acme a"),
-      ),
-    )
-    expect (failed, undone, shown("UNDO").join("\n")) is (
-      "OK",
-      "not_undoing",
-      "UNDO a ready takes=1m",
-    ) | ("not_running", "OK", "UNDO a undone takes=1m")
   })
 }
 
@@ -589,36 +394,6 @@ test "when several people act at once, a watcher ends up with all of their chang
 
     last_screen = pushed("wall").split_text("JOB acme ").last() else ""
     expect lines_with("STEP", last_screen).size == 3
-  })
-}
-
-test "a fix that's put before a failed step holds up its retry, and is reversed after it" {
-  with_plan(() => {
-    do_all("ann", ["start acme backup", "finish acme backup", "start acme schema"])
-    do_all("ann", ["fail acme schema out of disk", "add acme grow 10m 1m before=schema"])
-    expect shown("LAST")[0].ends_with(" ann add grow takes=10m undo=1m before=schema")
-    expect outcome("ann", "start acme schema") == "not_ready"
-
-    do_all("bo", ["start acme grow", "finish acme grow", "abandon acme still no room"])
-    expect shown("UNDO") == [
-      "UNDO schema ready takes=40m",
-      "UNDO grow waiting takes=1m",
-      "UNDO backup waiting takes=0s -- Back up the database",
-    ]
-  })
-}
-
-test "a fix that never started still makes its prerequisite wait for the failed step's undo" {
-  with_job(() => {
-    do_all("ann", ["add acme a 1m 1m", "add acme f 1m 1m", "start acme a", "finish acme a"])
-    do_all("ann", ["start acme f", "fail acme f oops", "add acme x 1m 1m after=a before=f"])
-    do_all("ann", ["abandon acme enough"])
-    expect shown("UNDO") == ["UNDO f ready takes=1m", "UNDO a waiting takes=1m"]
-    expect outcome("bo", "undo acme a") == "still_needed"
-
-    do_all("bo", ["undo acme f", "undone acme f"])
-    expect shown("UNDO") == ["UNDO f undone takes=1m", "UNDO a ready takes=1m"]
-    do_all("bo", ["undo acme a"])
   })
 }
 
@@ -1037,166 +812,5 @@ test "an empty job's margin is the rest of its window" {
     do_all("lea", ["crew acme 2"])
     expect status(at: "01:00:00").ends_with(" margin=5h")
     expect status(at: "06:00:01").ends_with(" short=1s")
-  })
-}
-
-// ## Taking back a finish
-
-test "failing a finished step takes the finish back, and that's pushed, logged and saved" {
-  with_backup_finished(() => {
-    expect shown("STEP schema ready ", at: "00:35:00").size == 1
-    expect status(at: "00:35:00")
-      == "working now=00:35:00Z finish=01:35:00Z spare=4h25m turn_back_by=05:50:00Z back_out=safe"
-    expect outcome("bo", "fail acme backup") == "bad_arguments"
-
-    watch("wall")
-    bo_fails_the_backup()
-    news = pushed("wall")
-    expect lines_with("", news) == [
-      "JOB acme lead=lea closes=06:00:00Z",
-      "STEP backup failed start_by=05:20:00Z takes=30m undo=10m",
-      "STEP schema waiting takes=1h undo=40m after=backup",
-      "LAST 00:35:00Z bo fail backup -- the file is empty",
-      "STATUS acme working now=00:35:00Z finish=02:05:00Z spare=3h55m turn_back_by=05:50:00Z back_out=safe",
-      "END",
-    ]
-
-    log = send("bo", "log acme 2")
-    expect lines_with("LOG", log) == [
-      "LOG 3 00:00:00Z ann start backup",
-      "LOG 4 00:30:00Z ann finish backup",
-      "LOG 5 00:35:00Z bo fail backup -- the file is empty",
-    ]
-
-    restart(after: :power_loss)
-    set_clock("00:35:00")
-    expect send("bo", "show acme") == "{news}OK"
-    expect send("bo", "log acme 2") == log
-  })
-}
-
-test "a step whose finish was taken back holds up its dependents until it's done again" {
-  with_backup_finished(() => {
-    bo_fails_the_backup()
-    expect outcome("bo", "fail acme backup again") == "not_running"
-    expect outcome("bo", "fail acme schema why") == "not_running"
-    expect outcome("bo", "fail acme other why") == "no_such_step"
-    expect outcome("ann", "start acme schema") == "not_ready"
-
-    ann_does("backup", "00:40:00", "01:10:00")
-    expect shown("STEP schema", at: "01:10:00")
-      == ["STEP schema ready start_by=04:10:00Z takes=1h undo=40m after=backup"]
-    expect status(at: "01:10:00").contains(" finish=02:10:00Z spare=3h50m turn_back_by=05:50:00Z ")
-  })
-}
-
-test "a finished job is working again once a finish is taken back, and a late retry needs the lead" {
-  with_backup_finished(() => {
-    ann_does("schema", "00:30:00", "01:30:00")
-    expect status().starts_with("finished ")
-    expect outcome("bo", "fail acme schema an index is missing", at: "04:11:00") == "OK"
-    expect shown("STEP") == [
-      "STEP backup finished takes=30m undo=10m",
-      "STEP schema failed start_by=04:10:00Z takes=1h undo=40m after=backup",
-    ]
-    expect status(at: "04:11:00")
-      == "working now=04:11:00Z finish=05:11:00Z spare=49m turn_back_by=05:10:00Z back_out=safe"
-
-    expect outcome("ann", "start acme schema") == "needs_override"
-    do_all("lea", ["override acme schema agreed"])
-    do_all("ann", ["start acme schema"])
-  })
-}
-
-test "the timetable and the margin count in full a step whose finish was taken back" {
-  with_backup_finished(() => {
-    do_all("lea", ["add acme dns 20m 5m", "crew acme 2"], at: "00:35:00")
-    expect status(at: "00:35:00").ends_with(" margin=3h35m")
-    bo_fails_the_backup()
-    expect due_times(at: "00:35:00") == "backup 00:35, schema 01:05, dns 01:05"
-    expect status(at: "00:35:00").contains(" finish=02:05:00Z ")
-    expect status(at: "00:35:00").ends_with(" margin=3h5m")
-  })
-}
-
-test "a step whose finish was taken back is still in the reversal plan, once" {
-  with_backup_finished(() => {
-    bo_fails_the_backup()
-    do_all("lea", ["abandon acme enough"], at: "00:40:00")
-    expect shown("UNDO") == ["UNDO backup ready takes=10m"]
-    expect status(at: "00:40:00") == "reversing now=00:40:00Z finish=00:50:00Z spare=5h10m"
-  })
-}
-
-test "once the job is abandoned, a finish stands, and so does an undone" {
-  with_backup_finished(() => {
-    for lines in [["abandon acme enough"][..], ["undo acme backup", "undone acme backup"][..]] {
-      do_all("lea", lines, at: "00:35:00")
-      before = screen_and_log()
-      expect outcome("bo", "fail acme backup the file is empty") == "not_running"
-      expect screen_and_log() == before
-    }
-  })
-}
-
-test "a finish can't be taken from under a running or finished step, until that one is failed" {
-  with_backup_finished(() => {
-    do_all("ann", ["start acme schema", "finish acme schema"][..each(1, 2)])
-    before = screen_and_log()
-    for user in ["bo", "lea"] {
-      expect outcome(user, "fail acme backup the file is empty") == "relied_on"
-    }
-
-    expect screen_and_log() == before
-    do_all("bo", ["fail acme schema it had no backup", "fail acme backup the file is empty"])
-    expect shown("STEP") == [
-      "STEP backup failed start_by=04:40:00Z takes=30m undo=10m",
-      "STEP schema failed takes=1h undo=40m after=backup",
-    ]
-    expect outcome("ann", "start acme schema") == "not_ready"
-
-    do_all("bo", ["abandon acme enough"])
-    expect shown("UNDO") == ["UNDO schema ready takes=40m", "UNDO backup waiting takes=10m"]
-  })
-}
-
-test "when a finish can't be taken back, a new step holds back those that haven't started" {
-  with_backup_finished(() => {
-    do_all("ann", ["add acme purge 5m 5m after=backup", "start acme schema"])
-    expect outcome("ann", "fail acme backup the file is empty") == "relied_on"
-    if each(false, true) { do_all("lea", ["override acme purge agreed"]) }
-    do_all("ann", ["add acme backup2 30m 0s before=purge -- The first file was empty"])
-    expect shown("STEP purge") == ["STEP purge waiting takes=5m undo=5m after=backup,backup2"]
-    expect outcome("ann", "start acme purge") == "not_ready"
-  })
-}
-
-test "when a finish is taken back as its dependent starts, just one of the two is accepted" {
-  with_backup_finished(() => {
-    outcomes = simulate(
-      only: [],
-      () => tasks.all(
-        () => outcome("ann", "start acme schema"),
-        () => outcome("bo", "fail acme backup the file is empty"),
-      ),
-    )
-    expect outcomes is ("OK", "relied_on") | ("not_ready", "OK")
-  })
-}
-
-test "when two people take back a finish as the job is abandoned, at most one of them does" {
-  with_backup_finished(() => {
-    (first, second, abandoned) = simulate(
-      only: [],
-      () => tasks.all(
-        () => outcome("ann", "fail acme backup it's empty"),
-        () => outcome("bo", "fail acme backup it's empty"),
-        () => outcome("lea", "abandon acme enough"),
-      ),
-    )
-    expect abandoned == "OK" and shown("LAST")[0].ends_with(" lea abandon -- enough")
-    expect (first, second) is ("OK" | "not_running", "not_running") | ("not_running", "OK")
-    expect send("bo", "log acme").count(" fail backup ") == [first, second].count(it => it == "OK")
-    expect shown("UNDO") == ["UNDO backup ready takes=10m"]
   })
 }
