@@ -1,42 +1,11 @@
-// These tests run the real main on a simulated network, disk and clock.
+// Opening a job and reporting its steps, with no crew: the screen, its times and the log.
 import tasks
-import server/scenarios { checkpoint, count_writes_containing, send_sigterm, wait, write_bytes }
-import ./scenes/helpers {
-  do_all, lines_with, outcome, send, set_clock, shown, status, watch, with_job, with_plan,
+import server/scenarios
+import ./helpers {
+  do_all, lines_with, outcome, send, set_clock, shown, status, with_job, with_plan,
 }
 
 with scenarios
-
-test "a client that doesn't begin with a valid token is disconnected, and runs nothing" {
-  with_job(() => {
-    first_line = each("hello wrong-0123456789abcdef", "hello", "show acme", "")
-    reply = write_bytes("stranger", "{first_line}\nopen theirs 1h\n", 1s)
-    expect reply.bytes() == "ERR bad_token begin with hello and a valid token\n"
-    expect reply.is_closed()
-    expect outcome("ann", "show theirs") == "no_such_job"
-  })
-}
-
-test "a token, even a wrong or misplaced one, is never sent back, logged or saved" {
-  with_job(() => {
-    since = checkpoint()
-    secret = "0123456789abcdef"  // Every token ends with this.
-    replies = [
-      send("right", "hello ann-{secret}"),
-      send("right", "hello ann-{secret}"),
-      send("right", "ann-{secret}"),
-      send("right", "add acme a 1m 1m"),
-      send("wrong", "hello an-{secret}"),
-      send("extra", "hello ann-{secret} please"),
-      send("bo", "show acme"),
-      send("bo", "log acme"),
-    ]
-
-    expect not replies.any(reply => reply.contains(secret))
-    expect not since.was_logged(secret) and not since.output().contains(secret)
-    expect count_writes_containing(secret) == 0
-  })
-}
 
 test "whoever opens a job leads it, and its times are shown with the offset that they gave" {
   with_job(() => {
@@ -53,52 +22,6 @@ test "whoever opens a job leads it, and its times are shown with the offset that
     set_clock("01:00:00")
     expect send("bo", "open short 1h30m") == "OK"
     expect lines_with("JOB", send("bo", "show short")) == ["JOB short lead=bo closes=02:30:00Z"]
-  })
-}
-
-test "a mistyped line is refused, and only one that's too long ends the connection" {
-  with_job(() => {
-    for (line, refusal) in [
-      ("dance", "unknown_command"),
-      ("open other", "bad_arguments"),
-      ("open Other 1h", "bad_name"),
-      ("open other 06:00", "bad_window"),
-      ("open other 0s", "bad_window"),
-      ("open other 2030-01-30T06:00:00Z", "bad_window"),
-      ("open other 9999-12-31T23:59:59-01:00", "bad_window"),
-      ("watch other", "no_such_job"),
-      ("log other", "no_such_job"),
-      ("log acme -1", "bad_number"),
-      ("add other a 1m 1m", "no_such_job"),
-      ("add acme a 1m", "bad_arguments"),
-      ("add acme a 1m 1m afer=b", "bad_arguments"),
-      ("add acme a 1m 1m after=", "bad_name"),
-      ("add acme a 10 1m", "bad_duration"),
-      ("add acme a 1m -1m", "bad_duration"),
-      ("add acme a 1.5s 1m", "bad_duration"),
-      ("add acme a 8d 1m", "bad_duration"),
-      ("add acme a 1m 1m --", "bad_note"),
-      ("add acme a 1m 1m -- \u{1b}[2J", "bad_note"),
-    ] {
-      expect outcome("ann", line) == refusal
-    }
-
-    expect send("ann", " \r") == ""
-    expect write_bytes("ann", [0xff, '\n'], 1s).bytes().starts_with("ERR unknown_command ")
-
-    reply = write_bytes("ann", "x".repeat(5_000), 1s)
-    expect reply.bytes() == "ERR too_long the line is too long\n"
-    expect reply.is_closed()
-  })
-}
-
-test "a shutdown doesn't wait for idle clients or watchers" {
-  with_job(() => {
-    watch("screen")
-    since = checkpoint()
-    send_sigterm()
-    expect since.exit_codes() == [0]
-    expect checkpoint().at - since.at < 1000
   })
 }
 
@@ -142,6 +65,29 @@ test "when three people start a step at once, one of them gets it" {
     expect outcomes.sorted() == ["OK", "already_started", "already_started"]
   })
 }
+
+test "the log records who did what, and leaves out what was refused and other jobs" {
+  with_job(() => {
+    do_all("bo", ["open acme2 1h", "add acme2 x 1m 1m", "add acme a 7h 1m -- Migrate"])
+    expect outcome("ann", "start acme a") == "needs_override"
+    set_clock("00:05:00")
+    do_all("lea", ["override acme a it's usually quicker"])
+    set_clock("00:06:00")
+    do_all("ann", ["start acme a", "fail acme a out of disk"])
+    expect lines_with("", send("bo", "log acme")) == [
+      "LOG 1 00:00:00Z bo add a takes=7h undo=1m -- Migrate",
+      "LOG 2 00:05:00Z lea override a -- it's usually quicker",
+      "LOG 3 00:06:00Z ann start a",
+      "LOG 4 00:06:00Z ann fail a -- out of disk",
+      "OK",
+    ]
+    expect lines_with("LOG", send("bo", "log acme 3"))
+      == ["LOG 4 00:06:00Z ann fail a -- out of disk"]
+    expect send("bo", "log acme 4") == "OK"
+  })
+}
+
+// ## The status
 
 test "the projected finish follows the longest chain of what's left" {
   with_plan(() => {
@@ -188,35 +134,6 @@ test "the time to turn back moves earlier with each step that's started, but not
     expect status() == "finished now=05:00:00Z turn_back_by=05:00:00Z back_out=safe"
     set_clock("05:00:01")
     expect status() == "finished now=05:00:01Z turn_back_by=05:00:00Z back_out=too_late"
-  })
-}
-
-test "the log records who did what, and leaves out what was refused and other jobs" {
-  with_job(() => {
-    do_all("bo", ["open acme2 1h", "add acme2 x 1m 1m", "add acme a 7h 1m -- Migrate"])
-    expect outcome("ann", "start acme a") == "needs_override"
-    set_clock("00:05:00")
-    do_all("lea", ["override acme a it's usually quicker"])
-    set_clock("00:06:00")
-    do_all("ann", ["start acme a", "fail acme a out of disk"])
-    expect lines_with("", send("bo", "log acme")) == [
-      "LOG 1 00:00:00Z bo add a takes=7h undo=1m -- Migrate",
-      "LOG 2 00:05:00Z lea override a -- it's usually quicker",
-      "LOG 3 00:06:00Z ann start a",
-      "LOG 4 00:06:00Z ann fail a -- out of disk",
-      "OK",
-    ]
-    expect lines_with("LOG", send("bo", "log acme 3"))
-      == ["LOG 4 00:06:00Z ann fail a -- out of disk"]
-    expect send("bo", "log acme 4") == "OK"
-  })
-}
-
-test "someone who says nothing while a long step runs can still report it" {
-  with_job(() => {
-    do_all("ann", ["add acme a 5h 1m", "start acme a"])
-    wait(5h, jumps: 10)
-    do_all("ann", ["finish acme a"])
   })
 }
 
