@@ -250,4 +250,4 @@ These are only tested:
 - That confirmed changes survive a crash, a power loss or a failed write. They may be lost if
   someone cuts short or replaces the data.
 - All that's said above about full memory and a full disk. The disk is simulated. Memory is filled
-  in the built server, and slow/memory.sh does so at the larger sizes.
+  in the built server, and slow/full_memory_at_more_sizes.sh does so at the larger sizes.

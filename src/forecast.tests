@@ -1,5 +1,6 @@
 // Plays random nights on a Job, and on a slow, plain model that shares no code with it.
 import sim
+import ./helpers { minute }
 import ./job { Action, Job }
 
 const window = 90  // The model counts in minutes from the start of the night.
@@ -150,8 +151,6 @@ fn Model.apply(edit self, user: Str, action: Action) -> Bool {
     else => panic("random_action makes no other action")
   }
 }
-
-fn minute(n: Int) -> Moment { Moment.from_seconds(60 * n) }
 
 fn random_name() -> Name { names[Sim.below(names.size)] }
 

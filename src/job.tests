@@ -1,4 +1,4 @@
-fn minute(n: Int) -> Moment { Moment.from_seconds(60 * n) }
+import ./helpers { minute }
 
 fn add(name: Name, work_minutes: Int, undo_minutes: Int, needs: List<Name> = []) -> Action {
   :add(Step { name, needs, work_time: 60 * work_minutes, undo_time: 60 * undo_minutes }, [])

@@ -1,6 +1,6 @@
 // Plays random nights to the end of their reversal, and takes each screen at its word.
 import sim
-import ./helpers { unset }
+import ./helpers { clocks_at }
 import ./job { Action }
 
 const names: List<Name> = ["a", "b", "c", "d"]
@@ -176,8 +176,8 @@ test "what a screen says can be done is just what's accepted, and its times are 
         random_action(turn > abandon_at)
       }
 
-      state.act("acme", "lea", unset(now), action) catch _ { continue }
-      (job, text) = (state.job("acme"), screen(state, "acme", unset(now)))
+      state.act("acme", "lea", clocks_at(now), action) catch _ { continue }
+      (job, text) = (state.job("acme"), screen(state, "acme", clocks_at(now)))
       check_due_times(job, text, now)
       if turn < abandon_at {
         check_work_screen(job, text, now)
@@ -193,7 +193,7 @@ test "what a screen says can be done is just what's accepted, and its times are 
 fn untidy_night() -> State {
   var state = State(), added = List<Name>(), now = Moment.epoch() - 40m
   state.open_job("acme", Job("lea", Moment.epoch() + 24h, 0, now))
-  state.act("acme", "lea", unset(now), :set_crew(1 + Sim.below(4)))
+  state.act("acme", "lea", clocks_at(now), :set_crew(1 + Sim.below(4)))
   for n in 0..8 {
     needs = added.filter(_ => Sim.below(5) == 0)
     step = Step {
@@ -203,15 +203,20 @@ fn untidy_night() -> State {
       undo_time: 300 * Sim.below(5),
     }
 
-    state.act("acme", "ann", unset(now), :add(step, added.filter(_ => Sim.below(6) == 0))) catch _ {
-      state.act("acme", "ann", unset(now), :add(step, []))
+    state.act(
+      "acme",
+      "ann",
+      clocks_at(now),
+      :add(step, added.filter(_ => Sim.below(6) == 0)),
+    ) catch _ {
+      state.act("acme", "ann", clocks_at(now), :add(step, []))
     }
 
     added.push(step.name)
     for _ in 0..Sim.below(12) {
       name = sim.one_of(added)
       action = sim.one_of([Action.start(name), :finish(name), :report_failure(name, "oops")])
-      state.act("acme", "ann", unset(now), action) catch _ {}
+      state.act("acme", "ann", clocks_at(now), action) catch _ {}
     }
 
     now += 5m
@@ -239,7 +244,7 @@ fn next_move(line: Str, now: Moment) -> (Action, Moment)? {
 fn keep_to_the_timetable(edit state: State, start: Moment) -> Moment {
   var now = start
   loop {
-    text = screen(state, "acme", unset(now))
+    text = screen(state, "acme", clocks_at(now))
     check_due_times(state.job("acme"), text, now)
     moves = task_lines(text).filter_map(line => next_move(line, now))
     soonest = moves.map(it => it.1).min() else return now
@@ -247,7 +252,7 @@ fn keep_to_the_timetable(edit state: State, start: Moment) -> Moment {
     ends_early = not endings.is_empty() and Sim.below(5) == 0
     choices = if ends_early { endings } else { moves.filter(it => it.1 == soonest) }
     now = if ends_early { min(now + 1m * Sim.below(20), soonest) } else { soonest }
-    state.act("acme", "ann", unset(now), sim.one_of(choices).0)
+    state.act("acme", "ann", clocks_at(now), sim.one_of(choices).0)
   }
 }
 
@@ -257,7 +262,7 @@ test "a crew that turns back at the last moment, and keeps to its screens, is do
   simulate(() => {
     var state = untidy_night()
     start = moment_in(status_line(state, Moment.epoch()), "turn_back_by")
-    state.act("acme", "ann", unset(start), :abandon("time is up"))
+    state.act("acme", "ann", clocks_at(start), :abandon("time is up"))
     end = keep_to_the_timetable(edit state, start)
     expect end <= state.job("acme").closes
     expect status_line(state, end).contains(" reversed ")
@@ -275,10 +280,10 @@ test "a crew that keeps to its screens needs no override, even with a margin of 
     state.open_job("acme", Job("lea", played.job("acme").closes - spare, 0, Moment.epoch() - 1h))
     for (_, entry) in played.log_page("acme", 0) {
       if entry.action is :start(name) {
-        state.act("acme", "lea", unset(entry.at), :override(name, "ok"))
+        state.act("acme", "lea", clocks_at(entry.at), :override(name, "ok"))
       }
 
-      state.act("acme", entry.by, unset(entry.at), entry.action)
+      state.act("acme", entry.by, clocks_at(entry.at), entry.action)
     }
 
     expect field(status_line(state, Moment.epoch()), "margin") == "0s"

@@ -1,8 +1,13 @@
-import ./helpers { unset }
+import ./helpers { clocks_at }
 import ./plan { Step }
 
 fn State.add_step(edit self, name: Name) {
-  @act("acme", "lea", unset(Moment.epoch()), :add(Step { name, work_time: 60, undo_time: 60 }, []))
+  @act(
+    "acme",
+    "lea",
+    clocks_at(Moment.epoch()),
+    :add(Step { name, work_time: 60, undo_time: 60 }, []),
+  )
 }
 
 fn state_with_a_step() -> State {
@@ -29,7 +34,9 @@ test "a job can't change without an entry in its log" {
 }
 
 test "a job can't be abandoned without an entry in its log" {
-  expect is_allowed(state => state.act("acme", "ann", unset(Moment.epoch()), :abandon("enough")))
+  expect is_allowed(
+    state => state.act("acme", "ann", clocks_at(Moment.epoch()), :abandon("enough"))
+  )
   expect not is_allowed(state => {
     state.abandons.insert("acme", Decision { by: "ann", at: Moment.epoch(), reason: "enough" })
   })
@@ -39,7 +46,7 @@ test "a job that an earlier version saved as abandoned still is" {
   var state = state_with_a_step()
   _ = state.jobs.update("acme", job => job.apply("ann", Moment.epoch(), :abandon("enough")))
   expect state.is_abandoned("acme") and state.job("acme").abandoned?.by == "ann"
-  expect state.act("acme", "bo", unset(Moment.epoch()), :abandon("again")) fails :abandoned
+  expect state.act("acme", "bo", clocks_at(Moment.epoch()), :abandon("again")) fails :abandoned
 }
 
 test "an entry in the log can't be changed or removed" {

@@ -1,5 +1,6 @@
 #!/bin/bash
-# Runs the built server on real sockets and a real disk, and kills it partway through the largest job.
+# Runs the largest jobs on the built server, with real sockets and a real disk. One is killed partway
+# through and then reversed, and the other has to get each answer within a second.
 source "$(dirname "$0")/client.bash"
 
 start_server
