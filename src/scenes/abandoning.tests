@@ -28,6 +28,25 @@ test "an abandoned job shows the reversal plan in place of the steps" {
   })
 }
 
+test "a job that's abandoned with nothing started is reversed at once, and loses its override" {
+  with_job(() => {
+    do_all("lea", ["add acme a 7h 1m", "override acme a agreed"], at: "01:00:00")
+    do_all("ann", ["abandon acme called off"], at: "01:05:00")
+    if each(false, true) { restart() }
+    expect shown("", at: "01:06:00") == [
+      "JOB acme lead=lea closes=06:00:00Z",
+      "ABANDONED by=ann at=01:05:00Z -- called off",
+      "LAST 01:05:00Z ann abandon -- called off",
+      "STATUS acme reversed now=01:06:00Z",
+      "END",
+      "OK",
+    ]
+    expect outcome("ann", "start acme a") == "abandoned"
+    expect outcome("ann", "undo acme a") == "nothing_to_undo"
+    expect outcome("ann", "open acme 1h") == "job_exists"
+  })
+}
+
 test "an abandon that names a step is refused, unless its reason follows --" {
   with_job(() => {
     do_all("ann", ["add acme schema 1h 40m", "start acme schema"])
@@ -156,6 +175,21 @@ test "the reversal is ticked off, and its projected finish follows" {
     do_all("bo", ["undone acme app", "undo acme backup", "undone acme backup"])
     expect status().starts_with("reversed ")
     expect shown("UNDO").map(line => line.contains(" undone ")) == [true, true, true]
+  })
+}
+
+test "the lead can correct the estimate of an undo that's under way" {
+  with_job(() => {
+    do_all("lea", ["add acme schema 1h 40m", "start acme schema", "finish acme schema"])
+    do_all("lea", ["abandon acme enough", "undo acme schema"], at: "02:00:00")
+    do_all("lea", ["estimate acme schema 1h 5h"], at: "02:10:00")
+    expect status(at: "02:10:00") == "reversing now=02:10:00Z finish=07:00:00Z late=1h"
+
+    restart()
+    expect shown("ABANDONED") == ["ABANDONED by=lea at=02:00:00Z -- enough"]
+    expect shown("UNDO") == ["UNDO schema undoing by=lea since=02:00:00Z takes=5h"]
+    do_all("lea", ["estimate acme schema 1h 5m"], at: "02:20:00")
+    expect status(at: "02:20:00") == "reversing now=02:20:00Z finish=02:20:00Z spare=3h40m"
   })
 }
 

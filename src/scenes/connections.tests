@@ -14,6 +14,15 @@ test "a client that doesn't begin with a valid token is disconnected, and runs n
   })
 }
 
+test "a second hello is refused, and the connection stays with whoever signed in first" {
+  with_job(() => {
+    expect outcome("ann", "hello lea-0123456789abcdef") == "unknown_command"
+    expect outcome("ann", "crew acme 2") == "not_lead"
+    do_all("ann", ["add acme a 1m 1m"])
+    expect send("bo", "log acme").ends_with(" ann add a takes=1m undo=1m\nOK")
+  })
+}
+
 test "a token, even a wrong or misplaced one, is never sent back, logged or saved" {
   with_job(() => {
     since = checkpoint()

@@ -2,7 +2,7 @@
 import runtime
 import sim
 import tasks
-import server/scenarios { move_clock, set_disk_fault, wait }
+import server/scenarios { move_clock, send_sigterm, set_disk_fault, wait }
 import ./helpers {
   bo_fails_the_backup, do_all, due_times, fill_disk, free_disk, lines_with, open_large_job, outcome,
   pushed, restart, send, set_clock, shown, sign_in, status, Stop, wait_until, watch,
@@ -80,6 +80,35 @@ test "when there's time to back out of one step but not two, only one of three a
     outcomes =
       simulate(only: [], () => tasks.map(users, user => outcome(user, "start acme {user}")))
     expect outcomes.sorted() == ["OK", "needs_override", "needs_override"]
+  })
+}
+
+test "an override's times are shown with the job's offset" {
+  with_job(() => {
+    do_all("lea", ["open east 2030-01-31T06:00:00+05:30", "add east a 20m 15m"], at: "00:00:00")
+    expect outcome("ann", "start east a") == "needs_override"
+    do_all("lea", ["override east a agreed"], at: "00:00:00")
+    expect lines_with("", send("bo", "show east", at: "00:00:00"))[1..5] == [
+      "STEP a ready start_by=05:25:00+05:30 takes=20m undo=15m",
+      "OVERRIDE a by=lea until=05:45:00+05:30 -- agreed",
+      "LAST 05:30:00+05:30 lea override a -- agreed",
+      "STATUS east working now=05:30:00+05:30 finish=05:50:00+05:30 spare=10m turn_back_by=06:00:00+05:30 back_out=safe",
+    ]
+    expect lines_with("LOG", send("bo", "log east 1"))
+      == ["LOG 2 05:30:00+05:30 lea override a -- agreed"]
+  })
+}
+
+test "an override that's given again replaces the first, and one start uses it up for good" {
+  with_overrides(["a"], () => {
+    wait_until("01:10:00")
+    do_all("lea", ["override acme a still agreed"])
+    expect shown("OVERRIDE") == ["OVERRIDE a by=lea until=01:25:00Z -- still agreed"]
+    wait_until("01:20:00")
+    do_all("ann", ["start acme a", "fail acme a oops"])
+    restart()
+    expect shown("OVERRIDE").is_empty()
+    expect outcome("ann", "start acme a") == "needs_override"
   })
 }
 
@@ -248,6 +277,20 @@ test "an override lapses once it's really 15 minutes old, even if the clock is s
   })
 }
 
+test "setting the clock back a little each minute doesn't keep an override in force" {
+  with_overrides(["a"], () => {
+    for _ in 0..16 {
+      wait(1m)
+      move_clock(-50s)
+    }
+
+    expect status().contains(" now=01:02:40Z ")
+    if each(false, true) { restart() }
+    expect shown("OVERRIDE").is_empty()
+    expect outcome("ann", "start acme a") == "needs_override"
+  })
+}
+
 test "a pushed screen leaves out an override that has just lapsed, which isn't news in itself" {
   with_overrides(["a"], () => {
     watch("wall")
@@ -367,6 +410,45 @@ test "an override that's given while a command's time stands still is kept by a 
     restart()
     expect shown("OVERRIDE").size == 1
     do_all("ann", ["start acme a"])
+  })
+}
+
+test "a start isn't dated before its override, though the clock is behind that after a restart" {
+  with_overrides(["a"], () => {
+    scenarios.kill()
+    set_clock("00:59:10")
+    restart()
+    do_all("ann", ["start acme a"])
+    expect shown("STEP") == ["STEP a running by=ann since=01:00:00Z takes=7h undo=1m"]
+    expect shown("LAST") == ["LAST 01:00:00Z ann start a"]
+  })
+}
+
+test "a restart with the clock set back keeps the logs, a reversal, a lapse and a later override" {
+  with_job(() => {
+    do_all("lea", ["add acme a 7h 1m", "add acme b 7h 1m", "open other 6h", "add other x 10m 30m"])
+    do_all("lea", ["start other x", "finish other x"])
+    do_all(
+      "lea",
+      ["abandon other enough", "undo other x", "override acme a agreed"],
+      at: "01:00:00",
+    )
+    wait_until("01:10:00")
+    do_all("lea", ["override acme b agreed"])
+    wait_until("01:16:00")
+    logs = ["acme", "other"].map(job => send("bo", "log {job}"))
+    send_sigterm()
+    set_clock("01:12:00")
+    restart()
+
+    expect ["acme", "other"].map(job => send("bo", "log {job}")) == logs
+    expect lines_with("", send("bo", "show other"))[1..3] == [
+      "ABANDONED by=lea at=01:00:00Z -- enough",
+      "UNDO x undoing by=lea since=01:00:00Z takes=30m",
+    ]
+    expect shown("OVERRIDE") == ["OVERRIDE b by=lea until=01:25:00Z -- agreed"]
+    expect outcome("ann", "start acme a") == "needs_override"
+    do_all("ann", ["start acme b"])
   })
 }
 

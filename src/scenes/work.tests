@@ -137,6 +137,19 @@ test "the time to turn back moves earlier with each step that's started, but not
   })
 }
 
+test "a finished job is working again once a step is added" {
+  with_job(() => {
+    do_all("ann", ["add acme schema 1h 40m", "start acme schema"])
+    do_all("ann", ["finish acme schema"], at: "01:00:00")
+    expect status().starts_with("finished ")
+    do_all("ann", ["add acme check 10m 5m after=schema"])
+    expect shown("STEP check")
+      == ["STEP check ready start_by=05:05:00Z takes=10m undo=5m after=schema"]
+    expect status(at: "01:00:00")
+      == "working now=01:00:00Z finish=01:10:00Z spare=4h50m turn_back_by=05:20:00Z back_out=safe"
+  })
+}
+
 test "only the lead can correct an estimate, and both times are worked out again" {
   with_plan(() => {
     do_all("ann", ["start acme backup"])
