@@ -188,10 +188,8 @@ pub fn Job.apply(edit self, user: Str, now: Moment, action: Action) {
       @plan.estimate(name, work_time, undo_time)
     }
     :start(name) => @start(user, now, name)
-    :finish(name) => @plan.stop(name, has_worked: true)
-    :report_failure(name, _) if @abandoned is none and @plan.has_finished(name) =>
-      @plan.take_back_finish(name)
-    :report_failure(name, _) => @plan.stop(name, has_worked: false)
+    :finish(name) => @plan.finish(name)
+    :report_failure(name, _) => @plan.report_failure(name)
     :override(name, reason) => @override(user, now, name, reason)
     :abandon(reason) => @abandon(Decision { by: user, at: now, reason })
     :begin_undo(name) => @plan.begin_undo(name, Attempt { by: user, since: now })
@@ -235,8 +233,11 @@ fn Job.check_phase(self, action: Action) {
     }
     :begin_undo(_) | :finish_undo(_) => if @abandoned is none { fail Refusal.not_abandoned }
     // A step that was running when the job was abandoned still has to be reported, and an undo can
-    // fail.
-    :finish(_) | :report_failure(_, _) | :estimate(_, _, _) | :set_crew(_) => {}
+    // fail. But a finish then stands.
+    :report_failure(name, _) => if @abandoned is not none and @plan.has_finished(name) {
+      fail Refusal.not_running
+    }
+    :finish(_) | :estimate(_, _, _) | :set_crew(_) => {}
   }
 }
 

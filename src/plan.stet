@@ -187,31 +187,31 @@ pub fn Plan.start(edit self, name: Name, take attempt: Attempt) {
   @steps[at].status = :running(attempt)
 }
 
-// Ends a step's work, or an undo that has failed. Either kind of failure leaves an unknown part of
-// the work in place, so the step has to be reversed in full.
-pub fn Plan.stop(edit self, name: Name, has_worked: Bool) {
+pub fn Plan.finish(edit self, name: Name) {
   at = @position(name)
-  @steps[at].status = match @steps[at].status {
-    :running(_) if has_worked => :finished
-    :running(_) | :undoing(_) if not has_worked => :failed
-    else => fail Refusal.not_running
-  }
+  if @steps[at].status is not :running(_) { fail Refusal.not_running }
+  @steps[at].status = :finished
 }
 
 pub fn Plan.has_finished(self, name: Name) -> Bool {
   @steps.any(step => step.name == name and step.status is :finished)
 }
 
-// Fails a finished step, unless that would leave a running or finished one without a prerequisite.
-pub fn Plan.take_back_finish(edit self, name: Name) {
-  proved require @has_finished(name)
-
-  if @steps.any(other => other.status is :running(_) | :finished and other.needs.has(name)) {
-    fail Refusal.relied_on
+// Fails a step that's running, has finished or is being undone. Each leaves an unknown part of the
+// work in place, so the step has to be reversed in full.
+pub fn Plan.report_failure(edit self, name: Name) {
+  at = @position(name)
+  match @steps[at].status {
+    :running(_) | :undoing(_) => {}
+    :finished => if @is_relied_on(name) { fail Refusal.relied_on }
+    :waiting | :failed | :undone => fail Refusal.not_running
   }
 
-  at = @position(name)
   @steps[at].status = :failed
+}
+
+fn Plan.is_relied_on(self, name: Name) -> Bool {
+  @steps.any(other => other.status is :running(_) | :finished and other.needs.has(name))
 }
 
 // ## Backing out

@@ -29,7 +29,7 @@ fn plan_of(steps: [Step]) -> Plan {
 
 fn Plan.complete(edit self, name: Name) {
   @start(name, attempt)
-  @stop(name, has_worked: true)
+  @finish(name)
 }
 
 test "a step starts only when every prerequisite has finished" {
@@ -38,21 +38,23 @@ test "a step starts only when every prerequisite has finished" {
   expect plan.start("c", attempt) fails :not_ready
   plan.start("b", attempt)
   expect plan.start("c", attempt) fails :not_ready
-  plan.stop("b", has_worked: false)
+  plan.report_failure("b")
   expect plan.start("c", attempt) fails :not_ready
   plan.complete("b")
   plan.start("c", attempt)
 }
 
-test "only a running step can stop, and only a failed one can start again" {
+test "only a running step can finish, and only a failed one can start again" {
   var plan = plan_of([step("a")])
   expect plan.start("b", attempt) fails :no_such_step
-  expect plan.stop("a", has_worked: true) fails :not_running
+  expect plan.finish("a") fails :not_running
   plan.start("a", attempt)
   expect plan.start("a", attempt) fails :already_started
-  plan.stop("a", has_worked: true)
+  plan.finish("a")
   expect plan.start("a", attempt) fails :already_started
-  expect plan.stop("a", has_worked: false) fails :not_running
+  expect plan.finish("a") fails :not_running
+  plan.report_failure("a")
+  expect plan.report_failure("a") fails :not_running
 }
 
 fn names(steps: [Step]) -> Text { steps.map(it => it.name).join(" ") }
@@ -65,7 +67,7 @@ test "the reversal has the finished, running and failed steps, each after its de
   plan.start("b", attempt)
   for _ in 0..2 {
     plan.start("c", attempt)
-    plan.stop("c", has_worked: false)
+    plan.report_failure("c")
   }
 
   expect names(plan.reversal()) == "c b a"
@@ -77,7 +79,7 @@ test "a step is undone once, after it has stopped and its dependents are undone"
   plan.start("b", attempt)
   expect plan.begin_undo("c", attempt) fails :nothing_to_undo
   expect plan.begin_undo("b", attempt) fails :still_running
-  plan.stop("b", has_worked: false)
+  plan.report_failure("b")
   expect plan.begin_undo("a", attempt) fails :still_needed
   expect plan.finish_undo("b") fails :not_undoing
 
@@ -93,7 +95,7 @@ test "a step waits to be undone for one that depends on it through steps that ne
   var plan = plan_of([step("a"), step("f")])
   plan.complete("a")
   plan.start("f", attempt)
-  plan.stop("f", has_worked: false)
+  plan.report_failure("f")
   plan.add(step("x", ["a"]))
   plan.add(step("y", ["x"]), before: ["f"])
   expect names(plan.reversal()) == "f a"
@@ -118,7 +120,7 @@ test "a new step can't make a cycle, or go before a step that's running or finis
   expect plan.add(step("x"), before: ["x"]) fails :no_such_step
   plan.start("a", attempt)
   expect plan.add(step("x"), before: ["a"]) fails :already_started
-  plan.stop("a", has_worked: true)
+  plan.finish("a")
   expect plan.add(step("x"), before: ["a"]) fails :already_started
   expect names(plan.steps) == "a b c"
 }
