@@ -8,7 +8,7 @@ import ./values { Crew, Deadline, Estimate, Name, Note }
 
 // An override is given for how things stand, so it lapses if it isn't used soon, if a step
 // starts without one, or if a new step brings the time to turn back forward.
-pub const override_lasts = 15m
+const override_lasts = 15m
 
 // Who overrode the rule on backing out, or abandoned the job, and why.
 pub data Decision { by: Text, at: Moment, reason: Note }

@@ -9,8 +9,7 @@ import tasks
 import server/config
 import server/listener
 import server/saved_state
-import ./lapsing
-import ./state { database }
+import ./state { check_overrides_each_second, database, Lapses, resume_overrides, UnsavedLapses }
 import ./talk
 
 data Options is cli.Cli {
@@ -19,8 +18,7 @@ data Options is cli.Cli {
 }
 
 fn serve(address: net.Address, tokens: config.Tokens, data: Path) {
-  started = lapsing.now()
-  has_resumed = lapsing.resume_overrides(started)
+  unresumed = resume_overrides()
   has_listened = listener.serve(
     address.host,
     address.port,
@@ -28,7 +26,7 @@ fn serve(address: net.Address, tokens: config.Tokens, data: Path) {
     port => Console.line("listening on {address.line_with_port(port)}"),
     connection => talk.handle_connection(edit connection, tokens, data),
     talk.send_goodbye,
-    background: () => lapsing.check_each_second(started, has_resumed),
+    background: () => check_overrides_each_second(unresumed),
   )
   if not has_listened { tasks.quit(1) }
 }
@@ -40,7 +38,7 @@ fn main() {
   options = cli.read<Options>("runbook")
   tokens = config.tokens_from_env("TOKENS")
   data: Path = options.data?.path() else "data"
-  with saved_state.Store = database.open_in(data), lapsing.UnsavedLapses = lapsing.Lapses {} {
+  with saved_state.Store = database.open_in(data), UnsavedLapses = Lapses {} {
     database.upkeep().run(() => serve(options.listen, tokens, data))
   }
 }

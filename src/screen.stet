@@ -3,8 +3,7 @@ import time
 import ./forecast
 import ./job { Decision, Job }
 import ./plan { Attempt, Step }
-import ./state { Entry, State }
-import ./timer { Now }
+import ./state { Approval, Entry, Now, State }
 import ./values { Name, Note }
 
 // Everything about a job, from a JOB line to an END line.
@@ -36,9 +35,8 @@ fn work_plan(job: Job, now: Moment) -> Text {
 
 fn overrides(state: State, name: Name, job: Job, now: Now) -> Text {
   var text = ""
-  for step, given in job.overrides {
-    timer = state.timer(name, step) else continue
-    until = timer.until(now) else continue
+  for step, _ in job.overrides {
+    Approval { given, until } = state.approval(name, job, step, now) else continue
     text.add("OVERRIDE {step} by={given.by} until={local(job, until)}{remark(given.reason)}\n")
   }
 

@@ -1,7 +1,7 @@
 // Plays random nights to the end of their reversal, and takes each screen at its word.
 import sim
-import ./helpers { clocks_at }
 import ./job { Action }
+import ./state { clocks_at }
 
 const names: List<Name> = ["a", "b", "c", "d"]
 

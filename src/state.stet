@@ -1,10 +1,13 @@
 // The stored data, and the rules that every change to it has to follow.
+part overrides
+
+import tasks
+import server/rules
 import server/saved_state
 import server/store
 import ./job { Action, Decision, Job }
 import ./refusal { Refusal }
 import ./room { Purpose }
-import ./timer { Now, Timer }
 import ./values { Name }
 
 const log_page_size = 200
@@ -18,8 +21,7 @@ pub type State {
   // `State.job` puts the two together.
   abandons: store.Table<Name, Decision> = store.Table(),
   log: store.Table<(Name, Int), Entry> = store.Table(),  // Each job's entries count from 1.
-  // An override in a job counts only while it has a timer that's in force. After that, it's in
-  // `lapses`, so that a restart doesn't resume it. Both are keyed by job and step.
+  // These two are keyed by job and step, and overrides.stet explains them.
   timers: store.Table<(Name, Name), Timer, store.Unsaved> = store.Table(),
   lapses: store.Table<(Name, Name), Bool> = store.Table(),
   changes_while_full: Int = 0,  // How many changes there have been since memory filled.
@@ -142,10 +144,10 @@ pub fn State.act(edit self, name: Name, user: Str, now: Now, action: Action) {
   // **A late start** needs a timer that's in force. So by the next claim, the override is really no
   // more than 15 minutes old.
   claim if succeeds and action is :start(step) {
-    (@jobs.row(name) is some(after) and after.has_time_to_back_out(now.second()))
+    (@jobs.row(name) is some(after) and after.has_time_to_back_out(now.command_time))
       or ((old @timers).row((name, step)) is some(timer)
         and now.steady <= timer.ends
-        and not now.lapsed.has(timer))
+        and not now.unsaved_lapses.has(timer))
   }
 
   // Only the lead's override of a step gives it a timer, or takes its lapse away.
@@ -158,10 +160,10 @@ pub fn State.act(edit self, name: Name, user: Str, now: Now, action: Action) {
         and @timers.row(key)?.ends == now.steady + 15m)
   }
 
-  var job = @job(name), at = now.second()
+  var job = @job(name), at = now.command_time
   if action is :start(step) {
-    if @timer(name, step) is some(timer) and timer.is_in_force(now) {
-      at = max(at, timer.given_at)  // The clock may be a little behind after a restart.
+    if @approval(name, job, step, now) is some(approval) {
+      at = max(at, approval.given.at)  // The clock may be a little behind after a restart.
     } else {
       job.drop_override(step)
     }
@@ -174,52 +176,6 @@ pub fn State.act(edit self, name: Name, user: Str, now: Now, action: Action) {
     @jobs.put(name, job)
   }
 
-  if action is :override(step, _) {
-    @timers.put((name, step), Timer.start(now))
-    @lapses.remove((name, step))
-  }
-
+  if action is :override(step, _) { @start_timer(name, step, now) }
   @log.insert((name, @log_size(name) + 1), Entry { at, by: user, action })
-}
-
-// ## Timing overrides
-
-pub fn State.timer(self, name: Name, step: Name) -> Timer? { @timers.get((name, step)) }
-
-pub fn State.timers_of(self, name: Name) -> List<Timer> { @timers.all().under(name).values() }
-
-pub fn State.jobs_with_timers(self) -> Set<Name> { Set.of(@timers.all().map(row => row.key().0)) }
-
-pub fn State.save_lapses(edit self, name: Name, now: Now) {
-  // A timer either stays as it was, or is replaced by a saved lapse.
-  claim every key: (Name, Name) {
-    (@timers.row(key) == (old @timers).row(key) and @lapses.row(key) == (old @lapses).row(key))
-      or (@timers.row(key) is none and @lapses.row(key) is not none)
-  }
-
-  for key in @timers.all().under(name).keys() {
-    if @timers.get(key) is some(timer) and not timer.is_in_force(now) {
-      @timers.remove(key)
-      @lapses.put(key, true)
-    }
-  }
-}
-
-pub fn State.resume_timers(edit self, started: Now) {
-  // No saved lapse is undone, and no override gets more than 15 minutes from the restart.
-  claim every key: (Name, Name) {
-    @timers.row(key) == (old @timers).row(key)
-      or (@lapses.row(key) is none
-        and @timers.row(key) is some(timer)
-        and timer.ends <= started.steady + 15m)
-  }
-
-  for row in @jobs.all() {
-    for step, given in row.read(job => copy job.overrides) {
-      key = (row.key(), step)
-      if not @timers.has(key) and not @lapses.has(key) {
-        @timers.insert(key, Timer.resume(given.at, started))
-      }
-    }
-  }
 }

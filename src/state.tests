@@ -1,5 +1,10 @@
-import ./helpers { clocks_at }
 import ./plan { Step }
+
+// What both clocks say at this moment, on a night when nobody sets the one that people see.
+pub fn clocks_at(clock: Moment) -> Now {
+  steady = MonotonicTime.distant_past() + 24h + (clock - Moment.epoch())
+  Now { clock, command_time: clock.round_down(1s), steady }
+}
 
 fn State.add_step(edit self, name: Name) {
   @act(

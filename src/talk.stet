@@ -8,13 +8,11 @@ import server/listener
 import server/rules
 import server/slots
 import ./job { Job }
-import ./lapsing
 import ./protocol { Request }
 import ./refusal { Refusal }
 import ./room { Purpose }
 import ./screen
-import ./state { database, State }
-import ./timer { Now }
+import ./state { check_overrides, database, Now, State }
 import ./values { Name }
 import ./watching { Watcher }
 
@@ -81,8 +79,8 @@ fn respond(data: Path, user: Str, request: Request, edit watcher: Watcher?) -> T
   match request {
     :open(name, closing) => change(data, name, (state, now) => {
       job = match closing {
-        :at(moment, utc_offset) => Job(user, moment, utc_offset, now.second())
-        :after(length) => Job(user, now.second() + length, 0, now.second())
+        :at(moment, utc_offset) => Job(user, moment, utc_offset, now.command_time)
+        :after(length) => Job(user, now.command_time + length, 0, now.command_time)
       }
 
       state.open_job(name, job)
@@ -93,8 +91,8 @@ fn respond(data: Path, user: Str, request: Request, edit watcher: Watcher?) -> T
       state.act(name, user, now, :abandon(reason))
     })
     :show(name) => {
-      lapsing.check_overrides(name)
-      "{screen.screen(database.state(), name, lapsing.now())}OK\n"
+      now = check_overrides(name)
+      "{screen.screen(database.state(), name, now)}OK\n"
     }
     :watch(name) => {
       watcher = Watcher(database.state(), name)
@@ -110,15 +108,15 @@ fn change(
   name: Name,
   apply: pure fn(edit State, Now) fails Refusal uses nothing,
 ) -> Text fails Refusal {
-  lapsing.check_overrides(name)
+  arrived = check_overrides(name)
   {
-    save(name, may_use_reserve: false, apply) catch error.Error(failure) {
+    save(name, arrived, may_use_reserve: false, apply) catch error.Error(failure) {
       if failure.status != 507 or not database.state().is_abandoned(name) { fail failure }
 
       // These go one at a time, so that each sees what the last has left.
       slots.run_when_free("reserve", () => 1, forever, () => {
         if not room.fits_in_reserve(data, database.state().job(name)) { fail failure }
-        save(name, may_use_reserve: true, apply)
+        save(name, arrived, may_use_reserve: true, apply)
       }) else fail Refusal.try_later
     }
   } catch error.Error(failure) {
@@ -131,14 +129,14 @@ fn change(
 
 fn save(
   name: Name,
+  arrived: Now,
   may_use_reserve: Bool,
   apply: pure fn(edit State, Now) fails Refusal uses nothing,
 ) {
-  arrived = lapsing.now()
   is_memory_full = not room.has_memory_for_new_work()
   database.change(rules.no_caller(), (state, tx) => {
     was_abandoned = state.is_abandoned(name)
-    apply(edit state, lapsing.in_change(tx, arrived))
+    apply(edit state, arrived.in_change(tx))
     purpose = room.purpose(was_abandoned, state.is_abandoned(name))
     state.use_memory(purpose, is_memory_full)
     if purpose is :abandoning or may_use_reserve { tx.allow_when_full() }

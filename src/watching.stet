@@ -4,9 +4,8 @@ import tasks
 import server/listener
 import ./forecast
 import ./job { Job }
-import ./lapsing
 import ./screen
-import ./state { database, State }
+import ./state { check_overrides, database, State }
 import ./values { Name }
 
 const status_interval = 1m
@@ -27,14 +26,13 @@ pub fn Watcher.new(state: State, job: Name) -> Watcher {
 
 fn Watcher.is_behind(self, state: State) -> Bool { @shown_log_size != state.log_size(@job) }
 
-fn Watcher.is_status_due(self) -> Bool { not (@shown_at <= Clock.now() < @status_due) }
+fn Watcher.is_status_due(self, now: Moment) -> Bool { not (@shown_at <= now < @status_due) }
 
 // Returns a whole screen if the job has changed, a STATUS line if one is due, or else nothing.
 pub fn Watcher.take_news(edit self) -> Text {
-  lapsing.check_overrides(@job)
+  now = check_overrides(@job)
   state = database.state()
-  if not @is_behind(state) and not @is_status_due() { return "" }
-  now = lapsing.now()
+  if not @is_behind(state) and not @is_status_due(now.clock) { return "" }
 
   // `state.job` makes a copy, so this holds only one at a time.
   @status_due = now.second() + time_until_status(state.job(@job), now.second())
@@ -74,12 +72,12 @@ pub fn Watcher.read_line_or_news(
     () => connection.read_line_or(
       max_line_size,
       change.key,
-      () => change.is_due() or @is_status_due(),
+      () => change.is_due() or @is_status_due(Clock.now()),
     ),
     () => {
       // A sleep doesn't notice the clock being set, so this looks at it each second.
       while tasks.sleep(rest_of_second(Clock.now())) is :woke {
-        if @is_status_due() { change.key.wake_all() }
+        if @is_status_due(Clock.now()) { change.key.wake_all() }
       }
     },
   )
