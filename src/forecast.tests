@@ -2,6 +2,7 @@
 import sim
 import ./helpers { minute }
 import ./job { Action, Job }
+import ./state { clocks_at, State }
 
 const window = 90  // The model counts in minutes from the start of the night.
 const names: List<Name> = ["a", "b", "c", "d", "e"]
@@ -194,12 +195,14 @@ fn check_timetables(night: Job, crew: Crew, model: Model) {
 
 // Plays a night on both, and expects them to agree after every action.
 fn play_night(has_crew: Bool = false) -> (Job, Model) {
-  var night = Job("lea", minute(window), 0, minute(0)), model = Model {}
+  var state = State(), model = Model {}
+  state.open_job("acme", Job("lea", minute(window), 0, minute(0)))
   for _ in 0..(1 + Sim.below(150)) {
     if Sim.below(6) == 0 { model.now += 5 }
     (user, action) = (["lea", "ann"][Sim.below(2)], random_action(has_crew))
     var draft = copy model, was_accepted = true
-    night.apply(user, minute(model.now), action) catch _ { was_accepted = false }
+    state.act("acme", user, clocks_at(minute(model.now)), action) catch _ { was_accepted = false }
+    night = state.job("acme")
     expect was_accepted == draft.apply(user, action)
     if was_accepted { model = draft }
     expect night.overrides.keys().sorted() == model.overridden_at.keys().sorted()
@@ -211,7 +214,7 @@ fn play_night(has_crew: Bool = false) -> (Job, Model) {
     if night.crew is some(crew) { check_timetables(night, crew, model) }
   }
 
-  (night, model)
+  (state.job("acme"), model)
 }
 
 test "a job agrees with the model, and its reversal respects indirect dependencies too" {

@@ -6,10 +6,6 @@ import ./plan { Attempt, carries_on, depends_on, Plan, Status, Step }
 import ./refusal { Refusal }
 import ./values { Crew, Deadline, Estimate, Name, Note }
 
-// An override is given for how things stand, so it lapses if it isn't used soon, if a step
-// starts without one, or if a new step brings the time to turn back forward.
-const override_lasts = 15m
-
 // Who overrode the rule on backing out, or abandoned the job, and why.
 pub data Decision { by: Text, at: Moment, reason: Note }
 
@@ -31,7 +27,10 @@ pub type Job {
   pub readonly closes: Deadline,         // The end of the maintenance window.
   pub readonly utc_offset: time.Offset,  // Times are shown as a clock with this offset has them.
   pub readonly plan: Plan = Plan(),
-  pub readonly overrides: Map<Name, Decision> = Map(),  // Those not used yet, by step.
+  // The unused overrides, by step. One that has run out stays here, so only `State.approval` can
+  // say which are in force. An override is given for how things stand, so they're all dropped if a
+  // step starts without one, or if a new step brings the time to turn back forward.
+  pub readonly overrides: Map<Name, Decision> = Map(),
   pub readonly abandoned: Decision? = none,
   pub readonly crew: Crew? = none,
 }
@@ -48,7 +47,10 @@ pub fn Job.new(lead: Str, closes: Moment, utc_offset: time.Offset, now: Moment) 
   Job { lead, closes: Deadline.of(closes) else fail Refusal.bad_window, utc_offset }
 }
 
-pub fn Job.apply(edit self, user: Str, now: Moment, action: Action) {
+// `is_approved` says that the action is a start, and that its step has an override in force.
+pub fn Job.apply(edit self, user: Str, now: Moment, action: Action, is_approved: Bool = false) {
+  proved require if is_approved { may_be_approved(self, now, action) }
+
   // **Backing out.** Without an override from the last 15 minutes, a step starts only if all the
   // running work can reach its planned end, with time left to reverse everything that has started.
   claim if succeeds and action is :start(name) {
@@ -91,7 +93,7 @@ pub fn Job.apply(edit self, user: Str, now: Moment, action: Action) {
   claim if succeeds and action is :start(name) { not @overrides.has(name) }
 
   // No override outlasts a start that had none of its own in force.
-  claim if succeeds and is_unapproved_start(old @overrides, now, action) { @overrides.is_empty() }
+  claim if succeeds and action is :start(_) and not is_approved { @overrides.is_empty() }
 
   // Nor does one outlast a new step that brings the time to turn back forward.
   claim if action is :add(_, _) and takes_longer_to_reverse(self, old self) {
@@ -102,15 +104,14 @@ pub fn Job.apply(edit self, user: Str, now: Moment, action: Action) {
   claim every name, _ in old @overrides {
     @overrides.has(name)
       or action == :start(name)
-      or is_unapproved_start(old @overrides, now, action)
+      or (action is :start(_) and not is_approved)
       or (action is :add(_, _) and takes_longer_to_reverse(self, old self))
       or action is :abandon(_)
   }
 
   // While an override stands, there's never more to reverse than the lead has seen or approved.
   claim if not @overrides.is_empty() and takes_longer_to_reverse(self, old self) {
-    (action is :estimate(_, _, _) | :set_crew(_) and user == @lead)
-      or (action is :start(name) and is_overridden(old @overrides, name, now))
+    (action is :estimate(_, _, _) | :set_crew(_) and user == @lead) or is_approved
   }
 
   // **No way around the override.** Every step stays in the plan, with its prerequisites. Its times
@@ -152,7 +153,7 @@ pub fn Job.apply(edit self, user: Str, now: Moment, action: Action) {
   claim if succeeds { reflects(self, user, now, action) } else { identical(self, old self) }
 
   // A job that refused everything would keep all of those rules.
-  claim if must_accept(old self, user, now, action) { succeeds }
+  claim if must_accept(old self, user, action, is_approved) { succeeds }
 
   // **Abandoning.** It's final, no step starts after it, and no other action does it.
   claim if old @abandoned is some(decision) {
@@ -187,7 +188,7 @@ pub fn Job.apply(edit self, user: Str, now: Moment, action: Action) {
       @check_lead(user)  // Anyone else could get around the override by lowering an estimate.
       @plan.estimate(name, work_time, undo_time)
     }
-    :start(name) => @start(user, now, name)
+    :start(name) => @start(user, now, name, is_approved)
     :finish(name) => @plan.finish(name)
     :report_failure(name, _) => @plan.report_failure(name)
     :override(name, reason) => @override(user, now, name, reason)
@@ -211,8 +212,6 @@ pub fn Job.abandon(edit self, take decision: Decision) {
   @abandoned = decision
   @overrides.clear()
 }
-
-pub fn Job.drop_override(edit self, name: Name) { _ = @overrides.swap_remove(name) }
 
 // An abandon whose reason begins with a step's name may have been meant for just that step. If the
 // job is abandoned already, it's left to `apply` to say so.
@@ -247,11 +246,9 @@ fn Job.add(edit self, take step: Step, before: [Name]) {
   if time_to_reverse(@plan, @crew) > time_before { @overrides.clear() }
 }
 
-fn Job.start(edit self, user: Str, now: Moment, name: Name) {
+fn Job.start(edit self, user: Str, now: Moment, name: Name, is_approved: Bool) {
   at = @plan.check_can_start(name)
-  is_in_time = @is_in_time(now, at)
-  is_approved = @has_override(name, now)
-  if not is_in_time and not is_approved { fail Refusal.needs_override }
+  if not is_approved and not @is_in_time(now, at) { fail Refusal.needs_override }
   @plan.start(name, Attempt { by: user, since: now })
   if is_approved { _ = @overrides.swap_remove(name) } else { @overrides.clear() }
 }
@@ -268,11 +265,6 @@ fn Job.is_in_time(self, now: Moment, at: Size) -> Bool {
 
   pace = forecast.Pace(@plan, @crew)
   forecast.start_by(@plan, pace, @closes, at) is some(latest) and now <= latest
-}
-
-// One that's dated later than now was given before the clock was set back, so its age is unknown.
-fn Job.has_override(self, name: Name, now: Moment) -> Bool {
-  @overrides.get(name) is some(given) and given.at <= now <= given.at + override_lasts
 }
 
 fn Job.override(edit self, user: Str, now: Moment, name: Name, reason: Note) {
@@ -342,7 +334,7 @@ spec fn has_status(steps: [Step], name: Name, status: Status) -> Bool {
 }
 
 // Actions that are never refused, however little of the window is left.
-spec fn must_accept(job: Job, user: Text, now: Moment, action: Action) -> Bool {
+spec fn must_accept(job: Job, user: Text, action: Action, is_approved: Bool) -> Bool {
   steps = job.plan.steps
   match action {
     :estimate(name, _, _) => user == job.lead and steps.any(step => step.name == name)
@@ -351,7 +343,7 @@ spec fn must_accept(job: Job, user: Text, now: Moment, action: Action) -> Bool {
       step => step.name == name and step.status is :running(_) | :undoing(_)
     ) or can_take_back(job, name)
     :override(name, _) => user == job.lead and can_start(job, name)
-    :start(name) => is_overridden(job.overrides, name, now) and can_start(job, name)
+    :start(name) => is_approved and can_start(job, name)
     :abandon(_) => job.abandoned is none
     :begin_undo(name) => job.abandoned is not none
       and steps.any(step => step.name == name and step.status is :finished | :failed)
@@ -362,7 +354,7 @@ spec fn must_accept(job: Job, user: Text, now: Moment, action: Action) -> Bool {
   }
 }
 
-spec fn can_start(job: Job, name: Name) -> Bool {
+pub spec fn can_start(job: Job, name: Name) -> Bool {
   job.abandoned is none
     and job.plan.steps.any(step => step.name == name and is_ready(job.plan.steps, step))
 }
@@ -380,12 +372,12 @@ pub spec fn is_free_to_undo(steps: [Step], name: Name) -> Bool {
   }
 }
 
-spec fn is_overridden(overrides: Map<Name, Decision>, name: Name, now: Moment) -> Bool {
+pub spec fn is_overridden(overrides: Map<Name, Decision>, name: Name, now: Moment) -> Bool {
   overrides.get(name) is some(given) and given.at <= now <= given.at + 15m
 }
 
-spec fn is_unapproved_start(overrides: Map<Name, Decision>, now: Moment, action: Action) -> Bool {
-  action is :start(name) and not is_overridden(overrides, name, now)
+pub spec fn may_be_approved(job: Job, now: Moment, action: Action) -> Bool {
+  action is :start(name) and is_overridden(job.overrides, name, now)
 }
 
 // The proofs about a job need only the answer, and not how it's worked out.

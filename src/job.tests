@@ -1,6 +1,6 @@
 import ./helpers { minute }
 
-fn add(name: Name, work_minutes: Int, undo_minutes: Int, needs: List<Name> = []) -> Action {
+pub fn add(name: Name, work_minutes: Int, undo_minutes: Int, needs: List<Name> = []) -> Action {
   :add(Step { name, needs, work_time: 60 * work_minutes, undo_time: 60 * undo_minutes }, [])
 }
 
@@ -34,22 +34,6 @@ test "once the window has closed, even a step that takes no time needs the overr
   expect job.apply("ann", minute(101), :start("a")) fails :needs_override
 }
 
-test "an override covers one start of one step" {
-  var job = job_after([add("a", 90, 20), add("b", 90, 20), :override("a", "agreed")])
-  expect job.apply("ann", minute(1), :start("b")) fails :needs_override
-  job.apply("ann", minute(1), :start("a"))
-  job.apply("ann", minute(2), :report_failure("a", "oops"))
-  expect job.apply("ann", minute(3), :start("a")) fails :needs_override
-}
-
-test "an override lapses after 15 minutes, or if the clock is set back" {
-  var job = job_after([add("a", 90, 20)])
-  job.apply("lea", minute(10), :override("a", "agreed"))
-  expect job.apply("ann", minute(25) + 1s, :start("a")) fails :needs_override
-  expect job.apply("ann", minute(9), :start("a")) fails :needs_override
-  job.apply("ann", minute(25), :start("a"))
-}
-
 test "every override lapses at a start without one, even the retry of a step that takes no time" {
   var job = job_after([add("a", 90, 20), add("b", 90, 20), add("quick", 0, 0)])
   for action in [:start("quick"), Action.report_failure("quick", "oops")][..each(0, 2)] {
@@ -74,18 +58,6 @@ test "an abandoned job takes no new work, even with an override, but running ste
   }
 
   job.apply("ann", minute(2), each(Action.finish("a"), Action.report_failure("a", "stopped")))
-}
-
-test "an override doesn't start a step whose prerequisite's finish was taken back" {
-  var job = job_after([add("a", 1, 1), add("b", 90, 20, ["a"]), :start("a"), :finish("a")])
-  job.apply("lea", minute(1), :override("b", "agreed"))
-  job.apply("ann", minute(2), :report_failure("a", "oops"))
-  expect job.overrides.has("b")
-  expect job.apply("ann", minute(3), :start("b")) fails :not_ready
-
-  // Nor does it outlast a retry that has no override of its own.
-  for action in [Action.start("a"), :finish("a")] { job.apply("ann", minute(4), action) }
-  expect job.apply("ann", minute(5), :start("b")) fails :needs_override
 }
 
 test "once the job is abandoned, a finished step isn't running, whatever depends on it" {

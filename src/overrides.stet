@@ -1,5 +1,5 @@
-// Decides whether an override is in force. It is while its job holds it, and it has a timer that
-// passes `Timer.is_in_force`. Starts, screens and the check for lapses all go by that one test.
+// Decides whether an override is in force. It is while its job holds it, and its own timer passes
+// `Timer.is_in_force`. Starts, screens and the check for lapses all go by that one test.
 //
 // A timer is kept in `State.timers`, which isn't saved, from the lead's command or a restart. Once
 // it has failed the test, setting the clock mustn't bring it back. So it's replaced by a saved row
@@ -36,15 +36,26 @@ fn Timer.is_in_force(self, now: Now) -> Bool {
 // An override that's in force.
 pub data Approval {
   given: Decision,
-  until: Moment,  // When it will lapse, to the nearest second, if nobody sets the clock again.
+  // When it will lapse, to the nearest second, if nobody sets the clock again.
+  until: Moment,
+  // The time that a start gets. After a restart the clock may be a little behind, and the log
+  // mustn't have a start before the override that it used.
+  start_time: Moment,
 }
 
 pub fn State.approval(self, name: Name, job: Job, step: Name, now: Now) -> Approval? {
+  claim if result is some(it) { is_overridden(job.overrides, step, it.start_time) }
+  claim if has_live_override(self, name, job, step, now) { result is not none }
+
   given = try job.overrides.get(step)
   timer = try @timers.get((name, step))
-  if not timer.is_in_force(now) { return none }
+  if timer.given_at != given.at or not timer.is_in_force(now) { return none }
   really_ends = (now.clock + (timer.ends - now.steady) + 500ms).round_down(1s)
-  Approval { given, until: min(given.at + override_lasts, really_ends) }
+  Approval {
+    given,
+    until: min(given.at + override_lasts, really_ends),
+    start_time: max(now.command_time, given.at),
+  }
 }
 
 // ## Starting timers
@@ -175,4 +186,16 @@ pub fn check_overrides_each_second(take unresumed: Now?) {
       _ = check_overrides(name)
     }
   }
+}
+
+// ## Terms for the claims
+
+// Whether the job has an override from the last 15 minutes, whose timer is still running.
+spec fn has_live_override(state: State, name: Name, job: Job, step: Name, now: Now) -> Bool {
+  is_overridden(job.overrides, step, now.command_time)
+    and state.timers.row((name, step)) is some(timer)
+    and job.overrides.get(step)?.at == timer.given_at
+    and timer.earliest <= timer.given_at
+    and now.steady <= timer.ends
+    and not now.unsaved_lapses.has(timer)
 }

@@ -36,7 +36,7 @@ fn work_plan(job: Job, now: Moment) -> Text {
 fn overrides(state: State, name: Name, job: Job, now: Now) -> Text {
   var text = ""
   for step, _ in job.overrides {
-    Approval { given, until } = state.approval(name, job, step, now) else continue
+    Approval { given, until, .. } = state.approval(name, job, step, now) else continue
     text.add("OVERRIDE {step} by={given.by} until={local(job, until)}{remark(given.reason)}\n")
   }
 

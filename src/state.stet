@@ -5,7 +5,7 @@ import tasks
 import server/rules
 import server/saved_state
 import server/store
-import ./job { Action, Decision, Job }
+import ./job { Action, can_start, Decision, is_overridden, Job, may_be_approved }
 import ./refusal { Refusal }
 import ./room { Purpose }
 import ./values { Name }
@@ -75,9 +75,9 @@ spec fn follows_its_log(before: State, after: State, name: Name) -> Bool {
   if added == 0 { return identical(job, was) }
   entry = after.log.row((name, after.log.count_in(:under(name)))) else return false
   added == 1
-    and (identical(replayed(was, entry), some(job))
-      or (entry.action is :start(step)
-        and identical(replayed(without_override(was, step), entry), some(job))))
+    and (identical(replayed(was, entry, is_approved: false), some(job))
+      or (may_be_approved(was, entry.at, entry.action)
+        and identical(replayed(was, entry, is_approved: true), some(job))))
 }
 
 spec fn whole_job(state: State, name: Name) -> Job? {
@@ -90,14 +90,11 @@ fn with_abandon(take job: Job, decision: Decision?) -> Job {
   job
 }
 
-fn without_override(take job: Job, step: Name) -> Job {
-  job.drop_override(step)
-  job
-}
+fn replayed(job: Job, entry: Entry, is_approved: Bool) -> Job? {
+  proved require if is_approved { may_be_approved(job, entry.at, entry.action) }
 
-fn replayed(job: Job, entry: Entry) -> Job? {
   var next = copy job
-  next.apply(entry.by, entry.at, entry.action) catch _ { return none }
+  next.apply(entry.by, entry.at, entry.action, is_approved) catch _ { return none }
   next
 }
 
@@ -150,6 +147,12 @@ pub fn State.act(edit self, name: Name, user: Str, now: Now, action: Action) {
         and not now.unsaved_lapses.has(timer))
   }
 
+  // A ready step is never refused while it has an override from the last 15 minutes that hasn't
+  // lapsed.
+  claim if action is :start(step) and whole_job(old self, name) is some(was) {
+    succeeds or not can_start(was, step) or not has_live_override(old self, name, was, step, now)
+  }
+
   // Only the lead's override of a step gives it a timer, or takes its lapse away.
   claim every key: (Name, Name) {
     (@timers.row(key) == (old @timers).row(key) and @lapses.row(key) == (old @lapses).row(key))
@@ -160,16 +163,10 @@ pub fn State.act(edit self, name: Name, user: Str, now: Now, action: Action) {
         and @timers.row(key)?.ends == now.steady + 15m)
   }
 
-  var job = @job(name), at = now.command_time
-  if action is :start(step) {
-    if @approval(name, job, step, now) is some(approval) {
-      at = max(at, approval.given.at)  // The clock may be a little behind after a restart.
-    } else {
-      job.drop_override(step)
-    }
-  }
-
-  job.apply(user, at, action)
+  var job = @job(name)
+  approval = if action is :start(step) { @approval(name, job, step, now) } else { none }
+  at = approval?.start_time else now.command_time
+  job.apply(user, at, action, is_approved: approval is not none)
   if action is :abandon(reason) {
     @abandons.insert(name, Decision { by: user, at, reason })
   } else {
