@@ -7,7 +7,6 @@ import server/saved_state
 import server/store
 import ./job { Action, can_start, Decision, is_overridden, Job, may_be_approved }
 import ./refusal { Refusal }
-import ./room { Purpose }
 import ./values { Name }
 
 const log_page_size = 200
@@ -24,7 +23,7 @@ pub type State {
   // These two are keyed by job and step, and overrides.stet explains them.
   timers: store.Table<(Name, Name), Timer, store.Unsaved> = store.Table(),
   lapses: store.Table<(Name, Name), Bool> = store.Table(),
-  changes_while_full: Int = 0,  // How many changes there have been since memory filled.
+  pub readonly changes_while_full: Int = 0,  // How many there have been since memory filled.
 }
 
 pub State is store.Tables
@@ -104,6 +103,8 @@ pub fn State.job(self, name: Name) -> Job {
   with_abandon(@jobs.get(name) else fail Refusal.no_such_job, @abandons.get(name))
 }
 
+// This is quicker than `State.job`, which makes a copy. Earlier versions saved an abandon in the
+// job itself, so their data has none in `abandons`.
 pub fn State.is_abandoned(self, name: Name) -> Bool {
   @abandons.has(name) or @jobs.read(name, job => job.abandoned is not none) == true
 }
@@ -128,13 +129,8 @@ pub fn State.open_job(edit self, name: Name, take job: Job) {
   @jobs.insert(name, job)
 }
 
-// Counts a change against the memory that's kept for backing out, or refuses it.
-pub fn State.use_memory(edit self, purpose: Purpose, is_full: Bool) {
-  if is_full and not room.fits_in_full_memory(purpose, @changes_while_full) {
-    fail Refusal.try_later
-  }
-
-  @changes_while_full = if is_full { @changes_while_full + 1 } else { 0 }
+pub fn State.count_change(edit self, is_memory_full: Bool) {
+  @changes_while_full = if is_memory_full { @changes_while_full + 1 } else { 0 }
 }
 
 pub fn State.act(edit self, name: Name, user: Str, now: Now, action: Action) {
@@ -167,12 +163,17 @@ pub fn State.act(edit self, name: Name, user: Str, now: Now, action: Action) {
   approval = if action is :start(step) { @approval(name, job, step, now) } else { none }
   at = approval?.start_time else now.command_time
   job.apply(user, at, action, is_approved: approval is not none)
-  if action is :abandon(reason) {
-    @abandons.insert(name, Decision { by: user, at, reason })
+  if action is :override(step, _) { @start_timer(name, step, now) }
+  @record(name, job, Entry { at, by: user, action })
+}
+
+// Saves what the entry has done to the job, and adds the entry to its log.
+fn State.record(edit self, name: Name, take job: Job, take entry: Entry) {
+  if entry.action is :abandon(_) and job.abandoned is some(decision) {
+    @abandons.insert(name, decision)
   } else {
     @jobs.put(name, job)
   }
 
-  if action is :override(step, _) { @start_timer(name, step, now) }
-  @log.insert((name, @log_size(name) + 1), Entry { at, by: user, action })
+  @log.insert((name, @log_size(name) + 1), entry)
 }

@@ -75,15 +75,3 @@ test "the log is read 200 entries at a time" {
   expect state.log_page("acme", 0).map(row => row.0) == List.filled_by(200, i => i + 1)
   expect state.log_page("acme", 200).map(row => row.0) == [201]
 }
-
-test "with memory full, reversals get 5,000 changes, and abandoning isn't limited" {
-  var state = State()
-  for _ in 0..2 {
-    for _ in 0..5_000 { state.use_memory(:reversing, is_full: true) }
-    expect state.use_memory(:reversing, is_full: true) fails :try_later
-    state.use_memory(:abandoning, is_full: true)
-
-    // The count begins again once there has been room.
-    state.use_memory(each(Purpose.all), is_full: false)
-  }
-}

@@ -1,19 +1,15 @@
 // Handles one connection. A change gets its reply only once it's on disk, and a screen shows only
 // what's on disk.
-import error
 import net
 import server/auth_throttle
 import server/config
 import server/listener
-import server/rules
-import server/slots
 import ./job { Job }
 import ./protocol { Request }
 import ./refusal { Refusal }
-import ./room { Purpose }
+import ./saving
 import ./screen
-import ./state { check_overrides, database, Now, State }
-import ./values { Name }
+import ./state { check_overrides, database }
 import ./watching { Watcher }
 
 const max_line_size = 4_096
@@ -77,7 +73,7 @@ fn sign_in(edit connection: listener.Connection, tokens: config.Tokens) -> Text?
 
 fn respond(data: Path, user: Str, request: Request, edit watcher: Watcher?) -> Text fails Refusal {
   match request {
-    :open(name, closing) => change(data, name, (state, now) => {
+    :open(name, closing) => saving.change(data, name, (state, now) => {
       job = match closing {
         :at(moment, utc_offset) => Job(user, moment, utc_offset, now.command_time)
         :after(length) => Job(user, now.command_time + length, 0, now.command_time)
@@ -85,62 +81,21 @@ fn respond(data: Path, user: Str, request: Request, edit watcher: Watcher?) -> T
 
       state.open_job(name, job)
     })
-    :act(name, action) => change(data, name, (state, now) => state.act(name, user, now, action))
-    :abandon_unless_step(name, first_word, reason) => change(data, name, (state, now) => {
+    :act(name, action) =>
+      saving.change(data, name, (state, now) => state.act(name, user, now, action))
+    :abandon_unless_step(name, first_word, reason) => saving.change(data, name, (state, now) => {
       state.job(name).check_not_meant_for_a_step(first_word)
       state.act(name, user, now, :abandon(reason))
     })
+    :watch(name) => watcher = Watcher(database.state(), name)
     :show(name) => {
       now = check_overrides(name)
-      "{screen.screen(database.state(), name, now)}OK\n"
+      return "{screen.screen(database.state(), name, now)}OK\n"
     }
-    :watch(name) => {
-      watcher = Watcher(database.state(), name)
-      "OK\n"
-    }
-    :log(name, after) => "{screen.log(database.state(), name, after)}OK\n"
-  }
-}
-
-// Makes one change to a job, at the current time, and returns the reply once it's on disk.
-fn change(
-  data: Path,
-  name: Name,
-  apply: pure fn(edit State, Now) fails Refusal uses nothing,
-) -> Text fails Refusal {
-  arrived = check_overrides(name)
-  {
-    save(name, arrived, may_use_reserve: false, apply) catch error.Error(failure) {
-      if failure.status != 507 or not database.state().is_abandoned(name) { fail failure }
-
-      // These go one at a time, so that each sees what the last has left.
-      slots.run_when_free("reserve", () => 1, forever, () => {
-        if not room.fits_in_reserve(data, database.state().job(name)) { fail failure }
-        save(name, arrived, may_use_reserve: true, apply)
-      }) else fail Refusal.try_later
-    }
-  } catch error.Error(failure) {
-    Log.line("can't save a change: {failure}")
-    fail if failure.had_no_effect() { Refusal.try_later } else { Refusal.maybe_saved }
+    :log(name, after) => return "{screen.log(database.state(), name, after)}OK\n"
   }
 
   "OK\n"
-}
-
-fn save(
-  name: Name,
-  arrived: Now,
-  may_use_reserve: Bool,
-  apply: pure fn(edit State, Now) fails Refusal uses nothing,
-) {
-  is_memory_full = not room.has_memory_for_new_work()
-  database.change(rules.no_caller(), (state, tx) => {
-    was_abandoned = state.is_abandoned(name)
-    apply(edit state, arrived.in_change(tx))
-    purpose = room.purpose(was_abandoned, state.is_abandoned(name))
-    state.use_memory(purpose, is_memory_full)
-    if purpose is :abandoning or may_use_reserve { tx.allow_when_full() }
-  })
 }
 
 fn error_line(refusal: Refusal) -> Text { "ERR {refusal.name} {refusal.message}\n" }
