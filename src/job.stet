@@ -51,7 +51,13 @@ pub fn Job.new(lead: Str, closes: Moment, utc_offset: time.Offset, now: Moment) 
 pub fn Job.apply(edit self, user: Str, now: Moment, action: Action, is_approved: Bool = false) {
   proved require if is_approved { may_be_approved(self, now, action) }
 
-  // **Backing out.** Without an override from the last 15 minutes, a step starts only if all the
+  // **Every action.** One that's accepted does what it says, and one that's refused does nothing.
+  claim if succeeds { reflects(self, user, now, action) } else { identical(self, old self) }
+
+  // A job that refused everything would keep all the other rules.
+  claim if must_accept(old self, user, action, is_approved) { succeeds }
+
+  // **Starting.** Without an override from the last 15 minutes, a step starts only if all the
   // running work can reach its planned end, with time left to reverse everything that has started.
   claim if succeeds and action is :start(name) {
     leaves_time_to_back_out(@plan.steps, undo_micros(@plan, @crew), @closes, now)
@@ -84,7 +90,7 @@ pub fn Job.apply(edit self, user: Str, now: Moment, action: Action, is_approved:
     }
   }
 
-  // Only the lead's own action makes an override, and a start uses it up.
+  // **Overrides.** Only the lead's own action makes one, and a start uses it up.
   claim every name, given in @overrides {
     (old @overrides).get(name) == given
       or (user == @lead and given.at == now and action == :override(name, given.reason))
@@ -114,12 +120,13 @@ pub fn Job.apply(edit self, user: Str, now: Moment, action: Action, is_approved:
     (action is :estimate(_, _, _) | :set_crew(_) and user == @lead) or is_approved
   }
 
-  // **No way around the override.** Every step stays in the plan, with its prerequisites. Its times
-  // change only to those that the lead gives, and its status only by a report that fits.
+  // **The plan.** Nobody gets around the override by changing it. Every step stays in it, with its
+  // prerequisites.
   claim every was in old @plan.steps {
     any step in @plan.steps { carries_on(was, step) }
   }
 
+  // A step's times change only to those that the lead gives.
   claim every was in old @plan.steps {
     every step in @plan.steps {
       if step.name == was.name and not has_times(step, was.work_time, was.undo_time) {
@@ -128,13 +135,14 @@ pub fn Job.apply(edit self, user: Str, now: Moment, action: Action, is_approved:
     }
   }
 
+  // Its status changes only by a report that fits.
   claim every was in old @plan.steps {
     every step in @plan.steps {
       if step.name == was.name and step.status != was.status { may_move(was, action, step.status) }
     }
   }
 
-  // A step keeps its title, and gains a prerequisite only if a new step is put before it by name.
+  // It keeps its title, and gains a prerequisite only if a new step is put before it by name.
   claim every was in old @plan.steps {
     every step in @plan.steps {
       if step.name == was.name {
@@ -149,11 +157,15 @@ pub fn Job.apply(edit self, user: Str, now: Moment, action: Action, is_approved:
       or (action is :add(added, _) and step == added and step.status is :waiting)
   }
 
-  // An action that's accepted does what it says, and one that's refused does nothing.
-  claim if succeeds { reflects(self, user, now, action) } else { identical(self, old self) }
+  // **Failures.** None moves the time to turn back, even one that takes back a finish.
+  claim if action is :report_failure(_, _) {
+    undo_micros(@plan, @crew) == undo_micros(old @plan, old @crew)
+  }
 
-  // A job that refused everything would keep all of those rules.
-  claim if must_accept(old self, user, action, is_approved) { succeeds }
+  // Once the job is abandoned, a finish can't be taken back.
+  claim if action is :report_failure(name, _) and has_status(old @plan.steps, name, :finished) {
+    old @abandoned is none or fails
+  }
 
   // **Abandoning.** It's final, no step starts after it, and no other action does it.
   claim if old @abandoned is some(decision) {
@@ -162,23 +174,12 @@ pub fn Job.apply(edit self, user: Str, now: Moment, action: Action, is_approved:
 
   claim if action is not :abandon(_) { @abandoned == old @abandoned }
 
-  // Once the job is abandoned, a finish can't be taken back.
-  claim if action is :report_failure(name, _) and has_status(old @plan.steps, name, :finished) {
-    old @abandoned is none or fails
-  }
-
-  // No failure moves the time to turn back, even one that takes back a finish.
-  claim if action is :report_failure(_, _) {
-    undo_micros(@plan, @crew) == undo_micros(old @plan, old @crew)
-  }
-
   // Nothing is taken from under a started step that hasn't been undone.
   claim if succeeds and action is :begin_undo(name) { is_free_to_undo(old @plan.steps, name) }
 
-  // Nobody gets around those rules by moving the window or taking over as lead.
+  // **The window, the lead and the crew.** The first two never change, and only the lead's own
+  // action changes the crew.
   claim @closes == old @closes and @lead == old @lead
-
-  // Only the lead's own action changes the crew.
   claim @crew == old @crew or (user == @lead and action is :set_crew(_))
 
   @check_phase(action)
