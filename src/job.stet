@@ -47,21 +47,19 @@ pub fn Job.new(lead: Str, closes: Moment, utc_offset: time.Offset, now: Moment) 
   Job { lead, closes: Deadline.of(closes) else fail Refusal.bad_window, utc_offset }
 }
 
-// `is_approved` says that the action is a start, and that its step has an override in force.
+// `is_approved` says that the step which is starting has an override in force. overrides.stet
+// decides that, and the store's rules prove that it's only said of one from the last 15 minutes.
 pub fn Job.apply(edit self, user: Str, now: Moment, action: Action, is_approved: Bool = false) {
-  proved require if is_approved { may_be_approved(self, now, action) }
-
   // **Every action.** One that's accepted does what it says, and one that's refused does nothing.
   claim if succeeds { reflects(self, user, now, action) } else { identical(self, old self) }
 
   // A job that refused everything would keep all the other rules.
   claim if must_accept(old self, user, action, is_approved) { succeeds }
 
-  // **Starting.** Without an override from the last 15 minutes, a step starts only if all the
-  // running work can reach its planned end, with time left to reverse everything that has started.
-  claim if succeeds and action is :start(name) {
-    leaves_time_to_back_out(@plan.steps, undo_micros(@plan, @crew), @closes, now)
-      or is_overridden(old @overrides, name, now)
+  // **Starting.** Unless it's approved, a step starts only if all the running work can reach its
+  // planned end, with time left to reverse everything that has started.
+  claim if succeeds and action is :start(_) {
+    leaves_time_to_back_out(@plan.steps, undo_micros(@plan, @crew), @closes, now) or is_approved
   }
 
   // A start that the rules allow is never refused, and it marks the step as running.
@@ -117,7 +115,8 @@ pub fn Job.apply(edit self, user: Str, now: Moment, action: Action, is_approved:
 
   // While an override stands, there's never more to reverse than the lead has seen or approved.
   claim if not @overrides.is_empty() and takes_longer_to_reverse(self, old self) {
-    (action is :estimate(_, _, _) | :set_crew(_) and user == @lead) or is_approved
+    (action is :estimate(_, _, _) | :set_crew(_) and user == @lead)
+      or (action is :start(_) and is_approved)
   }
 
   // **The plan.** Nobody gets around the override by changing it. Every step stays in it, with its
@@ -371,14 +370,6 @@ pub spec fn is_free_to_undo(steps: [Step], name: Name) -> Bool {
   every other in steps {
     if depends_on(steps, other, name) { other.status is :waiting | :undone }
   }
-}
-
-pub spec fn is_overridden(overrides: Map<Name, Decision>, name: Name, now: Moment) -> Bool {
-  overrides.get(name) is some(given) and given.at <= now <= given.at + 15m
-}
-
-pub spec fn may_be_approved(job: Job, now: Moment, action: Action) -> Bool {
-  action is :start(name) and is_overridden(job.overrides, name, now)
 }
 
 // The proofs about a job need only the answer, and not how it's worked out.

@@ -190,6 +190,10 @@ pub fn check_overrides_each_second(take unresumed: Now?) {
 
 // ## Terms for the claims
 
+spec fn is_overridden(overrides: Map<Name, Decision>, name: Name, now: Moment) -> Bool {
+  overrides.get(name) is some(given) and given.at <= now <= given.at + 15m
+}
+
 // Whether the job has an override from the last 15 minutes, whose timer is still running.
 spec fn has_live_override(state: State, name: Name, job: Job, step: Name, now: Now) -> Bool {
   is_overridden(job.overrides, step, now.command_time)

@@ -5,7 +5,7 @@ import tasks
 import server/rules
 import server/saved_state
 import server/store
-import ./job { Action, can_start, Decision, is_overridden, Job, may_be_approved }
+import ./job { Action, can_start, Decision, Job }
 import ./refusal { Refusal }
 import ./values { Name }
 
@@ -60,7 +60,7 @@ pub State is saved_state.Stored {
 }
 
 // A job begins empty. A change either leaves it and its log alone, or adds one entry and does just
-// what that says, though a start may find that its override has lapsed.
+// what that says, and a start is approved only if it has an override from the last 15 minutes.
 spec fn follows_its_log(before: State, after: State, name: Name) -> Bool {
   added = after.log.count_in(:under(name)) - before.log.count_in(:under(name))
   job = whole_job(after, name) else return added == 0
@@ -73,10 +73,10 @@ spec fn follows_its_log(before: State, after: State, name: Name) -> Bool {
 
   if added == 0 { return identical(job, was) }
   entry = after.log.row((name, after.log.count_in(:under(name)))) else return false
+  may_be_approved = entry.action is :start(step) and is_overridden(was.overrides, step, entry.at)
   added == 1
     and (identical(replayed(was, entry, is_approved: false), some(job))
-      or (may_be_approved(was, entry.at, entry.action)
-        and identical(replayed(was, entry, is_approved: true), some(job))))
+      or identical(replayed(was, entry, is_approved: may_be_approved), some(job)))
 }
 
 spec fn whole_job(state: State, name: Name) -> Job? {
@@ -90,8 +90,6 @@ fn with_abandon(take job: Job, decision: Decision?) -> Job {
 }
 
 fn replayed(job: Job, entry: Entry, is_approved: Bool) -> Job? {
-  proved require if is_approved { may_be_approved(job, entry.at, entry.action) }
-
   var next = copy job
   next.apply(entry.by, entry.at, entry.action, is_approved) catch _ { return none }
   next
@@ -134,11 +132,13 @@ pub fn State.count_change(edit self, is_memory_full: Bool) {
 }
 
 pub fn State.act(edit self, name: Name, user: Str, now: Now, action: Action) {
-  // **A late start** needs a timer that's in force. So by the next claim, the override is really no
-  // more than 15 minutes old.
+  // **A late start** needs an override from the last 15 minutes, with a timer that's in force. So
+  // by the last claim, the override is really no more than 15 minutes old.
   claim if succeeds and action is :start(step) {
     (@jobs.row(name) is some(after) and after.has_time_to_back_out(now.command_time))
-      or ((old @timers).row((name, step)) is some(timer)
+      or ((old @jobs).row(name) is some(was)
+        and (old @timers).row((name, step)) is some(timer)
+        and is_overridden(was.overrides, step, max(now.command_time, timer.given_at))
         and now.steady <= timer.ends
         and not now.unsaved_lapses.has(timer))
   }
