@@ -33,7 +33,7 @@ pub fn projected_finish(plan: Plan, now: Moment) -> Moment {
 
     prove every need in step.needs { ends.has(need) }
     end = match step.status {
-      :waiting | :failed => earliest_start(step, ends, now) + Duration.from_seconds(step.work_time)
+      :waiting | :failed => earliest_start(step, ends, now) + step.work_duration()
       :running(attempt) => max(now, planned_end(step, attempt))
       :finished | :undoing(_) | :undone => now
     }
@@ -45,9 +45,7 @@ pub fn projected_finish(plan: Plan, now: Moment) -> Moment {
   finish
 }
 
-fn planned_end(step: Step, attempt: Attempt) -> Moment {
-  attempt.since + Duration.from_seconds(step.work_time)
-}
+fn planned_end(step: Step, attempt: Attempt) -> Moment { attempt.since + step.work_duration() }
 
 fn earliest_start(step: Step, ends: Map<Name, Moment>, now: Moment) -> Moment {
   proved require every need in step.needs { ends.has(need) }
@@ -62,28 +60,28 @@ fn earliest_start(step: Step, ends: Map<Name, Moment>, now: Moment) -> Moment {
   start
 }
 
-// The seconds that it takes to reverse every started step, one at a time. A step that's running or
+// How long it takes to reverse every started step, one at a time. A step that's running or
 // has failed counts in full, since nobody knows how far it got.
-fn undo_total(plan: Plan) -> Int {
-  plan.steps.sum(step => if step.has_started() { step.undo_time } else { 0 })
+fn undo_total(plan: Plan) -> Duration {
+  Duration.from_seconds(plan.steps.sum(step => if step.has_started() { step.undo_time } else { 0 }))
 }
 
-// The microseconds that it takes to reverse every started step.
-pub fn time_to_reverse(plan: Plan, crew: Crew?) -> Int {
-  claim if crew is none { result == 1_000_000 * undo_seconds(plan.steps) }
-  claim 0 <= result <= 1_000_000 * max_estimate * plan.steps.size
+// How long it takes to reverse every started step.
+pub fn time_to_reverse(plan: Plan, crew: Crew?) -> Duration {
+  claim if crew is none { result.micros() == 1s.micros() * undo_seconds(plan.steps) }
+  claim 0s <= result <= Duration.from_seconds(max_estimate) * plan.steps.size
   claim terminates
   claim never panics
 
-  size = crew else return 1_000_000 * undo_total(plan)
-  timetable.length(undo_lineup(plan), plan.steps.map(undo_if_started), size)
+  size = crew else return undo_total(plan)
+  timetable.duration(undo_lineup(plan), plan.steps.map(undo_if_started), size)
 }
 
 // The last moment at which the team can abandon the job, and still be done as the window closes.
 pub fn turn_back_by(plan: Plan, crew: Crew?, closes: Deadline) -> Moment {
-  claim (closes - result).micros() == time_to_reverse(plan, crew)
+  claim closes - result == time_to_reverse(plan, crew)
 
-  closes - 1us * time_to_reverse(plan, crew)
+  closes - time_to_reverse(plan, crew)
 }
 
 // How a plan would be reversed. A screen makes one for all of its calls of `start_by`, since lining
@@ -98,22 +96,22 @@ pub fn Pace.new(plan: Plan, crew: Crew?) -> Pace {
 // brings the time to turn back forward, so there's none if that would cut a running step short.
 pub fn start_by(plan: Plan, pace: Pace, closes: Deadline, at: Size) -> Moment? {
   step = plan.steps[at]
-  limit = closes - 1us * time_to_reverse_with(plan, pace, at)
+  limit = closes - time_to_reverse_with(plan, pace, at)
   cuts_another_short = plan.steps.any(other => {
     other.status is :running(attempt) and planned_end(other, attempt) > limit
   })
 
-  if cuts_another_short { none } else { limit - Duration.from_seconds(step.work_time) }
+  if cuts_another_short { none } else { limit - step.work_duration() }
 }
 
 // As `time_to_reverse`, with the step at this position counted as started.
-fn time_to_reverse_with(plan: Plan, pace: Pace, at: Size) -> Int {
+fn time_to_reverse_with(plan: Plan, pace: Pace, at: Size) -> Duration {
   require at < plan.steps.size
   require if pace is :shared_out(_, lineup) { lineup.order.size == plan.steps.size } else { true }
   claim terminates
   claim never panics
-  claim result == match pace {
-    :one_at_a_time => 1_000_000
+  claim result.micros() == match pace {
+    :one_at_a_time => 1s.micros()
       * undo_seconds(plan.steps.with_item_at(at, Step { ..plan.steps[at], status: :finished }))
     :shared_out(crew, lineup) => timetable.length(
       lineup,
@@ -124,12 +122,11 @@ fn time_to_reverse_with(plan: Plan, pace: Pace, at: Size) -> Int {
 
   step = plan.steps[at]
   match pace {
-    :one_at_a_time =>
-      1_000_000 * (undo_total(plan) + if step.has_started() { 0 } else { step.undo_time })
+    :one_at_a_time => undo_total(plan) + if step.has_started() { 0s } else { step.undo_duration() }
     :shared_out(crew, lineup) => {
       var undos = plan.steps.map(undo_if_started)
       undos[at] = whole_undo(step)
-      timetable.length(lineup, undos, crew)
+      timetable.duration(lineup, undos, crew)
     }
   }
 }
@@ -140,7 +137,7 @@ pub fn reversal_finish(plan: Plan, now: Moment) -> Moment {
 
   var finish = now
   for step in plan.steps {
-    undo_time = Duration.from_seconds(step.undo_time)
+    undo_time = step.undo_duration()
     finish += match step.status {
       :running(_) | :finished | :failed => undo_time
       :undoing(attempt) => max(attempt.since + undo_time - now, 0s)
@@ -166,10 +163,9 @@ fn work_lineup(plan: Plan) -> Lineup {
 }
 
 fn work_left(step: Step, now: Moment) -> timetable.Task {
-  takes = 1_000_000 * step.work_time
   match step.status {
-    :waiting | :failed => :to_do(takes)
-    :running(attempt) => :under_way(attempt.since.micros() + takes - now.micros())
+    :waiting | :failed => timetable.to_do(step.work_duration())
+    :running(attempt) => timetable.under_way_since(attempt.since, step.work_duration(), now)
     :finished | :undoing(_) | :undone => :nothing
   }
 }
@@ -180,20 +176,19 @@ pub fn reversal_timetable(plan: Plan, crew: Crew, now: Moment) -> Timetable {
 
 // A running step stops at once, and holds nobody.
 fn undo_left(step: Step, now: Moment) -> timetable.Task {
-  takes = 1_000_000 * step.undo_time
   match step.status {
-    :running(_) | :finished | :failed => :to_do(takes)
-    :undoing(attempt) => :under_way(attempt.since.micros() + takes - now.micros())
+    :running(_) | :finished | :failed => whole_undo(step)
+    :undoing(attempt) => timetable.under_way_since(attempt.since, step.undo_duration(), now)
     :waiting | :undone => :nothing
   }
 }
 
 // What's left of the window if the work ends at `finish`, and all of it is then reversed.
 pub fn margin(plan: Plan, crew: Crew, closes: Deadline, finish: Moment) -> Duration {
-  closes - 1us * timetable.length(undo_lineup(plan), plan.steps.map(whole_undo), crew) - finish
+  closes - timetable.duration(undo_lineup(plan), plan.steps.map(whole_undo), crew) - finish
 }
 
-fn whole_undo(step: Step) -> timetable.Task { :to_do(1_000_000 * step.undo_time) }
+fn whole_undo(step: Step) -> timetable.Task { timetable.to_do(step.undo_duration()) }
 
 fn undo_if_started(step: Step) -> timetable.Task {
   if step.has_started() { whole_undo(step) } else { :nothing }
@@ -249,8 +244,9 @@ spec fn may_end_at(step: Step, end: Moment, ends: Map<Name, Moment>, now: Moment
 pub spec fn undo_micros_left(steps: [Step], now: Moment) -> Int {
   steps.sum(step => match step.status {
     :waiting | :undone => 0
-    :running(_) | :finished | :failed => 1_000_000 * step.undo_time
-    :undoing(attempt) => max(attempt.since.micros() + 1_000_000 * step.undo_time - now.micros(), 0)
+    :running(_) | :finished | :failed => 1s.micros() * step.undo_time
+    :undoing(attempt) =>
+      max(attempt.since.micros() + 1s.micros() * step.undo_time - now.micros(), 0)
   })
 }
 

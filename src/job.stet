@@ -376,7 +376,7 @@ pub spec fn is_free_to_undo(steps: [Step], name: Name) -> Bool {
 spec fn undo_micros(plan: Plan, crew: Crew?) -> Int {
   opaque
 
-  time_to_reverse(plan, crew)
+  time_to_reverse(plan, crew).micros()
 }
 
 spec fn takes_longer_to_reverse(job: Job, was: Job) -> Bool {
@@ -395,14 +395,14 @@ pub spec fn Job.has_time_to_back_out(self, now: Moment) -> Bool {
 
 spec fn leaves_time_to_back_out(
   steps: [Step],
-  to_reverse: Int,
+  micros_to_reverse: Int,
   closes: Moment,
   now: Moment,
 ) -> Bool {
-  last_chance = closes.micros() - to_reverse
+  last_chance = closes.micros() - micros_to_reverse
   now.micros() <= last_chance and every step in steps {
     if step.status is :running(attempt) {
-      attempt.since.micros() + 1_000_000 * step.work_time <= last_chance
+      attempt.since.micros() + 1s.micros() * step.work_time <= last_chance
     }
   }
 }

@@ -25,6 +25,10 @@ pub data Step {
   status: Status = :waiting,
 }
 
+pub fn Step.work_duration(self) -> Duration { Duration.from_seconds(@work_time) }
+
+pub fn Step.undo_duration(self) -> Duration { Duration.from_seconds(@undo_time) }
+
 pub fn Step.has_started(self) -> Bool { @status is not :waiting }
 
 // Whether any of the step's work may be on the customer's systems.

@@ -4,7 +4,7 @@ import ./forecast
 import ./job { Decision, Job }
 import ./plan { Attempt, Step }
 import ./state { Approval, Entry, Now, State }
-import ./values { Name, Note }
+import ./values { Estimate, Name, Note }
 
 // Everything about a job, from a JOB line to an END line.
 pub fn screen(state: State, name: Name, now: Now) -> Text {
@@ -26,7 +26,7 @@ fn work_plan(job: Job, now: Moment) -> Text {
   pace = forecast.Pace(job.plan, job.crew)
   var text = ""
   for at, step in job.plan.steps {
-    when = if timetable is some(times) { due(job, times.due[at]) } else { "" }
+    when = if timetable is some(it) { due(job, it.due[at]) } else { "" }
     text.add("STEP {step.name} {work_progress(job, pace, at)} {when}{definition(step)}\n")
   }
 
@@ -47,7 +47,7 @@ fn reversal_plan(job: Job, decision: Decision, now: Moment) -> Text {
   var text = "ABANDONED by={decision.by} at={local(job, decision.at)}{remark(decision.reason)}\n"
   still_needed = job.plan.still_needed()
   for (step, when) in steps_to_reverse(job, now) {
-    details = "{due(job, when)}takes={length(step.undo_time)}{remark(step.title)}"
+    details = "{due(job, when)}takes={length(step.undo_duration())}{remark(step.title)}"
     text.add("UNDO {step.name} {undo_progress(job, step, still_needed)} {details}\n")
   }
 
@@ -90,7 +90,7 @@ fn turning_back(job: Job, now: Moment) -> Text {
 fn margin(job: Job, end: Moment) -> Text {
   crew = job.crew else return ""
   left = forecast.margin(job.plan, crew, job.closes, end)
-  " {if left >= 0s { "margin" } else { "short" }}={length(left.abs().seconds())}"
+  " {if left >= 0s { "margin" } else { "short" }}={length(left.abs())}"
 }
 
 fn reversal_outlook(job: Job, now: Moment) -> Text {
@@ -105,7 +105,7 @@ fn reversal_outlook(job: Job, now: Moment) -> Text {
 
 fn finish(job: Job, end: Moment) -> Text {
   label = if end <= job.closes { "spare" } else { "late" }
-  "finish={local(job, end)} {label}={length((job.closes - end).abs().seconds())}"
+  "finish={local(job, end)} {label}={length((job.closes - end).abs())}"
 }
 
 fn work_progress(job: Job, pace: forecast.Pace, at: Size) -> Text {
@@ -154,8 +154,7 @@ pub fn log(state: State, name: Name, after: Int) -> Text {
 fn record(job: Job, entry: Entry) -> Text {
   what = match entry.action {
     :add(step, before) => "add {step.name} {definition(step, before)}"
-    :estimate(step, work_time, undo_time) =>
-      "estimate {step} takes={length(work_time)} undo={length(undo_time)}"
+    :estimate(step, work_time, undo_time) => "estimate {step} {times(work_time, undo_time)}"
     :start(step) => "start {step}"
     :finish(step) => "finish {step}"
     :report_failure(step, reason) => "fail {step}{remark(reason)}"
@@ -170,8 +169,12 @@ fn record(job: Job, entry: Entry) -> Text {
 }
 
 fn definition(step: Step, before: [Name] = []) -> Text {
-  times = "takes={length(step.work_time)} undo={length(step.undo_time)}"
-  "{times}{name_list("after", step.needs)}{name_list("before", before)}{remark(step.title)}"
+  links = name_list("after", step.needs) + name_list("before", before)
+  "{times(step.work_time, step.undo_time)}{links}{remark(step.title)}"
+}
+
+fn times(work_time: Estimate, undo_time: Estimate) -> Text {
+  "takes={length(Duration.from_seconds(work_time))} undo={length(Duration.from_seconds(undo_time))}"
 }
 
 fn name_list(label: Str, names: [Name]) -> Text {
@@ -183,10 +186,11 @@ fn remark(note: Note?) -> Text {
   if note is some(text) { " -- {text}" } else { "" }
 }
 
-// Writes a number of seconds as a client would, as in 1h30m.
-fn length(seconds: Int) -> Text {
-  require seconds >= 0
+// Writes whole seconds as a client would, as in 1h30m.
+fn length(duration: Duration) -> Text {
+  require duration >= 0s
 
+  seconds = duration.seconds()
   if seconds == 0 { return "0s" }
   var text = ""
   for (count, unit) in [(seconds / 3_600, "h"), (seconds / 60 % 60, "m"), (seconds % 60, "s")] {
@@ -196,7 +200,7 @@ fn length(seconds: Int) -> Text {
   text
 }
 
-expect [0, 59, 60, 5_400, 90_001].map(length) == ["0s", "59s", "1m", "1h30m", "25h1s"]
+expect [0s, 59s, 60s, 5_400s, 90_001s].map(length) == ["0s", "59s", "1m", "1h30m", "25h1s"]
 
 fn local(job: Job, moment: Moment) -> Text {
   time.Timestamp.of(moment).format_with_offset(job.utc_offset)

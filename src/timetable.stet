@@ -1,11 +1,12 @@
-// Shares out tasks among a crew, in a lineup's order. A task is a step or an undo. Times here are
-// microseconds from now.
+// Shares out tasks among a crew, in a lineup's order. A task is a step or an undo. Callers give and
+// get Moments and Durations. Arithmetic on those is clamped, so inside this module a time is an
+// exact number of microseconds from now.
 part proofs/timetable
 
 import ./lineup { Lineup }
 import ./values { Crew, last_moment, max_estimate }
 
-const week = 1_000_000 * max_estimate
+const week = Duration.from_seconds(max_estimate).micros()
 
 // No two moments are this far apart, even with a week added.
 const max_gap = 1 << 61
@@ -17,6 +18,17 @@ pub type Task =
   | to_do(takes: Length)
   | under_way(ends: Gap)  // That's below zero if it has overrun.
   | nothing               // It needs nobody, but passes on the wait for those before it.
+
+pub fn to_do(takes: Duration) -> Task { :to_do(takes.micros()) }
+
+pub fn under_way_since(since: Moment, takes: Duration, now: Moment) -> Task {
+  :under_way(since.micros() + takes.micros() - now.micros())
+}
+
+// How long it is until all the tasks have ended.
+pub fn duration(lineup: Lineup, tasks: [Task], crew: Crew) -> Duration {
+  1us * length(lineup, tasks, crew)
+}
 
 // When each task will have ended, along with all that it waits for.
 pub fn ends(lineup: Lineup, tasks: [Task], crew: Crew) -> List<Int> {

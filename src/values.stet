@@ -15,7 +15,8 @@ fn is_note(text: Str) -> Bool {
   1 <= text.size <= 200 and not text.char_list().any(c => c.is_unsafe_to_print())
 }
 
-// How long something is expected to take, in seconds. It's a week at most.
+// How long something is expected to take, as it's saved: in seconds, and a week at most. Forecasts
+// and screens work with it as a Duration.
 pub type Estimate = Int where 0 <= it <= 7 * 24 * 3_600
 
 pub const max_estimate: Estimate = 7 * 24 * 3_600

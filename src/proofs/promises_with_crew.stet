@@ -108,7 +108,8 @@ pub proof fn margin_needs_no_override(
   timetable.never_gets_longer(lineup, all, started, crew, 0, at)
 
   // Reversing some of the steps takes no longer than reversing them all, which the margin allows.
-  prove time_to_reverse_with(plan, Pace(plan, crew), at) <= timetable.length(lineup, all, crew)
+  prove time_to_reverse_with(plan, Pace(plan, crew), at).micros()
+    <= timetable.length(lineup, all, crew)
 
   work = plan.steps.map(step => work_left(step, now))
   timetable.nothing_is_due_early(

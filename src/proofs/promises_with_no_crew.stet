@@ -40,9 +40,7 @@ pub fn back_out(edit job: Job, user: Str, reason: Note, start: Moment) -> Moment
     invariant reversal_finish(job.plan, now) <= promised
     decreases job.plan.steps.sum(moves_left)
 
-    if step.status is :undoing(attempt) {
-      now = max(now, attempt.since + Duration.from_seconds(step.undo_time))
-    }
+    if step.status is :undoing(attempt) { now = max(now, attempt.since + step.undo_duration()) }
 
     report(edit job, step, user, reason, now)
   }
