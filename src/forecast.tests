@@ -3,6 +3,7 @@ import sim
 import ./helpers { minute }
 import ./job { Action, Job }
 import ./state { clocks_at, State }
+import ./values { Name }
 
 const window = 90  // The model counts in minutes from the start of the night.
 const names: List<Name> = ["a", "b", "c", "d", "e"]
@@ -173,15 +174,16 @@ fn random_action(has_crew: Bool) -> Action {
 
 fn check_timetables(night: Job, crew: Crew, model: Model) {
   now = minute(model.now)
-  work = work_timetable(night.plan, crew, now)
-  for (is_undo, found) in [(false, work), (true, reversal_timetable(night.plan, crew, now))] {
+  forecast = CrewForecast(night.plan, crew)
+  work = forecast.work_timetable(now)
+  for (is_undo, found) in [(false, work), (true, forecast.reversal_timetable(now))] {
     (due, finish) = model.share_out(crew, is_undo)
     expect found.due == model.listed.map(name => due.get(name).map(minute))
     expect found.finish == minute(finish)
   }
 
   started = model.listed.reversed().filter(name => not model.is_in(name, [:fresh]))
-  expect reversal_order(night.plan).map(at => night.plan.steps[at].name)
+  expect forecast.reversal_order().map(at => night.plan.steps[at].name)
     == started.sorted_by(name => -model.chain(name, is_undo: true))
 
   var complete = Model { ..model, crew }
@@ -189,7 +191,7 @@ fn check_timetables(night: Job, crew: Crew, model: Model) {
     complete.tasks[name] = Task { ..model.task(name), stage: :finished }
   }
 
-  expect work.finish + margin(night.plan, crew, night.closes, work.finish)
+  expect work.finish + forecast.margin(night.closes, work.finish)
     == minute(window - complete.time_to_back_out())
 }
 
@@ -208,9 +210,8 @@ fn play_night(has_crew: Bool = false) -> (Job, Model) {
     expect night.overrides.keys().sorted() == model.overridden_at.keys().sorted()
 
     last_end = model.tasks.keys().map(name => model.end_of(name)).max() else model.now
-    expect projected_finish(night.plan, minute(model.now)) == minute(last_end)
-    expect turn_back_by(night.plan, night.crew, night.closes)
-      == minute(window - model.time_to_back_out())
+    expect no_crew.work_finish(night.plan, minute(model.now)) == minute(last_end)
+    expect night.forecast().turn_back_by(night.closes) == minute(window - model.time_to_back_out())
     if night.crew is some(crew) { check_timetables(night, crew, model) }
   }
 
@@ -231,10 +232,10 @@ test "a job agrees with the model, and its reversal respects indirect dependenci
 test "a team that turns back at the last safe moment is done just as the window closes" {
   simulate(() => {
     var night = play_night().0
-    var now = turn_back_by(night.plan, night.crew, night.closes)
+    var now = night.forecast().turn_back_by(night.closes)
     night.apply("ann", now, :abandon("time is up"))
     for step in night.plan.reversal() {
-      expect reversal_finish(night.plan, now) == night.closes
+      expect night.forecast().reversal_finish(now) == night.closes
       if step.status is :running(_) {
         night.apply("ann", now, :report_failure(step.name, "stopped"))
       }
@@ -267,7 +268,7 @@ test "however often undos fail, each step keeps its place, counts in full and ho
 
         expect night.plan.reversal().map(step => step.name) == order
         left = order[at..].sum(it => model.task(it).undo)
-        expect reversal_finish(night.plan, now) == now + 1m * left
+        expect night.forecast().reversal_finish(now) == now + 1m * left
         expect night.apply("ann", now, :finish_undo(name)) fails :not_undoing
         for need in order.filter(it => model.depends_on(name, it)) {
           expect night.apply("ann", now, :begin_undo(need)) fails :still_needed

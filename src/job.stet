@@ -1,10 +1,11 @@
 // One night's job.
 import time
 import server/store
-import ./forecast { time_to_reverse }
+import ./forecast { Forecast }
 import ./plan { Attempt, carries_on, depends_on, Plan, Status, Step }
 import ./refusal { Refusal }
 import ./values { Crew, Deadline, Estimate, Name, Note }
+import ./with_crew
 
 // Who overrode the rule on backing out, or abandoned the job, and why.
 pub data Decision { by: Text, at: Moment, reason: Note }
@@ -46,6 +47,8 @@ pub fn Job.new(lead: Str, closes: Moment, utc_offset: time.Offset, now: Moment) 
   if closes <= now { fail Refusal.bad_window }
   Job { lead, closes: Deadline.of(closes) else fail Refusal.bad_window, utc_offset }
 }
+
+pub fn Job.forecast(self) -> Forecast { Forecast(@plan, @crew) }
 
 // `is_approved` says that the step which is starting has an override in force. overrides.stet
 // decides that, and the store's rules prove that it's only said of one from the last 15 minutes.
@@ -204,7 +207,7 @@ pub fn Job.apply(edit self, user: Str, now: Moment, action: Action, is_approved:
   prove if action is :finish(_) | :report_failure(_, _) | :begin_undo(_) | :finish_undo(_) {
     undo_micros(@plan, @crew) == undo_micros(old @plan, old @crew)
   } by {
-    forecast.same_work_to_reverse(old @plan, @plan, @crew)
+    with_crew.same_work_to_reverse(old @plan, @plan, @crew)
   }
 }
 
@@ -241,9 +244,9 @@ fn Job.check_phase(self, action: Action) {
 }
 
 fn Job.add(edit self, take step: Step, before: [Name]) {
-  time_before = time_to_reverse(@plan, @crew)
+  time_before = @forecast().time_to_reverse()
   @plan.add(step, before)
-  if time_to_reverse(@plan, @crew) > time_before { @overrides.clear() }
+  if @forecast().time_to_reverse() > time_before { @overrides.clear() }
 }
 
 fn Job.start(edit self, user: Str, now: Moment, name: Name, is_approved: Bool) {
@@ -260,11 +263,10 @@ fn Job.is_in_time(self, now: Moment, at: Size) -> Bool {
       result == leaves_time_to_back_out(next.steps, undo_micros(next, @crew), @closes, now)
     }
   } by {
-    forecast.one_more_to_reverse(@plan, next, @crew, at)
+    with_crew.one_more_to_reverse(@plan, next, @crew, at)
   }
 
-  pace = forecast.Pace(@plan, @crew)
-  forecast.start_by(@plan, pace, @closes, at) is some(latest) and now <= latest
+  @forecast().start_by(@closes, at) is some(latest) and now <= latest
 }
 
 fn Job.override(edit self, user: Str, now: Moment, name: Name, reason: Note) {
@@ -376,7 +378,7 @@ pub spec fn is_free_to_undo(steps: [Step], name: Name) -> Bool {
 spec fn undo_micros(plan: Plan, crew: Crew?) -> Int {
   opaque
 
-  time_to_reverse(plan, crew).micros()
+  Forecast(plan, crew).time_to_reverse().micros()
 }
 
 spec fn takes_longer_to_reverse(job: Job, was: Job) -> Bool {

@@ -3,7 +3,7 @@
 part proofs/plan
 
 import bytes { Bytes }
-import ./forecast { undo_seconds }
+import ./no_crew { undo_seconds }
 import ./refusal { Refusal }
 import ./values { Estimate, Name, Note }
 
@@ -28,6 +28,8 @@ pub data Step {
 pub fn Step.work_duration(self) -> Duration { Duration.from_seconds(@work_time) }
 
 pub fn Step.undo_duration(self) -> Duration { Duration.from_seconds(@undo_time) }
+
+pub fn Step.planned_end(self, attempt: Attempt) -> Moment { attempt.since + @work_duration() }
 
 pub fn Step.has_started(self) -> Bool { @status is not :waiting }
 

@@ -1,6 +1,6 @@
 // Writes what clients are shown.
 import time
-import ./forecast
+import ./forecast { Forecast }
 import ./job { Decision, Job }
 import ./plan { Attempt, Step }
 import ./state { Approval, Entry, Now, State }
@@ -22,12 +22,12 @@ pub fn screen(state: State, name: Name, now: Now) -> Text {
 }
 
 fn work_plan(job: Job, now: Moment) -> Text {
-  timetable = job.crew.map(crew => forecast.work_timetable(job.plan, crew, now))
-  pace = forecast.Pace(job.plan, job.crew)
+  forecast = job.forecast()
+  steps_due = forecast.steps_due(now)
   var text = ""
   for at, step in job.plan.steps {
-    when = if timetable is some(it) { due(job, it.due[at]) } else { "" }
-    text.add("STEP {step.name} {work_progress(job, pace, at)} {when}{definition(step)}\n")
+    details = "{due(job, steps_due[at])}{definition(step)}"
+    text.add("STEP {step.name} {work_progress(job, forecast, at)} {details}\n")
   }
 
   text
@@ -46,19 +46,12 @@ fn overrides(state: State, name: Name, job: Job, now: Now) -> Text {
 fn reversal_plan(job: Job, decision: Decision, now: Moment) -> Text {
   var text = "ABANDONED by={decision.by} at={local(job, decision.at)}{remark(decision.reason)}\n"
   still_needed = job.plan.still_needed()
-  for (step, when) in steps_to_reverse(job, now) {
+  for (step, when) in job.forecast().steps_to_reverse(now) {
     details = "{due(job, when)}takes={length(step.undo_duration())}{remark(step.title)}"
     text.add("UNDO {step.name} {undo_progress(job, step, still_needed)} {details}\n")
   }
 
   text
-}
-
-// The steps of the reversal plan, each with when its undo is due, if it is.
-fn steps_to_reverse(job: Job, now: Moment) -> List<(Step, Moment?)> {
-  crew = job.crew else return job.plan.reversal().map(step => (step, none))
-  timetable = forecast.reversal_timetable(job.plan, crew, now)
-  forecast.reversal_order(job.plan).map(at => (job.plan.steps[at], timetable.due[at]))
 }
 
 // The one line of a screen that changes as time passes.
@@ -68,39 +61,30 @@ pub fn status(name: Name, job: Job, now: Moment) -> Text {
 }
 
 fn work_outlook(job: Job, now: Moment) -> Text {
-  steps = job.plan.steps
+  (steps, forecast) = (job.plan.steps, job.forecast())
+  turning = turning_back(job, forecast, now)
   if not steps.is_empty() and steps.all(step => step.status is :finished) {
-    return "finished now={local(job, now)} {turning_back(job, now)}"
+    return "finished now={local(job, now)} {turning}"
   }
 
-  end = match job.crew {
-    some(crew) => forecast.work_timetable(job.plan, crew, now).finish
-    none => forecast.projected_finish(job.plan, now)
-  }
-
-  "working now={local(job, now)} {finish(job, end)} {turning_back(job, now)}{margin(job, end)}"
+  end = forecast.work_finish(now)
+  "working now={local(job, now)} {finish(job, end)} {turning}{margin(job, forecast, end)}"
 }
 
-fn turning_back(job: Job, now: Moment) -> Text {
-  turn_back_by = forecast.turn_back_by(job.plan, job.crew, job.closes)
+fn turning_back(job: Job, forecast: Forecast, now: Moment) -> Text {
+  turn_back_by = forecast.turn_back_by(job.closes)
   back_out = if now <= turn_back_by { "safe" } else { "too_late" }
   "turn_back_by={local(job, turn_back_by)} back_out={back_out}"
 }
 
-fn margin(job: Job, end: Moment) -> Text {
-  crew = job.crew else return ""
-  left = forecast.margin(job.plan, crew, job.closes, end)
+fn margin(job: Job, forecast: Forecast, end: Moment) -> Text {
+  left = forecast.margin(job.closes, end) else return ""
   " {if left >= 0s { "margin" } else { "short" }}={length(left.abs())}"
 }
 
 fn reversal_outlook(job: Job, now: Moment) -> Text {
   if not job.plan.steps.any(step => step.is_in_place()) { return "reversed now={local(job, now)}" }
-  end = match job.crew {
-    some(crew) => forecast.reversal_timetable(job.plan, crew, now).finish
-    none => forecast.reversal_finish(job.plan, now)
-  }
-
-  "reversing now={local(job, now)} {finish(job, end)}"
+  "reversing now={local(job, now)} {finish(job, job.forecast().reversal_finish(now))}"
 }
 
 fn finish(job: Job, end: Moment) -> Text {
@@ -108,10 +92,10 @@ fn finish(job: Job, end: Moment) -> Text {
   "finish={local(job, end)} {label}={length((job.closes - end).abs())}"
 }
 
-fn work_progress(job: Job, pace: forecast.Pace, at: Size) -> Text {
+fn work_progress(job: Job, forecast: Forecast, at: Size) -> Text {
   step = job.plan.steps[at]
   if not step.is_to_do() or not job.plan.prerequisites_finished(step) { return progress(job, step) }
-  "{if step.status is :failed { "failed" } else { "ready" }} {start_by(job, pace, at)}"
+  "{if step.status is :failed { "failed" } else { "ready" }} {start_by(job, forecast, at)}"
 }
 
 fn progress(job: Job, step: Step) -> Text {
@@ -134,8 +118,8 @@ fn worker(job: Job, attempt: Attempt) -> Text {
   "by={attempt.by} since={local(job, attempt.since)}"
 }
 
-fn start_by(job: Job, pace: forecast.Pace, at: Size) -> Text {
-  latest = forecast.start_by(job.plan, pace, job.closes, at) else return "start_by=override"
+fn start_by(job: Job, forecast: Forecast, at: Size) -> Text {
+  latest = forecast.start_by(job.closes, at) else return "start_by=override"
   "start_by={local(job, latest)}"
 }
 

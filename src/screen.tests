@@ -1,7 +1,9 @@
 // Plays random nights to the end of their reversal, and takes each screen at its word.
 import sim
 import ./job { Action }
+import ./no_crew
 import ./state { clocks_at }
+import ./with_crew { CrewForecast }
 
 const names: List<Name> = ["a", "b", "c", "d"]
 
@@ -48,8 +50,8 @@ fn name_in(line: Str) -> Name {
 }
 
 fn reversed_by(job: Job, now: Moment) -> Moment {
-  crew = job.crew else return forecast.reversal_finish(job.plan, now)
-  forecast.reversal_timetable(job.plan, crew, now).finish
+  crew = job.crew else return no_crew.reversal_finish(job.plan, now)
+  CrewForecast(job.plan, crew).reversal_timetable(now).finish
 }
 
 fn check_work_screen(job: Job, text: Str, now: Moment) {
@@ -72,8 +74,8 @@ fn check_work_screen(job: Job, text: Str, now: Moment) {
   expect (field(line, "back_out") == "safe") == (reversed_by(job, now) <= job.closes)
   if line.contains(" working ") {
     expect moment_in(line, "finish") == match job.crew {
-      some(crew) => forecast.work_timetable(job.plan, crew, now).finish
-      none => forecast.projected_finish(job.plan, now)
+      some(crew) => CrewForecast(job.plan, crew).work_timetable(now).finish
+      none => no_crew.work_finish(job.plan, now)
     }
   } else {
     expect job.plan.steps.size > 0 and job.plan.steps.all(step => step.status is :finished)
@@ -81,12 +83,10 @@ fn check_work_screen(job: Job, text: Str, now: Moment) {
 }
 
 fn check_reversal_screen(job: Job, text: Str, now: Moment) {
-  expect lines_of(text, "UNDO").map(name_in)
-    == if job.crew is none {
-      job.plan.reversal().map(step => step.name)
-    } else {
-      forecast.reversal_order(job.plan).map(at => job.plan.steps[at].name)
-    }
+  expect lines_of(text, "UNDO").map(name_in) == match job.crew {
+    none => job.plan.reversal().map(step => step.name)
+    some(crew) => CrewForecast(job.plan, crew).reversal_order().map(at => job.plan.steps[at].name)
+  }
 
   expect lines_of(text, "STEP").is_empty()
   for line in lines_of(text, "UNDO") {

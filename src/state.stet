@@ -132,6 +132,11 @@ pub fn State.count_change(edit self, is_memory_full: Bool) {
 }
 
 pub fn State.act(edit self, name: Name, user: Str, now: Now, action: Action) {
+  // The store's rules need this.
+  claim if succeeds {
+    every other: Name { follows_its_log(old self, self, other) }
+  }
+
   // **A late start** needs an override from the last 15 minutes, with a timer that's in force. So
   // by the last claim, the override is really no more than 15 minutes old.
   claim if succeeds and action is :start(step) {

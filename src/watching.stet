@@ -2,7 +2,6 @@
 // falls behind skips to the latest screen, so it can't hold anyone else up.
 import tasks
 import server/listener
-import ./forecast
 import ./job { Job }
 import ./screen
 import ./state { check_overrides, database, State }
@@ -49,7 +48,7 @@ pub fn Watcher.take_news(edit self) -> Text {
 
 // A screen mustn't go on saying that it's safe to back out, so that moment gets a line of its own.
 fn time_until_status(job: Job, now: Moment) -> Duration {
-  too_late = forecast.turn_back_by(job.plan, job.crew, job.closes) + 1s
+  too_late = job.forecast().turn_back_by(job.closes) + 1s
   if job.abandoned is none and now < too_late {
     min(too_late - now, status_interval)
   } else {

@@ -1,9 +1,9 @@
 // Proves that a step is still reversed if its undo fails or its finish is taken back, with a crew
 // or without. The server runs none of this.
-import ../forecast { reversal_order, turn_back_by }
 import ../job { can_take_back, is_free_to_undo, Job }
 import ../plan { depends_on, Step }
-import ../values { Name, Note }
+import ../values { Crew, Name, Note }
+import ../with_crew { CrewForecast }
 
 // Plays someone who reports that the undo of the step at this position has failed.
 pub fn fail_undo(edit job: Job, at: Size, user: Str, reason: Note, now: Moment) {
@@ -41,10 +41,10 @@ pub fn fail_finished(edit job: Job, at: Size, user: Str, reason: Note, now: Mome
   claim every name: Name { job.overrides.get(name) == (old job.overrides).get(name) }
 
   // The time to turn back stays, and the step is still to be reversed, with a crew or without.
-  claim turn_back_by(job.plan, job.crew, job.closes)
-    == turn_back_by(old job.plan, old job.crew, old job.closes)
+  claim job.forecast().turn_back_by(job.closes) == (old job).forecast().turn_back_by(old job.closes)
   claim if succeeds {
-    job.plan.reversal().has(failed) and reversal_order(job.plan).has(at)
+    job.plan.reversal().has(failed)
+      and every crew: Crew { CrewForecast(job.plan, crew).reversal_order().has(at) }
   }
 
   name = job.plan.steps[at].name

@@ -1,12 +1,12 @@
 // Proves that a crew which keeps to its timetable is done in time, and needs no override while
 // there's a margin. The server runs none of this.
-part of forecast
+part of with_crew
 
 // The time to turn back is the last at which the reversal's timetable ends within the window.
 pub proof fn crew_turning_back_in_time(plan: Plan, crew: Crew, closes: Deadline, now: Moment) {
   require every step in plan.steps { step.status is not :undoing(_) | :undone }
-  claim (now <= turn_back_by(plan, crew, closes))
-    == (reversal_timetable(plan, crew, now).finish <= closes)
+  claim (now <= Forecast(plan, crew).turn_back_by(closes))
+    == (CrewForecast(plan, crew).reversal_timetable(now).finish <= closes)
 
   prove plan.steps.map(step => undo_left(step, now)) == plan.steps.map(undo_if_started)
 }
@@ -21,7 +21,7 @@ pub proof fn reversal_keeps_to_time(
   now: Moment,
   begun: Int,
 ) {
-  spec shown = reversal_timetable(plan, crew, seen)
+  spec shown = CrewForecast(plan, crew).reversal_timetable(seen)
 
   require seen <= now <= shown.finish <= closes and leaves_nothing_overdue(shown, now)
   require differ_only_in_status(plan.steps, next.steps) and every at, step in plan.steps {
@@ -33,7 +33,7 @@ pub proof fn reversal_keeps_to_time(
     }
   }
 
-  claim reversal_timetable(next, crew, now).finish <= shown.finish
+  claim CrewForecast(next, crew).reversal_timetable(now).finish <= shown.finish
 
   lineups_ignore_status(plan, next)
   tasks = plan.steps.map(step => undo_left(step, seen))
@@ -58,9 +58,9 @@ pub proof fn work_keeps_its_margin(
   now: Moment,
   begun: Int,
 ) {
-  spec shown = work_timetable(plan, crew, seen)
+  spec shown = CrewForecast(plan, crew).work_timetable(seen)
 
-  require margin(plan, crew, closes, shown.finish) >= 0s
+  require CrewForecast(plan, crew).margin(closes, shown.finish) >= 0s
   require seen <= now <= shown.finish and leaves_nothing_overdue(shown, now)
   require differ_only_in_status(plan.steps, next.steps) and every at, step in plan.steps {
     next.steps[at].status == step.status or match next.steps[at].status {
@@ -70,8 +70,8 @@ pub proof fn work_keeps_its_margin(
     }
   }
 
-  claim margin(next, crew, closes, work_timetable(next, crew, now).finish)
-    >= margin(plan, crew, closes, shown.finish)
+  claim CrewForecast(next, crew).margin(closes, CrewForecast(next, crew).work_timetable(now).finish)
+    >= CrewForecast(plan, crew).margin(closes, shown.finish)
 
   lineups_ignore_status(plan, next)
   tasks = plan.steps.map(step => work_left(step, seen))
@@ -94,12 +94,12 @@ pub proof fn margin_needs_no_override(
   now: Moment,
   at: Size,
 ) {
-  spec shown = work_timetable(plan, crew, now)
+  spec shown = CrewForecast(plan, crew).work_timetable(now)
 
-  require at < plan.steps.size and margin(plan, crew, closes, shown.finish) >= 0s
+  require at < plan.steps.size and CrewForecast(plan, crew).margin(closes, shown.finish) >= 0s
 
   claim if shown.due[at] is some(due) {
-    start_by(plan, Pace(plan, crew), closes, at) is some(latest) and due <= latest
+    Forecast(plan, crew).start_by(closes, at) is some(latest) and due <= latest
   }
 
   (lineup, all) = (undo_lineup(plan), plan.steps.map(whole_undo))
@@ -108,8 +108,7 @@ pub proof fn margin_needs_no_override(
   timetable.never_gets_longer(lineup, all, started, crew, 0, at)
 
   // Reversing some of the steps takes no longer than reversing them all, which the margin allows.
-  prove time_to_reverse_with(plan, Pace(plan, crew), at).micros()
-    <= timetable.length(lineup, all, crew)
+  prove CrewForecast(plan, crew).time_to_reverse(at).micros() <= timetable.length(lineup, all, crew)
 
   work = plan.steps.map(step => work_left(step, now))
   timetable.nothing_is_due_early(
@@ -121,7 +120,7 @@ pub proof fn margin_needs_no_override(
 
   // So the start cuts no running step short, since they all end by the projected finish.
   prove every i, step in plan.steps {
-    if step.status is :running(attempt) { planned_end(step, attempt) <= shown.finish }
+    if step.status is :running(attempt) { step.planned_end(attempt) <= shown.finish }
   } by {
     prove work[i] == work_left(step, now)
   }

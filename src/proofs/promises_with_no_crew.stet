@@ -1,7 +1,8 @@
 // Proves that with no crew, a team which turns back in time is done in time. The server runs none
 // of this.
-import ../forecast { reversal_finish, turn_back_by, undo_micros_left }
+import ../forecast { Forecast }
 import ../job { is_free_to_undo, Job }
+import ../no_crew { reversal_finish, undo_micros_left }
 import ../plan { Plan, Step }
 import ../values { Note }
 
@@ -9,7 +10,7 @@ import ../values { Note }
 pub proof fn turning_back_in_time(job: Job, now: Moment) {
   require job.abandoned is none
 
-  claim (now <= turn_back_by(job.plan, none, job.closes))
+  claim (now <= Forecast(job.plan, none).turn_back_by(job.closes))
     == (reversal_finish(job.plan, now) <= job.closes)
 }
 
@@ -25,7 +26,8 @@ pub fn back_out(edit job: Job, user: Str, reason: Note, start: Moment) -> Moment
   // If the estimates hold, they're done by the projected finish. So if they turned back by the time
   // on the screen, the window is still open.
   claim succeeds and result <= reversal_finish(old job.plan, start)
-  claim if old job.abandoned is none and start <= turn_back_by(old job.plan, none, old job.closes) {
+  claim if old job.abandoned is none
+      and start <= Forecast(old job.plan, none).turn_back_by(old job.closes) {
     succeeds and result <= old job.closes
   }
 

@@ -1,5 +1,5 @@
 // Lemmas that carry what's proved of lineups and timetables over to a plan's steps.
-part of forecast
+part of with_crew
 
 proof fn dependents_go_first(plan: Plan, lineup: Lineup) {
   require waits_for_dependents(plan.steps, lineup)
@@ -33,7 +33,7 @@ proof fn lineups_ignore_status(plan: Plan, next: Plan) {
 pub proof fn same_work_to_reverse(plan: Plan, next: Plan, crew: Crew?) {
   require differ_only_in_status(plan.steps, next.steps)
   require every at, step in plan.steps { next.steps[at].has_started() == step.has_started() }
-  claim time_to_reverse(next, crew) == time_to_reverse(plan, crew)
+  claim Forecast(next, crew).time_to_reverse() == Forecast(plan, crew).time_to_reverse()
 
   lineups_ignore_status(plan, next)
 }
@@ -42,7 +42,7 @@ pub proof fn one_more_to_reverse(plan: Plan, next: Plan, crew: Crew?, at: Size) 
   require at < plan.steps.size and at < next.steps.size and next.steps[at].has_started()
   require next.steps
     == plan.steps.with_item_at(at, Step { ..plan.steps[at], status: next.steps[at].status })
-  claim time_to_reverse(next, crew) == time_to_reverse_with(plan, Pace(plan, crew), at)
+  claim Forecast(next, crew).time_to_reverse() == Forecast(plan, crew).time_to_reverse(starting: at)
 
   lineups_ignore_status(plan, next)
 }
