@@ -9,6 +9,9 @@ pub type Forecast { plan: read Plan, with_crew: CrewForecast? }
   claim if @with_crew is some(crew) { crew.plan == @plan }
 
 pub fn Forecast.new(plan: Plan, crew: Crew?) -> Forecast {
+  claim terminates
+  claim never panics
+
   Forecast { plan, with_crew: if crew is some(size) { CrewForecast(plan, size) } else { none } }
 }
 

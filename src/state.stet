@@ -167,6 +167,12 @@ pub fn State.act(edit self, name: Name, user: Str, now: Now, action: Action) {
   var job = @job(name)
   approval = if action is :start(step) { @approval(name, job, step, now) } else { none }
   at = approval?.start_time else now.command_time
+
+  // This step makes the proof of a late start much quicker.
+  prove if action is :start(step) and approval is not none {
+    @jobs.row(name) is some(was) and is_overridden(was.overrides, step, at)
+  }
+
   job.apply(user, at, action, is_approved: approval is not none)
   if action is :override(step, _) { @start_timer(name, step, now) }
   @record(name, job, Entry { at, by: user, action })
