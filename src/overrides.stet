@@ -24,7 +24,8 @@ pub type Now {
 // The time that a screen shows.
 pub fn Now.second(self) -> Moment { @clock.round_down(1s) }
 
-// Times an override by two clocks, since the one that people see can be set.
+// Times an override by two clocks, since the one that people see can be set. It lapses if that
+// one is set back to before `earliest`, or once either says that its time is up.
 pub data Timer { given_at: Moment, earliest: Moment, ends: MonotonicTime }
 
 fn Timer.is_in_force(self, now: Now) -> Bool {
@@ -159,6 +160,7 @@ pub fn check_overrides(name: Name) -> Now {
     return read_clocks()
   }
 
+  // An override that the change left in force stays on the screen, though the clock is behind it.
   later = read_clocks()
   Now { ..later, command_time: max(later.command_time, checked_at) }
 }
