@@ -153,6 +153,38 @@ test "a step that starts as the job is abandoned is either refused or in the rev
 
 // ## The reversal
 
+test "the night in README.md goes as it's shown there" {
+  with_job(() => {
+    work = [
+      "add acme backup 30m 0s -- Back up the database",
+      "add acme schema 1h 40m after=backup",
+      "start acme backup",
+      "finish acme backup",
+      "start acme schema",
+    ]
+
+    do_all("lea", work, at: "00:00:00")
+    expect shown("", at: "00:00:00")[1..5] == [
+      "STEP backup finished takes=30m undo=0s -- Back up the database",
+      "STEP schema running by=lea since=00:00:00Z takes=1h undo=40m after=backup",
+      "LAST 00:00:00Z lea start schema",
+      "STATUS acme working now=00:00:00Z finish=01:00:00Z spare=5h turn_back_by=05:20:00Z back_out=safe",
+    ]
+
+    do_all("lea", ["fail acme schema a lock timed out", "abandon acme -- no time to retry"])
+    expect shown("", at: "00:00:00")[1..6] == [
+      "ABANDONED by=lea at=00:00:00Z -- no time to retry",
+      "UNDO schema ready takes=40m",
+      "UNDO backup waiting takes=0s -- Back up the database",
+      "LAST 00:00:00Z lea abandon -- no time to retry",
+      "STATUS acme reversing now=00:00:00Z finish=00:40:00Z spare=5h20m",
+    ]
+
+    for step in ["schema", "backup"] { do_all("lea", ["undo acme {step}", "undone acme {step}"]) }
+    expect status().starts_with("reversed ")
+  })
+}
+
 test "the reversal is ticked off, and its projected finish follows" {
   with_plan(() => {
     do_all("ann", ["start acme backup", "finish acme backup", "start acme schema"])
