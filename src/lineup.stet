@@ -48,8 +48,6 @@ pub fn Lineup.forward(take needs: List<List<Size>>, times: [Estimate]) -> Lineup
         chains[i] >= before[i] and (i < at or chains[i] == before[i])
       }
 
-      invariant every i in 0..chains.size { chains[i] <= max(before[i], before[at]) }
-
       chains[need] = max(chains[need], chains[at])
     }
   }

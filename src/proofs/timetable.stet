@@ -180,6 +180,7 @@ proof fn stays_workable(
         turn,
       )
     } else {
+      // Otherwise, no more tasks hold this one up than did before.
       count_at_most(
         tasks.size,
         other => holds_up(lineup, next, shifted, other, turn, start - elapsed),
